@@ -1,0 +1,30 @@
+// Runs and packets that the tests share.
+import ./track { Meters, Millimeters, PacketNumber, Plan, Sample, SampleCount }
+import ./wire { Batch, Packet, Window }
+
+// An example run has a sample every meter from chainage 1000 on, and no two have the same readings.
+pub fn sample(index: Int) -> Sample {
+  Sample {
+    chainage: Meters.units(1_000_000 + 1000 * index),
+    gauge: Millimeters.units(1_435_000 + index),
+    cant: Millimeters.units(-index),
+  }
+}
+
+pub fn plan(sample_count: SampleCount) -> Plan {
+  Plan { start: 1000, end: sample(sample_count - 1).chainage, sample_count, max_spacing: 1 }
+}
+
+pub fn batch(sample_count: SampleCount, number: PacketNumber) -> Batch {
+  first = number * 50
+  Batch { number, samples: List.filled_by(min(50, sample_count - first), i => sample(first + i)) }
+}
+
+pub fn heartbeat(sample_count: SampleCount, oldest: PacketNumber, sent: PacketNumber) -> Packet {
+  Packet { run: "east", plan: plan(sample_count), window: Window { oldest, sent }, batch: none }
+}
+
+// The packet as it's first sent.
+pub fn packet(sample_count: SampleCount, number: PacketNumber, oldest: PacketNumber = 0) -> Packet {
+  Packet { ..heartbeat(sample_count, oldest, number + 1), batch: batch(sample_count, number) }
+}

@@ -1,0 +1,54 @@
+// What the sender and the receiver both know about a run: its samples, and how they're divided into
+// packets.
+
+pub const samples_per_packet = 50
+pub const max_samples = 10_000_000  // This is 2,500 km, at four samples a meter.
+pub const max_packets = max_samples / samples_per_packet
+pub const max_name_size = 64
+
+pub type Meters = Decimal(3)
+pub type Millimeters = Decimal(3)
+pub type Chainage = Meters where -1_000_000_000 <= it <= 1_000_000_000
+pub type Spacing = Meters where 0 < it <= 1_000_000
+pub type Reading = Millimeters where -1_000_000 <= it <= 1_000_000
+pub type SampleCount = Int where 1 <= it <= max_samples
+
+// A packet's place in its run, counting from 0, or a number of packets.
+pub type PacketNumber = Int where 0 <= it <= max_packets
+
+// A run's record is named after it, so this has to be safe as a file's name.
+pub type RunName = Text where 1 <= it.size <= max_name_size and it.bytes.all(is_name_byte)
+
+pub fn is_name_byte(byte: u8) -> Bool { byte.is_letter() or byte.is_digit() or byte is '-' | '_' }
+
+// Gauge is the spacing of the rails, and cant is how far one is above the other.
+pub data Sample { chainage: Chainage, gauge: Reading, cant: Reading }
+
+// The extent of a run. `start` and `end` are the chainages of its first and last samples, and
+// either may be the greater. Track between samples that are over `max_spacing` apart wasn't
+// measured.
+pub data Plan { start: Chainage, end: Chainage, sample_count: SampleCount, max_spacing: Spacing }
+  where (sample_count == 1) == (start == end)
+
+pub fn Plan.packet_count(self) -> PacketNumber { @sample_count.ceil_div(samples_per_packet) }
+
+// How far the car travels from one chainage to another. It's negative if `to` is behind `from`.
+pub fn Plan.distance(self, from: Chainage, to: Chainage) -> Meters {
+  if @start <= @end { to - from } else { from - to }
+}
+
+// Whether these could be the samples of that packet. Packet n has the run's samples from
+// n * samples_per_packet on, so its number alone says where they belong.
+pub fn Plan.fits(self, number: PacketNumber, samples: [Sample]) -> Bool {
+  left = @sample_count - number * samples_per_packet
+  if left <= 0 or samples.size != min(left, samples_per_packet) { return false }
+  for i in 1..samples.size {
+    if @distance(samples[i - 1].chainage, samples[i].chainage) <= 0 { return false }
+  }
+
+  from_start = @distance(@start, samples[0].chainage)
+  to_end = @distance(samples[samples.size - 1].chainage, @end)
+  starts_well = if number == 0 { from_start == 0 } else { from_start > 0 }
+  ends_well = if samples.size == left { to_end == 0 } else { to_end > 0 }
+  starts_well and ends_well
+}

@@ -1,0 +1,23 @@
+import ./examples
+
+test "a packet fits only at its own place and size" {
+  plan = examples.plan(120)
+  for number in 0..3 {
+    expect plan.fits(number, examples.batch(120, number).samples)
+  }
+
+  expect not plan.fits(1, examples.batch(120, 0).samples)
+  expect not plan.fits(0, examples.batch(120, 1).samples)
+  expect not plan.fits(1, examples.batch(120, 1).samples[1..])
+  expect not plan.fits(2, examples.batch(120, 1).samples[..20])
+  expect not plan.fits(1, List.filled_by(50, i => examples.sample(70 + i)))
+  expect not plan.fits(3, [])
+}
+
+test "chainage has to move toward the end of the run, whichever way that is" {
+  rising = examples.batch(3, 0).samples
+  falling = Plan { start: 1002, end: 1000, sample_count: 3, max_spacing: 1 }
+  expect falling.fits(0, rising.reversed())
+  expect not falling.fits(0, rising)
+  expect not examples.plan(3).fits(0, [rising[0], rising[0], rising[2]])
+}

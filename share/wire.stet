@@ -1,0 +1,150 @@
+// The layout of the datagrams, which README.md describes.
+import crc
+import cursor { Cursor }
+import ./track { Chainage, Meters, Millimeters, PacketNumber, Plan, Reading, RunName, Sample }
+
+pub const max_datagram_size = 1200  // This fits any IPv6 path without being fragmented.
+pub const max_buffer_size = 4096    // The most packets that a sender may keep.
+
+const magic = "RDG1"
+
+table Kind  | code: u8 {
+  samples   | 1
+  heartbeat | 2
+}
+
+// The sender has sent every packet before `sent`, and its buffer has those from `oldest` on.
+pub data Window { oldest: PacketNumber, sent: PacketNumber }
+  where oldest <= sent <= oldest + max_buffer_size
+
+pub data Batch { number: PacketNumber, samples: List<Sample> }
+
+// What a sender sends. Each one has the whole plan, so whichever arrives tells the receiver where
+// the run ends. One with no batch is a heartbeat.
+pub data Packet { run: RunName, plan: Plan, window: Window, batch: Batch? }
+  where is_consistent(plan, window, batch)
+
+fn is_consistent(plan: Plan, window: Window, batch: Batch?) -> Bool {
+  if window.sent > plan.packet_count() { return false }
+  some(Batch { number, samples }) = batch else return true
+  window.oldest <= number < window.sent and plan.fits(number, samples)
+}
+
+data Malformed {}
+
+pub fn encode_packet(packet: Packet) -> List<u8> {
+  var out = begin(if packet.batch is none { :heartbeat } else { :samples }, packet.run)
+  put_chainage(edit out, packet.plan.start)
+  put_chainage(edit out, packet.plan.end)
+  out.put_be32(u32(packet.plan.sample_count))
+  out.put_be32(u32(packet.plan.max_spacing.units))
+  out.put_be32(u32(packet.window.oldest))
+  out.put_be32(u32(packet.window.sent))
+  if packet.batch is some(batch) {
+    out.put_be32(u32(batch.number))
+    out.push(u8(batch.samples.size))
+    for sample in batch.samples {
+      put_chainage(edit out, sample.chainage)
+      put_reading(edit out, sample.gauge)
+      put_reading(edit out, sample.cant)
+    }
+  }
+
+  with_checksum(out)
+}
+
+// Returns none for a datagram that's damaged, isn't a sender's or contradicts itself.
+pub fn decode_packet(datagram: [u8]) -> Packet? {
+  var input = cursor.new(try checked_body(datagram))
+  read_packet(edit input) catch _ { none }
+}
+
+fn read_packet(edit input: Cursor) -> Packet {
+  kind = read_kind(edit input)
+  run = read_name(edit input)
+  plan = read_plan(edit input)
+  oldest = read_number(edit input)
+  sent = read_number(edit input)
+  if not oldest <= sent <= oldest + max_buffer_size { fail Malformed {} }
+  window = Window { oldest, sent }
+  batch: Batch? = match kind {
+    :samples => read_batch(edit input)
+    :heartbeat => none
+  }
+
+  if not is_consistent(plan, window, batch) { fail Malformed {} }
+  Packet { run, plan, window, batch }
+}
+
+fn read_plan(edit input: Cursor) -> Plan {
+  start = read_chainage(edit input)
+  end = read_chainage(edit input)
+  sample_count = track.SampleCount.of(input.be32()) else fail Malformed {}
+  max_spacing = track.Spacing.of(Meters.units(input.be32())) else fail Malformed {}
+  if (sample_count == 1) != (start == end) { fail Malformed {} }
+  Plan { start, end, sample_count, max_spacing }
+}
+
+fn read_batch(edit input: Cursor) -> Batch {
+  var batch = Batch { number: read_number(edit input), samples: [] }
+  for _ in 0..input.u8() {
+    chainage = read_chainage(edit input)
+    gauge = read_reading(edit input)
+    cant = read_reading(edit input)
+    batch.samples.push(Sample { chainage, gauge, cant })
+  }
+
+  batch
+}
+
+// ## What every datagram has
+
+fn begin(kind: Kind, run: RunName) -> List<u8> {
+  var out = copy magic.bytes
+  out.push(kind.code)
+  out.push(u8(run.size))
+  out.extend(run)
+  out
+}
+
+// UDP's own checksum is weak and optional, and a damaged chainage would misplace a sample.
+fn with_checksum(take out: List<u8>) -> List<u8> {
+  out.put_be32(crc.crc32(0, out))
+  out
+}
+
+// Returns what's between the magic and the checksum.
+fn checked_body(datagram: [u8]) -> [u8]? {
+  end = datagram.size - 4
+  if end < 0 or datagram.be32(end) != crc.crc32(0, datagram[..end]) { return none }
+  datagram[..end].strip_prefix(magic)
+}
+
+fn read_kind(edit input: Cursor) -> Kind {
+  code = input.u8()
+  Kind.all.first_where(kind => kind.code == code) else fail Malformed {}
+}
+
+fn read_name(edit input: Cursor) -> RunName {
+  size = input.u8()
+  text = input.bytes(size).utf8() else fail Malformed {}
+  RunName.of(text) else fail Malformed {}
+}
+
+// ## Numbers. Signed ones are in two's complement, so they're meant to wrap.
+
+fn read_number(edit input: Cursor) -> PacketNumber {
+  PacketNumber.of(input.be32()) else fail Malformed {}
+}
+
+fn put_chainage(edit out: List<u8>, chainage: Chainage) { out.put_be64(u64.wrap(chainage.units)) }
+
+fn read_chainage(edit input: Cursor) -> Chainage {
+  Chainage.of(Meters.units(Int.wrap(input.be64()))) else fail Malformed {}
+}
+
+fn put_reading(edit out: List<u8>, reading: Reading) { out.put_be32(u32.wrap(reading.units)) }
+
+fn read_reading(edit input: Cursor) -> Reading {
+  Reading.of(Millimeters.units(i32.wrap(input.be32()))) else fail Malformed {}
+}

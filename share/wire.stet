@@ -5,12 +5,19 @@ import ./track { Chainage, Meters, Millimeters, PacketNumber, Plan, Reading, Run
 
 pub const max_datagram_size = 1200  // This fits any IPv6 path without being fragmented.
 pub const max_buffer_size = 4096    // The most packets that a sender may keep.
+pub const max_nack_size = 64        // The most packets that one reply asks for.
 
+// A sender's datagrams are padded to this size, which no reply is over. So a forged address can't
+// make the receiver send anyone more than it was sent.
+const min_packet_size = 340
+
+const checksum_size = 4
 const magic = "RDG1"
 
 table Kind  | code: u8 {
   samples   | 1
   heartbeat | 2
+  nack      | 3
 }
 
 // The sender has sent every packet before `sent`, and its buffer has those from `oldest` on.
@@ -30,7 +37,14 @@ fn is_consistent(plan: Plan, window: Window, batch: Batch?) -> Bool {
   window.oldest <= number < window.sent and plan.fits(number, samples)
 }
 
+type Wanted = List<PacketNumber> where it.size <= max_nack_size
+
+// What the receiver sends. A `nack` asks for packets again.
+pub type Reply = nack(Wanted)
+
 data Malformed {}
+
+// ## From the sender
 
 pub fn encode_packet(packet: Packet) -> List<u8> {
   var out = begin(if packet.batch is none { :heartbeat } else { :samples }, packet.run)
@@ -50,11 +64,13 @@ pub fn encode_packet(packet: Packet) -> List<u8> {
     }
   }
 
+  out.grow_to(min_packet_size - checksum_size, 0)
   with_checksum(out)
 }
 
 // Returns none for a datagram that's damaged, isn't a sender's or contradicts itself.
 pub fn decode_packet(datagram: [u8]) -> Packet? {
+  if datagram.size < min_packet_size { return none }
   var input = cursor.new(try checked_body(datagram))
   read_packet(edit input) catch _ { none }
 }
@@ -70,6 +86,7 @@ fn read_packet(edit input: Cursor) -> Packet {
   batch: Batch? = match kind {
     :samples => read_batch(edit input)
     :heartbeat => none
+    :nack => fail Malformed {}
   }
 
   if not is_consistent(plan, window, batch) { fail Malformed {} }
@@ -97,6 +114,40 @@ fn read_batch(edit input: Cursor) -> Batch {
   batch
 }
 
+// ## From the receiver
+
+pub fn encode_reply(run: RunName, reply: Reply) -> List<u8> {
+  match reply {
+    :nack(wanted) => {
+      var out = begin(:nack, run)
+      out.push(u8(wanted.size))
+      for number in wanted { out.put_be32(u32(number)) }
+
+      with_checksum(out)
+    }
+  }
+}
+
+// Returns none for a datagram that's damaged, or isn't a reply about this run.
+pub fn decode_reply(run: RunName, datagram: [u8]) -> Reply? {
+  var input = cursor.new(try checked_body(datagram))
+  read_reply(run, edit input) catch _ { none }
+}
+
+fn read_reply(run: RunName, edit input: Cursor) -> Reply {
+  kind = read_kind(edit input)
+  if read_name(edit input) != run { fail Malformed {} }
+  match kind {
+    :nack => {
+      var wanted = List<PacketNumber>()
+      for _ in 0..input.u8() { wanted.push(read_number(edit input)) }
+
+      :nack(Wanted.of(wanted) else fail Malformed {})
+    }
+    :samples | :heartbeat => fail Malformed {}
+  }
+}
+
 // ## What every datagram has
 
 fn begin(kind: Kind, run: RunName) -> List<u8> {
@@ -115,7 +166,7 @@ fn with_checksum(take out: List<u8>) -> List<u8> {
 
 // Returns what's between the magic and the checksum.
 fn checked_body(datagram: [u8]) -> [u8]? {
-  end = datagram.size - 4
+  end = datagram.size - checksum_size
   if end < 0 or datagram.be32(end) != crc.crc32(0, datagram[..end]) { return none }
   datagram[..end].strip_prefix(magic)
 }

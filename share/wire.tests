@@ -43,3 +43,18 @@ test "a name that could leave the records' folder is refused" {
   expect decode_packet(with_checksum(body.replace("east", "west"))) is not none
   expect decode_packet(with_checksum(body.replace("east", "../x"))) is none
 }
+
+test "a reply reads back as it was written, and only for its own run" (reply: Reply) {
+  expect decode_reply("east", encode_reply("east", reply)) == reply
+  expect decode_reply("west", encode_reply("east", reply)) is none
+}
+
+test "the largest reply is no larger than the smallest packet" {
+  name = "a".repeat(track.max_name_size)
+  reply = encode_reply(name, :nack(List.filled(max_nack_size, PacketNumber(0))))
+  expect reply.size <= min_packet_size
+  expect decode_packet(reply) is none
+
+  heartbeat = encode_packet(examples.heartbeat(3, 0, 0))
+  expect decode_packet(with_checksum(copy heartbeat[..100])) is none
+}

@@ -1,11 +1,17 @@
-// The loop that reads the socket, and saves what arrives.
+// The loop that reads the socket, saves what arrives and replies.
 import net
 import server/rules
-import /share/wire { Packet }
-import ./state { database }
+import /share/track { RunName }
+import /share/wire { Packet, Reply }
+import ./contact { Contact }
+import ./run { Run }
+import ./state { Refusal, State, database }
 
 // The datagrams that are waiting are saved in one change, so that they share one sync.
 const max_datagrams_per_change = 2048
+
+// Anyone can send a datagram, so what's wrong with them is logged no more often than this.
+const complaint_interval = 5s
 
 pub data SocketFailed {}
 
@@ -13,34 +19,89 @@ SocketFailed is Shown {
   fn text(self) -> LogLine { "the socket failed" }
 }
 
+data Arrival { from: net.Peer, packet: Packet }
+
+// What became of some arrivals. `runs` has those that any were accepted for, as they now are, each
+// with the address of its latest packet, since a car's can change on the way.
+data Saved { runs: Map<RunName, (Run, net.Peer)> = Map(), last_refusal: (RunName, Refusal)? = none }
+
+type Receiver {
+  socket: read net.Socket,
+  contacts: Map<RunName, Contact> = Map(),
+  complained_at: MonotonicTime? = none,
+}
+
 // Returns when it's canceled.
 pub fn serve(socket: net.Socket) {
-  while next_packets(socket) is some(packets) {
-    database.change(rules.no_caller(), (state, _) => {
-      for packet in packets { state.receive(packet) }
-    }) catch e {
-      Log.line("couldn't save what arrived: {e}")
-    }
-  }
+  var receiver = Receiver { socket }
+  while receiver.next_arrivals() is some(arrivals) { receiver.handle(arrivals) }
 }
 
 // Waits for a datagram, and returns the packets among those that have arrived by then. Returns none
 // if it's canceled.
-fn next_packets(socket: net.Socket) -> List<Packet>? {
-  var packets = List<Packet>(), datagram = List<u8>()
-  match Udp.receive(socket, edit datagram, wire.max_datagram_size) {
-    :ok(_, _) => {}
-    :refused | :timed_out => return packets
+fn Receiver.next_arrivals(self) -> List<Arrival>? {
+  var arrivals = List<Arrival>(), datagram = List<u8>()
+  var from = match Udp.receive(@socket, edit datagram, wire.max_datagram_size) {
+    :ok(_, peer) => peer
+    :refused | :timed_out => return arrivals
     :canceled => return none
     :closed | :malformed => fail SocketFailed {}
   }
 
   for count in 1..=max_datagrams_per_change {
-    if wire.decode_packet(datagram) is some(packet) { packets.push(packet) }
+    if wire.decode_packet(datagram) is some(packet) { arrivals.push(Arrival { from, packet }) }
     if count == max_datagrams_per_change { break }
     datagram.clear()
-    :ok(_, _) = Udp.receive_now(socket, edit datagram, wire.max_datagram_size) else break
+    :ok(_, peer) = Udp.receive_now(@socket, edit datagram, wire.max_datagram_size) else break
+    from = peer
   }
 
-  packets
+  arrivals
+}
+
+// If they can't be saved, they're as good as lost, and later packets will show the gap.
+fn Receiver.handle(edit self, arrivals: [Arrival]) {
+  if arrivals.is_empty() { return }
+  saved = database.change(rules.no_caller(), (state, _) => save(edit state, arrivals)) catch e {
+    return @complain("couldn't save what arrived: {e}")
+  }
+
+  if saved.last_refusal is some((name, refusal)) {
+    @complain("{name}: refused a packet, because {refusal.message}")
+  }
+
+  for name, (run, address) in saved.runs {
+    reply = @reply_to(name, run) else continue
+
+    // If this is lost, the sender's next packet brings another.
+    _ = Udp.reply(@socket, address, wire.encode_reply(name, reply))
+  }
+}
+
+fn save(edit state: State, arrivals: [Arrival]) -> Saved {
+  var saved = Saved {}
+  for Arrival { from, packet } in arrivals {
+    match state.receive(packet) {
+      some(refusal) => saved.last_refusal = (packet.run, refusal)
+      none => {
+        run = state.run(packet.run) else panic("an accepted packet's run is stored")
+        saved.runs[packet.run] = (run, from)
+      }
+    }
+  }
+
+  saved
+}
+
+fn Receiver.reply_to(edit self, name: RunName, run: Run) -> Reply? {
+  now = Clock.monotonic()
+  wanted = @contacts.get_or_insert(name, Contact.new(now)).ask(run.progress.missing, now)
+  if wanted.is_empty() { none } else { :nack(wanted) }
+}
+
+fn Receiver.complain(edit self, line: LogLine) {
+  now = Clock.monotonic()
+  if @complained_at is some(then) and now - then < complaint_interval { return }
+  @complained_at = now
+  Log.line(line)
 }

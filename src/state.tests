@@ -2,7 +2,20 @@ import /share/examples
 
 test "a packet is stored once, however often it arrives" {
   var state = State {}
-  for number in [2, 0, 2, 0] { state.receive(examples.packet(120, number)) }
+  for number in [2, 0, 2, 0] { expect state.receive(examples.packet(120, number)) is none }
 
-  expect state.batch_count("east") == 2
+  expect state.batches.size() == 2
+  expect state.run("east")?.progress.missing == [1]
+}
+
+test "a packet that contradicts what's stored is refused, and changes nothing" {
+  var state = State {}
+  expect state.receive(examples.packet(500, 4)) is none
+  before = state.run("east")
+
+  expect state.receive(examples.packet(501, 5)) == :other_plan
+  (number, source) = each((2, 4), (2, 6), (6, 4), (6, 2))
+  batch = Batch { number, samples: examples.batch(500, source).samples }
+  expect state.receive(Packet { ..examples.packet(500, number), batch }) == :out_of_order
+  expect state.run("east") == before and state.batches.size() == 1
 }

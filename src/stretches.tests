@@ -1,0 +1,47 @@
+import /share/examples
+import /share/track { Meters }
+
+fn describe(stretches: [Stretch]) -> Text {
+  stretches
+    .map(stretch => {
+      status = match stretch.status {
+        :measured => "measured"
+        :uninspected(cause) => cause.name
+      }
+
+      "{stretch.from.text().without_trailing_zeros()}-{stretch.to.text().without_trailing_zeros()} {status}"
+    })
+    .join(", ")
+}
+
+// Divides a run of ten samples, whose sender's buffer has moved past the first five.
+fn divide_ten(indexes: [Size]) -> Text {
+  received = indexes.map(index => Received { index, sample: examples.sample(index) })
+  describe(divide(examples.plan(10), received, 5))
+}
+
+test divide_ten {
+  [0, 1, 2, 3, 4, 5, 6, 7, 8, 9] => "1000-1009 measured"
+  []                             => "1000-1009 sender_silent"
+  [5, 6, 7, 8, 9]                => "1000-1005 buffer_moved, 1005-1009 measured"
+  [6, 7, 8, 9]                   => "1000-1006 sender_silent, 1006-1009 measured"
+  [0, 1, 2, 3, 4, 5, 6, 7, 8]    => "1000-1008 measured, 1008-1009 sender_silent"
+  [0, 1, 9]                      => "1000-1001 measured, 1001-1009 sender_silent, 1009-1009 measured"
+}
+
+test "a hole in the sender's own samples is uninspected, even on a run toward lower chainages" {
+  plan = Plan { start: 1, end: -2.001, sample_count: 4, max_spacing: 1 }
+  chainages: List<Chainage> = [1, 0, -1.001, -2.001]
+  received = List.filled_by(4, index => {
+    Received { index, sample: Sample { chainage: chainages[index], gauge: 1435, cant: 0 } }
+  })
+
+  expect describe(divide(plan, received, 0))
+    == "1-0 measured, 0--1.001 too_far_apart, -1.001--2.001 measured"
+}
+
+test "a run of one sample has one stretch, whether or not it arrived" {
+  received = Received { index: 0, sample: examples.sample(0) }
+  expect describe(divide(examples.plan(1), [received], 0)) == "1000-1000 measured"
+  expect describe(divide(examples.plan(1), [], 0)) == "1000-1000 sender_silent"
+}

@@ -18,6 +18,7 @@ table Kind  | code: u8 {
   samples   | 1
   heartbeat | 2
   nack      | 3
+  recorded  | 4
 }
 
 // The sender has sent every packet before `sent`, and its buffer has those from `oldest` on.
@@ -39,8 +40,9 @@ fn is_consistent(plan: Plan, window: Window, batch: Batch?) -> Bool {
 
 type Wanted = List<PacketNumber> where it.size <= max_nack_size
 
-// What the receiver sends. A `nack` asks for packets again.
-pub type Reply = nack(Wanted)
+// What the receiver sends. A `nack` asks for packets again. `recorded` says that the run's record
+// is on disk, and how many samples are in it.
+pub type Reply = nack(Wanted) | recorded(u32)
 
 data Malformed {}
 
@@ -86,7 +88,7 @@ fn read_packet(edit input: Cursor) -> Packet {
   batch: Batch? = match kind {
     :samples => read_batch(edit input)
     :heartbeat => none
-    :nack => fail Malformed {}
+    :nack | :recorded => fail Malformed {}
   }
 
   if not is_consistent(plan, window, batch) { fail Malformed {} }
@@ -125,6 +127,11 @@ pub fn encode_reply(run: RunName, reply: Reply) -> List<u8> {
 
       with_checksum(out)
     }
+    :recorded(sample_count) => {
+      var out = begin(:recorded, run)
+      out.put_be32(sample_count)
+      with_checksum(out)
+    }
   }
 }
 
@@ -144,6 +151,7 @@ fn read_reply(run: RunName, edit input: Cursor) -> Reply {
 
       :nack(Wanted.of(wanted) else fail Malformed {})
     }
+    :recorded => :recorded(input.be32())
     :samples | :heartbeat => fail Malformed {}
   }
 }

@@ -1,31 +1,39 @@
 // The receiver: a UDP server that assembles the runs that inspection cars send.
 import cli
+import io
 import net
 import serving
 import tasks
 import server/saved_state
 import server/saved_state_disk
 import ./receiver
+import ./recorder
 import ./state { database }
 
 // Receives track measurements, and writes a record of each run.
 data Options is cli.Cli {
   listen: net.Address,  // where senders send to
   data: cli.File,       // the folder for the receiver's own data
+  records: cli.File,    // the folder that records are written to
 }
 
-fn serve(options: Options) {
+fn serve(options: Options, records: Path) {
   _serving = serving.begin()
+  io.make_folders(records)
   socket = net.listen_udp(options.listen.host, options.listen.port)
   Console.line("listening on {options.listen}")
-  tasks.cancel_when(() => receiver.serve(socket), () => { _ = Signal.wait_for_term() })
+  tasks.cancel_when(
+    () => tasks.cancel_when(() => receiver.serve(socket), () => recorder.write_records(records)),
+    () => { _ = Signal.wait_for_term() },
+  )
 }
 
 // The exit code is 2 for a bad option, 3 if the data is in use, 4 if it's damaged, and 1 for any
 // other failure.
 fn main() {
   options = cli.read<Options>("receiver")
+  records = options.records.path()
   with saved_state.Store = saved_state_disk.open_in(database, options.data.path()) {
-    database.upkeep().run(() => serve(options))
+    database.upkeep().run(() => serve(options, records))
   }
 }

@@ -1,12 +1,15 @@
 // These tests run the real receiver on a simulated network, disk and clock, and play the sender.
-import server/scenarios { checkpoint, send_sigterm, udp_connect_to, wait, write_bytes }
+import server/scenarios {
+  checkpoint, read_file, send_sigterm, udp_connect_to, wait, write_bytes, write_file,
+}
 import /share/examples
 import /share/wire { Packet, Reply }
 
 with scenarios
 
 fn with_receiver(scene: fn()) {
-  scenarios.run(main, settings: ["--listen", "127.0.0.1:8090", "--data", "data"], () => {
+  settings: [Str] = ["--listen", "127.0.0.1:8090", "--data", "data", "--records", "records"]
+  scenarios.run(main, settings: settings, () => {
     udp_connect_to("car", 8090)
     scene()
   })
@@ -15,6 +18,55 @@ fn with_receiver(scene: fn()) {
 // Sends a packet, and returns the reply if there is one.
 fn send(packet: Packet, from: Str = "car") -> Reply? {
   wire.decode_reply(packet.run, write_bytes(from, wire.encode_packet(packet), 50ms).bytes())
+}
+
+// The record's rows, without its header and its samples.
+fn recorded_stretches(name: Str = "east") -> List<Text> {
+  record = read_file("records/{name}.csv") else return []
+  record.lines()[1..].filter(line => not line.starts_with("sample,")).map(line => "{line}")
+}
+
+test "a run is confirmed once its record is written" {
+  with_receiver(() => {
+    expect send(examples.packet(3, 0)) is none
+    expect send(examples.heartbeat(3, 0, 1)) == :recorded(3)
+    expect read_file("records/east.csv") == """
+      kind,chainage_m,to_chainage_m,gauge_mm,cant_mm,reason
+      measured,1000.000,1002.000,,,
+      sample,1000.000,,1435.000,0.000,
+      sample,1001.000,,1435.001,-0.001,
+      sample,1002.000,,1435.002,-0.002,
+
+      """
+  })
+}
+
+test "a packet that left the sender's buffer is uninspected, unless it was only delayed" {
+  with_receiver(() => {
+    _ = send(examples.packet(120, 0))
+    expect send(examples.packet(120, 2, oldest: 2)) is none
+    expect recorded_stretches() == [
+      "measured,1000.000,1049.000,,,",
+      "uninspected,1049.000,1100.000,,,lost: left the sender's buffer",
+      "measured,1100.000,1119.000,,,",
+    ]
+
+    expect send(examples.packet(120, 1)) is none
+    expect recorded_stretches() == ["measured,1000.000,1119.000,,,"]
+  })
+}
+
+test "a run isn't confirmed while its record can't be written" {
+  with_receiver(() => {
+    write_file("records/east.csv/in-the-way", "")
+    _ = send(examples.packet(3, 0))
+    expect send(examples.heartbeat(3, 0, 1)) is none
+
+    _ = send(Packet { ..examples.packet(3, 0), run: "west" })
+    wait(6s)
+    expect recorded_stretches("west") == ["measured,1000.000,1002.000,,,"]
+    expect send(examples.heartbeat(3, 0, 1)) is none
+  })
 }
 
 test "a gap is asked for until it's filled, or the sender's buffer has moved past it" {

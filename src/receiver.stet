@@ -94,6 +94,7 @@ fn save(edit state: State, arrivals: [Arrival]) -> Saved {
 }
 
 fn Receiver.reply_to(edit self, name: RunName, run: Run) -> Reply? {
+  if run.phase is :recorded { return :recorded(u32(run.samples_received)) }
   now = Clock.monotonic()
   wanted = @contacts.get_or_insert(name, Contact.new(now)).ask(run.progress.missing, now)
   if wanted.is_empty() { none } else { :nack(wanted) }

@@ -1,16 +1,69 @@
 // What's stored about one run, apart from its samples.
 import bytes { Bytes }
 import /share/track { PacketNumber, Plan }
-import /share/wire { Window }
+import /share/wire { Batch, Window }
 import ./progress { Progress }
 
-pub type Run { pub readonly plan: Plan, pub readonly progress: Progress }
+// A run is `ended` from when the receiver stops waiting for it until its record has been written.
+pub type Phase = receiving | ended | recorded
+
+pub type Run {
+  pub readonly plan: Plan,
+  pub readonly progress: Progress,
+  pub readonly phase: Phase = :receiving,
+  pub readonly samples_received: Size = 0,
+}
 
 pub Run is Bytes
 
 pub fn Run.new(plan: Plan) -> Run { Run { plan, progress: Progress.new() } }
 
-pub fn Run.see_window(edit self, window: Window) { @progress.see_window(window) }
+// Whether every packet has either arrived or left the sender's buffer.
+pub fn Run.is_settled(self) -> Bool {
+  @progress.window.sent >= @plan.packet_count() and @progress.missing.is_empty()
+}
 
-// Call this once for each packet whose samples are stored.
-pub fn Run.see_arrival(edit self, number: PacketNumber) { @progress.see_arrival(number) }
+// Takes in a packet from the sender. `new_batch` is its batch, unless that had arrived before.
+pub fn Run.hear(edit self, window: Window, new_batch: Batch?) {
+  require if new_batch is some(batch) { batch.number < window.sent }
+
+  // A packet stops being awaited only when it arrives, or the sender's buffer has moved past it.
+  claim every number: PacketNumber {
+    @progress.awaits(number)
+      == ((old @progress).awaits(number)
+        and number >= window.oldest
+        and new_batch?.number != number)
+  }
+
+  // The run stays open as long as any of its packets is awaited, and no longer.
+  claim every number in 0..@plan.packet_count() {
+    if @progress.awaits(number) { @phase is :receiving }
+  }
+
+  claim if @is_settled() { @phase is not :receiving }
+
+  // A record that lacks some samples that have arrived doesn't count as written.
+  claim if @phase is :recorded { old @phase is :recorded and new_batch is none }
+  claim @plan == old @plan
+
+  is_record_current = @phase is :recorded and @is_settled() and new_batch is none
+  @progress.see_window(window)
+  if new_batch is some(batch) {
+    @progress.see_arrival(batch.number)
+    @samples_received += batch.samples.size
+  }
+
+  @phase = if not @is_settled() {
+    :receiving
+  } else if is_record_current {
+    :recorded
+  } else {
+    :ended
+  }
+}
+
+// `written` is the run that the record was made from. If more has been heard since, the record has
+// to be written again.
+pub fn Run.mark_recorded(edit self, written: Run) {
+  if @phase is :ended and self == written { @phase = :recorded }
+}

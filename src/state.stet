@@ -3,13 +3,20 @@ import server/saved_state
 import server/store
 import /share/track { PacketNumber, Plan, RunName, Sample }
 import /share/wire { Batch, Packet }
-import ./run { Run }
+import ./run { Phase, Run }
+import ./stretches { Received }
 
 data StoredBatch { samples: List<Sample> }
 
+data RunIndexes { phase: store.Index<Text> }
+
+RunIndexes is store.Indexes<RunName, Run> {
+  fn add_keys(edit self, _name: RunName, run: Run) { @phase.add(run.phase.name) }
+}
+
 // A batch is stored under its packet's number, so the order in which packets arrive doesn't matter.
 pub type State {
-  runs: store.Table<RunName, Run, store.OnDisk> = store.Table(),
+  runs: store.Table<RunName, Run, store.OnDisk, RunIndexes> = store.Table(),
   batches: store.Table<(RunName, PacketNumber), StoredBatch, store.OnDisk> = store.Table(),
 }
 
@@ -33,13 +40,14 @@ pub table Refusal | message: LogLine {
 pub fn State.receive(edit self, packet: Packet) -> Refusal? {
   var run = @runs.get(packet.run) else Run.new(packet.plan)
   if run.plan != packet.plan { return :other_plan }
-  run.see_window(packet.window)
-  if packet.batch is some(batch) and not @batches.has((packet.run, batch.number)) {
+  is_new = packet.batch is some(batch) and not @batches.has((packet.run, batch.number))
+  new_batch = if is_new { packet.batch } else { none }
+  if new_batch is some(batch) {
     if not @is_in_order(packet.run, run.plan, batch) { return :out_of_order }
     @batches.insert((packet.run, batch.number), StoredBatch { samples: batch.samples })
-    run.see_arrival(batch.number)
   }
 
+  run.hear(packet.window, new_batch)
   @runs.put(packet.run, run)
   none
 }
@@ -58,3 +66,24 @@ fn precedes(plan: Plan, first: [Sample], second: [Sample]) -> Bool {
 }
 
 pub fn State.run(self, name: RunName) -> Run? { @runs.get(name) }
+
+pub fn State.runs_in(self, phase: Phase) -> List<RunName> {
+  @runs.all_with_key(it => it.phase, phase.name).keys()
+}
+
+// Returns the samples of the run's next `limit` stored packets, from number `first` on.
+pub fn State.samples_from(self, name: RunName, first: PacketNumber, limit: Int) -> List<Received> {
+  var received = List<Received>()
+  for row in @batches.all().under(name).from((name, first)).limit(limit) {
+    (_, number) = row.key()
+    for offset, sample in row.value().samples {
+      received.push(Received { index: number * track.samples_per_packet + offset, sample })
+    }
+  }
+
+  received
+}
+
+pub fn State.mark_recorded(edit self, name: RunName, written: Run) {
+  if not @runs.update(name, run => run.mark_recorded(written)) { panic("a run is never removed") }
+}

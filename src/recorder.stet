@@ -1,0 +1,105 @@
+// Writes the record of each run that has ended, beside the loop that receives.
+import io
+import tasks
+import server/rules
+import server/store
+import /share/track { Meters, Plan, RunName }
+import ./run { Run }
+import ./state { State, database }
+import ./stretches { Received, Stretch }
+
+const retry_interval = 5s
+
+// A record is read and written this many packets at a time, so that other runs are served
+// meanwhile.
+const packets_per_turn = 100
+const samples_per_turn = packets_per_turn * track.samples_per_packet
+
+// Stretches and samples are in one file, so that nobody reads the samples without their gaps.
+const header = "kind,chainage_m,to_chainage_m,gauge_mm,cant_mm,reason\n"
+
+// Returns when it's canceled.
+pub fn write_records(folder: Path) {
+  while not tasks.is_canceled() {
+    all_written = write_next_records(folder) catch e {
+      if not tasks.is_canceled() { Log.line("couldn't find the runs that have ended: {e}") }
+      false
+    }
+
+    if not all_written { _ = tasks.sleep(retry_interval) }
+  }
+}
+
+// Waits for a run to end, and returns whether every record that was due has been written.
+fn write_next_records(folder: Path) -> Bool {
+  news = database.watch(state => not state.runs_in(:ended).is_empty())
+  if not news.key.wait_until(() => news.is_due()) { return false }
+
+  var all_written = true
+  for name in store.read_state(database.state(), state => state.runs_in(:ended)) {
+    tasks.isolated(() => write_record(folder, name)) catch e {
+      if tasks.is_canceled() { return false }
+      Log.line("{name}: couldn't write its record, and will try again: {e}")
+      all_written = false
+    }
+  }
+
+  all_written
+}
+
+fn write_record(folder: Path, name: RunName) {
+  // A run only counts as recorded once its record is on disk.
+  claim before mark_recorded(_, _) { io.save_with returned _ }
+
+  snapshot = database.state()
+  run = store.read_state(snapshot, state => state.run(name)) else panic("a run is never removed")
+  if run.phase is not :ended { return }
+  received = read_samples(snapshot, name, run)
+  buffer_start = run.progress.window.oldest * track.samples_per_packet
+  divided = stretches.divide(run.plan, received, buffer_start)
+
+  io.make_folders(folder)
+  io.save_with("{folder}/{name}.csv", add => write_rows(divided, received, add))
+  mark_recorded(name, run)
+
+  gaps = divided.filter(stretch => stretch.status is :uninspected(_))
+  length = gaps.sum(gap => run.plan.distance(gap.from, gap.to))
+  Log.line(
+    "{name}: recorded {received.size} of {run.plan.sample_count} samples; uninspected: {length} m, stretches: {gaps.size}"
+  )
+}
+
+fn mark_recorded(name: RunName, written: Run) {
+  database.change(rules.no_caller(), (state, _) => state.mark_recorded(name, written))
+}
+
+fn read_samples(snapshot: Frozen<State>, name: RunName, run: Run) -> List<Received> {
+  var received = List<Received>()
+  received.reserve(run.samples_received)
+  while received.size < run.samples_received {
+    next = if received.last() is some(last) { last.index / track.samples_per_packet + 1 } else { 0 }
+    more = store.read_state(snapshot, state => state.samples_from(name, next, packets_per_turn))
+    if more.is_empty() { panic("a run has as many stored samples as it counted") }
+    received.append(more)
+    _ = tasks.yield_now()
+  }
+
+  received
+}
+
+// Each stretch has a row, and a measured one's samples follow it.
+fn write_rows(divided: [Stretch], received: [Received], add: fn([u8]) fails io.Error) {
+  add(header)
+  for Stretch { from, to, status, first, end } in divided {
+    match status {
+      :measured => add("measured,{from},{to},,,\n")
+      :uninspected(cause) => add("uninspected,{from},{to},,,{cause.text}\n")
+    }
+
+    for at in first..end {
+      sample = received[at].sample
+      add("sample,{sample.chainage},,{sample.gauge},{sample.cant},\n")
+      if at % samples_per_turn == 0 { _ = tasks.yield_now() }
+    }
+  }
+}

@@ -5,9 +5,15 @@ import /share/wire
 const nack_repeat_interval = 200ms
 
 // Every missing packet before `asked_before` has been asked for since `round_began`.
-pub type Contact { round_began: MonotonicTime, asked_before: Int = 0 }
+pub type Contact { heard_at: MonotonicTime, round_began: MonotonicTime, asked_before: Int = 0 }
 
-pub fn Contact.new(now: MonotonicTime) -> Contact { Contact { round_began: now } }
+pub fn Contact.new(now: MonotonicTime) -> Contact { Contact { heard_at: now, round_began: now } }
+
+pub fn Contact.hear(edit self, now: MonotonicTime) { @heard_at = now }
+
+pub fn Contact.is_silent(self, now: MonotonicTime, limit: Duration) -> Bool {
+  now - @heard_at >= limit
+}
 
 // Returns the packets to ask for now. A new gap is asked for at once, and again in each later
 // round. The oldest come first, since they're the next to leave the sender's buffer.

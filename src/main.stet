@@ -10,11 +10,15 @@ import ./receiver
 import ./recorder
 import ./state { database }
 
+// A sender is heard from every 100 ms, so with less than this a few losses would pass for silence.
+type SilenceLimit = Duration where it >= 1s, "must be at least 1s"
+
 // Receives track measurements, and writes a record of each run.
 data Options is cli.Cli {
-  listen: net.Address,  // where senders send to
-  data: cli.File,       // the folder for the receiver's own data
-  records: cli.File,    // the folder that records are written to
+  listen: net.Address,          // where senders send to
+  data: cli.File,               // the folder for the receiver's own data
+  records: cli.File,            // the folder that records are written to
+  silence: SilenceLimit = 10s,  // how long to wait for a silent sender
 }
 
 fn serve(options: Options, records: Path) {
@@ -23,7 +27,10 @@ fn serve(options: Options, records: Path) {
   socket = net.listen_udp(options.listen.host, options.listen.port)
   Console.line("listening on {options.listen}")
   tasks.cancel_when(
-    () => tasks.cancel_when(() => receiver.serve(socket), () => recorder.write_records(records)),
+    () => tasks.cancel_when(
+      () => receiver.serve(socket, options.silence),
+      () => recorder.write_records(records),
+    ),
     () => { _ = Signal.wait_for_term() },
   )
 }

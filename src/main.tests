@@ -1,6 +1,7 @@
 // These tests run the real receiver on a simulated network, disk and clock, and play the sender.
 import server/scenarios {
-  checkpoint, read_file, send_sigterm, udp_connect_to, wait, write_bytes, write_file,
+  checkpoint, main_host, move_clock, power_loss, read_file, send_sigterm, set_disk_fault, start,
+  udp_connect_to, wait, write_bytes, write_file,
 }
 import /share/examples
 import /share/wire { Packet, Reply }
@@ -53,6 +54,89 @@ test "a packet that left the sender's buffer is uninspected, unless it was only 
 
     expect send(examples.packet(120, 1)) is none
     expect recorded_stretches() == ["measured,1000.000,1119.000,,,"]
+  })
+}
+
+test "the end of a run is uninspected once its sender has been silent for ten seconds" {
+  with_receiver(() => {
+    _ = send(examples.packet(120, 0))
+    wait(9500ms)
+    expect recorded_stretches().is_empty()
+    wait(1500ms)
+    expect recorded_stretches() == [
+      "measured,1000.000,1049.000,,,",
+      "uninspected,1049.000,1119.000,,,lost: the sender went silent",
+    ]
+  })
+}
+
+test "one heartbeat is enough for a record of the whole run" {
+  with_receiver(() => {
+    _ = send(examples.heartbeat(120, 0, 1))
+    wait(11s)
+    expect recorded_stretches() == ["uninspected,1000.000,1119.000,,,lost: the sender went silent"]
+  })
+}
+
+test "a gap that's still in the buffer is never given up on while the sender is heard" {
+  with_receiver(() => {
+    _ = send(examples.packet(120, 0))
+    _ = send(examples.packet(120, 2))
+    for _ in 0..4 {
+      wait(9s)
+      move_clock(1h)
+      expect send(examples.heartbeat(120, 1, 3)) == :nack([1])
+    }
+
+    expect recorded_stretches().is_empty()
+  })
+}
+
+test "the receiver's own trouble doesn't count as the sender's silence" {
+  with_receiver(() => {
+    _ = send(examples.packet(120, 0))
+    is_paused = each(true, false)
+    if is_paused { main_host().pause(15s) } else { set_disk_fault(:full) }
+    for sent in [1, 2, 3, 3, 3] {
+      _ = send(examples.heartbeat(120, 0, sent))
+      wait(3s)
+    }
+
+    if not is_paused { set_disk_fault(:ok) }
+    wait(5s)
+    expect recorded_stretches().is_empty()
+  })
+}
+
+test "a sender that comes back after its silence carries on with its run" {
+  with_receiver(() => {
+    _ = send(examples.packet(170, 0))
+    wait(11s)
+    expect recorded_stretches().size == 2
+    expect send(examples.packet(170, 3, oldest: 2)) == :nack([2])
+    _ = send(examples.packet(170, 2))
+    expect recorded_stretches() == [
+      "measured,1000.000,1049.000,,,",
+      "uninspected,1049.000,1100.000,,,lost: left the sender's buffer",
+      "measured,1100.000,1169.000,,,",
+    ]
+  })
+}
+
+test "a run that was open at a power cut still gets its record" {
+  with_receiver(() => {
+    _ = send(examples.packet(120, 1))
+    power_loss()
+    wait(1m)
+    start([])
+    wait(9s)
+    expect recorded_stretches().is_empty()
+    wait(2s)
+    expect recorded_stretches() == [
+      "uninspected,1000.000,1050.000,,,lost: the sender went silent",
+      "measured,1050.000,1099.000,,,",
+      "uninspected,1099.000,1119.000,,,lost: the sender went silent",
+    ]
   })
 }
 

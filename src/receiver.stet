@@ -1,6 +1,8 @@
 // The loop that reads the socket, saves what arrives and replies.
 import net
+import tasks
 import server/rules
+import server/store
 import /share/track { RunName }
 import /share/wire { Packet, Reply }
 import ./contact { Contact }
@@ -9,6 +11,8 @@ import ./state { Refusal, State, database }
 
 // The datagrams that are waiting are saved in one change, so that they share one sync.
 const max_datagrams_per_change = 2048
+
+const silence_check_interval = 250ms
 
 // Anyone can send a datagram, so what's wrong with them is logged no more often than this.
 const complaint_interval = 5s
@@ -32,36 +36,57 @@ type Receiver {
 }
 
 // Returns when it's canceled.
-pub fn serve(socket: net.Socket) {
-  var receiver = Receiver { socket }
-  while receiver.next_arrivals() is some(arrivals) { receiver.handle(arrivals) }
+pub fn serve(socket: net.Socket, silence_limit: Duration) {
+  var receiver = Receiver { socket }, checked_at = Clock.monotonic()
+  loop {
+    // Silence is judged as of this time, because what had arrived by then is read first. So a slow
+    // disk or a pause here doesn't count against a sender.
+    now = Clock.monotonic()
+    receiver.handle(receiver.next_arrivals() else return)
+    if now - checked_at < silence_check_interval { continue }
+    checked_at = now
+    receiver.end_silent_runs(now, silence_limit) catch e {
+      receiver.complain("couldn't end the runs whose senders are silent: {e}")
+    }
+  }
 }
 
-// Waits for a datagram, and returns the packets among those that have arrived by then. Returns none
-// if it's canceled.
+// Waits a short while for a datagram, and returns the packets among those that have arrived by
+// then. Returns none if it's canceled.
 fn Receiver.next_arrivals(self) -> List<Arrival>? {
   var arrivals = List<Arrival>(), datagram = List<u8>()
-  var from = match Udp.receive(@socket, edit datagram, wire.max_datagram_size) {
-    :ok(_, peer) => peer
-    :refused | :timed_out => return arrivals
+  first = tasks.limit_waits(
+    silence_check_interval,
+    () => Udp.receive(@socket, edit datagram, wire.max_datagram_size),
+  )
+  match first {
+    :ok(_, from) => add_arrival(edit arrivals, from, datagram)
+    :refused | :timed_out => {}
     :canceled => return none
     :closed | :malformed => fail SocketFailed {}
   }
 
-  for count in 1..=max_datagrams_per_change {
-    if wire.decode_packet(datagram) is some(packet) { arrivals.push(Arrival { from, packet }) }
-    if count == max_datagrams_per_change { break }
+  for _ in 1..max_datagrams_per_change {
     datagram.clear()
-    :ok(_, peer) = Udp.receive_now(@socket, edit datagram, wire.max_datagram_size) else break
-    from = peer
+    :ok(_, from) = Udp.receive_now(@socket, edit datagram, wire.max_datagram_size) else break
+    add_arrival(edit arrivals, from, datagram)
   }
 
   arrivals
 }
 
+fn add_arrival(edit arrivals: List<Arrival>, from: net.Peer, datagram: [u8]) {
+  if wire.decode_packet(datagram) is some(packet) { arrivals.push(Arrival { from, packet }) }
+}
+
 // If they can't be saved, they're as good as lost, and later packets will show the gap.
 fn Receiver.handle(edit self, arrivals: [Arrival]) {
   if arrivals.is_empty() { return }
+  now = Clock.monotonic()
+  for arrival in arrivals {
+    if edit @contacts.get(arrival.packet.run) is some(contact) { contact.hear(now) }
+  }
+
   saved = database.change(rules.no_caller(), (state, _) => save(edit state, arrivals)) catch e {
     return @complain("couldn't save what arrived: {e}")
   }
@@ -98,6 +123,23 @@ fn Receiver.reply_to(edit self, name: RunName, run: Run) -> Reply? {
   now = Clock.monotonic()
   wanted = @contacts.get_or_insert(name, Contact.new(now)).ask(run.progress.missing, now)
   if wanted.is_empty() { none } else { :nack(wanted) }
+}
+
+// The open runs come from the store, so those from before a restart are timed too.
+fn Receiver.end_silent_runs(edit self, now: MonotonicTime, limit: Duration) {
+  open = Set.of(store.read_state(database.state(), state => state.runs_in(:receiving)))
+  @contacts.retain((name, _) => open.has(name))
+  var silent = List<RunName>()
+  for name in open {
+    if @contacts.get_or_insert(name, Contact.new(Clock.monotonic())).is_silent(now, limit) {
+      silent.push(name)
+    }
+  }
+
+  if silent.is_empty() { return }
+  database.change(rules.no_caller(), (state, _) => {
+    for name in silent { state.give_up(name) }
+  })
 }
 
 fn Receiver.complain(edit self, line: LogLine) {

@@ -62,6 +62,12 @@ pub fn Run.hear(edit self, window: Window, new_batch: Batch?) {
   }
 }
 
+// Stops waiting for a sender that has gone silent. The gaps are kept, so if it comes back, as a car
+// does from a tunnel, the run goes on.
+pub fn Run.give_up(edit self) {
+  if @phase is :receiving { @phase = :ended }
+}
+
 // `written` is the run that the record was made from. If more has been heard since, the record has
 // to be written again.
 pub fn Run.mark_recorded(edit self, written: Run) {

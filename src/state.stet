@@ -6,6 +6,8 @@ import /share/wire { Batch, Packet }
 import ./run { Phase, Run }
 import ./stretches { Received }
 
+pub const max_open_runs = 1000
+
 data StoredBatch { samples: List<Sample> }
 
 data RunIndexes { phase: store.Index<Text> }
@@ -34,12 +36,18 @@ pub State is saved_state.Stored {
 pub table Refusal | message: LogLine {
   other_plan      | "its plan isn't the one that the run began with"
   out_of_order    | "its chainages are out of order with those of the run's other packets"
+  too_many_runs   | "too many runs are being received"
 }
 
 // Takes in a packet, or else changes nothing and returns why it was refused.
 pub fn State.receive(edit self, packet: Packet) -> Refusal? {
   var run = @runs.get(packet.run) else Run.new(packet.plan)
   if run.plan != packet.plan { return :other_plan }
+  is_open = @runs.has(packet.run) and run.phase is :receiving
+  if not is_open and not run.is_settled() and @open_run_count() >= max_open_runs {
+    return :too_many_runs
+  }
+
   is_new = packet.batch is some(batch) and not @batches.has((packet.run, batch.number))
   new_batch = if is_new { packet.batch } else { none }
   if new_batch is some(batch) {
@@ -51,6 +59,8 @@ pub fn State.receive(edit self, packet: Packet) -> Refusal? {
   @runs.put(packet.run, run)
   none
 }
+
+fn State.open_run_count(self) -> Int { @runs.count_by(it => it.phase, Phase.receiving.name) }
 
 // Whether a new batch lies between the nearest ones that are stored on each side of it.
 fn State.is_in_order(self, name: RunName, plan: Plan, batch: Batch) -> Bool {
@@ -82,6 +92,10 @@ pub fn State.samples_from(self, name: RunName, first: PacketNumber, limit: Int) 
   }
 
   received
+}
+
+pub fn State.give_up(edit self, name: RunName) {
+  if not @runs.update(name, run => run.give_up()) { panic("a run is never removed") }
 }
 
 pub fn State.mark_recorded(edit self, name: RunName, written: Run) {

@@ -19,3 +19,16 @@ test "a packet that contradicts what's stored is refused, and changes nothing" {
   expect state.receive(Packet { ..examples.packet(500, number), batch }) == :out_of_order
   expect state.run("east") == before and state.batches.size() == 1
 }
+
+test "only so many runs are received at once" {
+  var state = State {}
+  first = examples.packet(120, 0)
+  for i in 0..max_open_runs {
+    expect state.receive(Packet { ..first, run: "run-{i}" }) is none
+  }
+
+  expect state.receive(first) == :too_many_runs
+  expect state.receive(Packet { ..examples.packet(120, 1), run: "run-0" }) is none
+  state.give_up("run-0")
+  expect state.receive(first) is none
+}

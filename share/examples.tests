@@ -28,3 +28,14 @@ pub fn heartbeat(sample_count: SampleCount, oldest: PacketNumber, sent: PacketNu
 pub fn packet(sample_count: SampleCount, number: PacketNumber, oldest: PacketNumber = 0) -> Packet {
   Packet { ..heartbeat(sample_count, oldest, number + 1), batch: batch(sample_count, number) }
 }
+
+// The run as the sender reads it.
+pub fn file(sample_count: SampleCount) -> Text {
+  var text = "chainage_m,gauge_mm,cant_mm\n"
+  for index in 0..sample_count {
+    Sample { chainage, gauge, cant } = sample(index)
+    text.add("{chainage},{gauge},{cant}\n")
+  }
+
+  text
+}

@@ -1,0 +1,43 @@
+// The sender: streams a file of track measurements to the receiver.
+import cli
+import codec
+import io
+import settings
+import /share/track { Plan, RunName, Spacing }
+import ./link { Link }
+import ./source
+
+// A run's name is this, and a random suffix. So a second run can't be mixed into the first.
+type Label = Text
+  where 1 <= it.size <= 40 and it.bytes.all(track.is_name_byte),
+    "must be 1 to 40 letters, digits, - or _"
+
+// Streams track measurements to a receiver.
+data Options {
+  file: cli.File,            // a CSV file with the columns chainage_m, gauge_mm and cant_mm
+  to: settings.Peer,         // the receiver
+  name: Label = "run",       // what the record's name begins with
+  rate: link.Rate = 1000,    // samples a second
+  max_spacing: Spacing = 1,  // track between samples that are more meters apart is uninspected
+}
+
+Options is cli.Cli { file as "FILE" }
+
+// The exit code is 2 for a bad option or file, when nothing has been sent, and 1 for any other
+// failure.
+fn main() -> u8 {
+  options = cli.read<Options>("sender") catch e { return cli.report(e) }
+  file = io.open(options.file.path()) catch e { return io.report(2, "sender: {e}") }
+  plan = source.survey(file, options.max_spacing) catch e { return io.report(2, "sender: {e}") }
+  :ok(socket) = Udp.connect(options.to.host, options.to.port)
+    else return io.report(1, "sender: couldn't find a way to the receiver")
+
+  run: RunName = "{options.name}-{codec.hex(Random.bytes(8))}"
+  Console.print("{run}: sending {plan.sample_count} samples, from {plan.start} m to {plan.end} m")
+  var connection = Link.new(socket, run, plan, options.rate)
+  source.each_batch(file, plan, batch => connection.stream(batch)) catch e {
+    return io.report(1, "sender: {e}")
+  }
+
+  0
+}

@@ -1,8 +1,11 @@
-// Sends a run's packets on time.
+// Sends a run's packets on time, and uses the time between them for repairs and heartbeats.
 import net
 import tasks
 import /share/track { Plan, RunName }
-import /share/wire { Batch, Packet, Window }
+import /share/wire { Batch, Packet, Reply }
+import ./buffer { Buffer }
+
+const heartbeat_interval = 100ms
 
 pub type Rate = Int where 1 <= it <= 10_000_000  // samples a second
 
@@ -11,17 +14,78 @@ pub type Link {
   run: RunName,
   plan: Plan,
   rate: Rate,
+  buffer: Buffer,
   started_at: MonotonicTime,
+  sent_at: MonotonicTime,
 }
 
-pub fn Link.new(take socket: net.Socket, run: RunName, plan: Plan, rate: Rate) -> Link {
-  Link { socket, run, plan, rate, started_at: Clock.monotonic() }
+pub fn Link.new(
+  take socket: net.Socket,
+  run: RunName,
+  plan: Plan,
+  rate: Rate,
+  take buffer: Buffer,
+) -> Link {
+  now = Clock.monotonic()
+  Link { socket, run, plan, rate, buffer, started_at: now, sent_at: now }
 }
 
 // Sends the run's next batch when it's due. That depends only on the rate, as the car never waits.
-pub fn Link.stream(edit self, take batch: Batch) {
+pub fn Link.stream(edit self, batch: Batch) {
   due = @started_at + 1s * (batch.number * track.samples_per_packet) / @rate
-  _ = tasks.sleep(due - Clock.monotonic())
-  window = Window { oldest: batch.number, sent: batch.number + 1 }
-  _ = Udp.write(@socket, wire.encode_packet(Packet { run: @run, plan: @plan, window, batch }))
+
+  // A sender that's behind still takes one turn, or it would never make a repair.
+  loop {
+    _ = @take_turn(due)
+    if Clock.monotonic() >= due { break }
+  }
+
+  @buffer.push(batch)
+  @send(batch)
+}
+
+// After the last batch, goes on making repairs until the receiver confirms its record. Returns how
+// many samples that has, or none if `limit` passes first.
+pub fn Link.linger(edit self, limit: Duration) -> u32? {
+  deadline = Clock.monotonic() + limit
+  while Clock.monotonic() < deadline {
+    if @take_turn(deadline) is some(:recorded(sample_count)) { return sample_count }
+  }
+
+  none
+}
+
+// Sends at most one packet, and takes in at most one reply, which it returns. It waits no later
+// than `deadline`.
+fn Link.take_turn(edit self, deadline: MonotonicTime) -> Reply? {
+  repair = @buffer.next_repair()
+  if repair is not none or Clock.monotonic() - @sent_at >= heartbeat_interval { @send(repair) }
+
+  until = min(deadline, @sent_at + heartbeat_interval)
+  reply = @receive(if @buffer.has_requests() { 0s } else { until - Clock.monotonic() })
+  if reply is some(:nack(wanted)) {
+    for number in wanted { @buffer.request(number) }
+  }
+
+  reply
+}
+
+// With no batch, this is a heartbeat. A packet that can't be sent is just one more that's lost,
+// since the receiver or the network may be back soon.
+fn Link.send(edit self, batch: Batch?) {
+  packet = Packet { run: @run, plan: @plan, window: @buffer.window(), batch }
+  _ = Udp.write(@socket, wire.encode_packet(packet))
+  @sent_at = Clock.monotonic()
+}
+
+fn Link.receive(self, limit: Duration) -> Reply? {
+  var datagram = List<u8>()
+  has_arrived = if limit > 0s {
+    tasks.limit_waits(limit, () => Udp.receive(@socket, edit datagram, wire.max_datagram_size))
+      is :ok(_, _)
+  } else {
+    Udp.receive_now(@socket, edit datagram, wire.max_datagram_size) is :ok(_, _)
+  }
+
+  if has_arrived { wire.decode_reply(@run, datagram) } else { none }
 }

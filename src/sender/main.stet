@@ -3,7 +3,8 @@ import cli
 import codec
 import io
 import settings
-import /share/track { Plan, RunName, Spacing }
+import /share/track { RunName, Spacing }
+import ./buffer { Buffer }
 import ./link { Link }
 import ./source
 
@@ -14,11 +15,13 @@ type Label = Text
 
 // Streams track measurements to a receiver.
 data Options {
-  file: cli.File,            // a CSV file with the columns chainage_m, gauge_mm and cant_mm
-  to: settings.Peer,         // the receiver
-  name: Label = "run",       // what the record's name begins with
-  rate: link.Rate = 1000,    // samples a second
-  max_spacing: Spacing = 1,  // track between samples that are more meters apart is uninspected
+  file: cli.File,                 // a CSV file with the columns chainage_m, gauge_mm and cant_mm
+  to: settings.Peer,              // the receiver
+  name: Label = "run",            // what the record's name begins with
+  rate: link.Rate = 1000,         // samples a second
+  buffer: buffer.Capacity = 256,  // how many packets to keep for repairs, of 50 samples each
+  linger: Duration = 30s,         // how long to wait at the end for the record to be confirmed
+  max_spacing: Spacing = 1,       // track between samples that are more meters apart is uninspected
 }
 
 Options is cli.Cli { file as "FILE" }
@@ -34,10 +37,13 @@ fn main() -> u8 {
 
   run: RunName = "{options.name}-{codec.hex(Random.bytes(8))}"
   Console.print("{run}: sending {plan.sample_count} samples, from {plan.start} m to {plan.end} m")
-  var connection = Link.new(socket, run, plan, options.rate)
+  var connection = Link.new(socket, run, plan, options.rate, Buffer.new(options.buffer))
   source.each_batch(file, plan, batch => connection.stream(batch)) catch e {
     return io.report(1, "sender: {e}")
   }
 
+  recorded = connection.linger(options.linger)
+    else return io.report(1, "sender: the receiver didn't confirm the run's record")
+  Console.print("{run}: {recorded} of {plan.sample_count} samples were recorded")
   0
 }

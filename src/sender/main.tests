@@ -1,10 +1,10 @@
 // These tests run the real sender on a simulated network and clock, and play the receiver.
 import server/scenarios {
-  CommandResult, HostProcess, checkpoint, run_command, start_command, udp_listen_at, write_bytes,
-  write_file,
+  CommandResult, HostProcess, checkpoint, run_command, start_command, udp_listen_at, wait,
+  write_bytes, write_file,
 }
 import /share/examples
-import /share/wire { Packet }
+import /share/wire { Packet, Reply, Window }
 
 with scenarios
 
@@ -20,6 +20,74 @@ fn start_sender(options: Str = "") -> HostProcess {
 }
 
 fn next_packet() -> Packet? { wire.decode_packet(write_bytes("receiver", [], 1s).bytes()) }
+
+// Sends a reply, and returns the next packet.
+fn answer(packet: Packet, reply: Reply) -> Packet? {
+  wire.decode_packet(write_bytes("receiver", wire.encode_reply(packet.run, reply), 1s).bytes())
+}
+
+// Skips to the first packet that's sent after this many batches.
+fn packet_after(batch_count: Int) -> Packet {
+  loop {
+    packet = next_packet() else panic("the sender has stopped")
+    if packet.window.sent == batch_count { return packet }
+  }
+}
+
+test "a packet is sent again if it's still in the buffer" {
+  with_sender(examples.file(200), () => {
+    _ = start_sender("--buffer 2")
+    last = packet_after(4)
+    repair = answer(last, :nack([1, 2, 9]))
+    expect repair
+      == Packet { ..last, window: Window { oldest: 2, sent: 4 }, batch: examples.batch(200, 2) }
+    expect next_packet() == Packet { ..last, batch: none }
+  })
+}
+
+test "requests don't delay the run" {
+  with_sender(examples.file(500), () => {
+    _ = start_sender()
+    var packet = packet_after(1)
+    start = checkpoint().at
+    while packet.window.sent < 10 {
+      wait(5ms)
+      packet = answer(packet, :nack([0])) else panic("the sender has stopped")
+
+      // Read on to the repair, so that no packet is seen later than it came.
+      while packet.batch?.number != 0 { packet = next_packet() else panic("there was no repair") }
+    }
+
+    expect 450 <= checkpoint().at - start <= 460
+  })
+}
+
+test "a slow run has heartbeats between its packets" {
+  with_sender(examples.file(100), () => {
+    _ = start_sender("--rate 1")
+    first = packet_after(1)
+    for _ in 0..20 { expect next_packet() == Packet { ..first, batch: none } }
+  })
+}
+
+test "the sender succeeds only when its record is confirmed" {
+  with_sender(examples.file(120), () => {
+    sender = start_sender("--name east")
+    last = packet_after(3)
+    _ = answer(Packet { ..last, run: "west" }, :recorded(120))
+    expect sender.wait_for_exit(20s) is none
+    _ = answer(last, :recorded(70))
+    expect sender.wait_for_exit(1s) == 0
+    expect sender.stdout().ends_with("{last.run}: 70 of 120 samples were recorded\n")
+  })
+}
+
+test "a sender that nobody answers gives up" {
+  with_sender(examples.file(120), () => {
+    outcome = run_command("in.csv --to 127.0.0.1:9001 --linger 2s")
+    expect outcome.exit_code == 1 and outcome.stderr.contains("didn't confirm")
+  })
+}
 
 test "the samples are sent in order, at the rate that was asked for" {
   with_sender(examples.file(120), () => {

@@ -1,0 +1,58 @@
+// The sender's most recent packets, and which of them have been asked for again.
+import /share/track { PacketNumber }
+import /share/wire { Batch, Window }
+
+pub type Capacity = Int where 1 <= it <= wire.max_buffer_size
+
+pub type Buffer {
+  capacity: Capacity,
+  oldest: PacketNumber = 0,
+  batches: Deque<Batch> = Deque(),
+  requested: List<PacketNumber> = [],
+}
+  claim @batches.size <= @capacity and @oldest + @batches.size <= track.max_packets
+  claim every i in 0..@batches.size { @batches[i].number == @oldest + i }
+  claim every number in @requested { @oldest <= number < @oldest + @batches.size }
+
+pub fn Buffer.new(capacity: Capacity) -> Buffer { Buffer { capacity } }
+
+// What the receiver is told about the buffer.
+pub fn Buffer.window(self) -> Window { Window { oldest: @oldest, sent: @oldest + @batches.size } }
+
+// Adds the run's next batch. If the buffer is full its oldest is dropped, even if that's been asked
+// for.
+pub fn Buffer.push(edit self, take batch: Batch) {
+  require batch.number == @oldest + @batches.size and batch.number < track.max_packets
+  claim @window().sent == old batch.number + 1
+  claim @batches.size == min(old @batches.size + 1, @capacity)
+
+  if @batches.size == @capacity {
+    spec before = @batches
+    _ = @batches.pop_front()
+    prove identical(@batches.items(), before.items()[1..])
+    prove every i in 0..@batches.size { @batches[i].number == before[i + 1].number }
+    @oldest += 1
+    oldest = @oldest
+    @requested.retain(number => number >= oldest)
+  }
+
+  @batches.push_back(batch)
+}
+
+// A request for a packet that has been dropped comes too late, and is ignored. The window in the
+// next packet tells the receiver so.
+pub fn Buffer.request(edit self, number: PacketNumber) {
+  claim @requested.has(number) == (@window().oldest <= number < @window().sent)
+
+  if @oldest <= number < @oldest + @batches.size { @requested.push_unique(number) }
+}
+
+pub fn Buffer.has_requests(self) -> Bool { not @requested.is_empty() }
+
+// Returns the batch that has been asked for longest.
+pub fn Buffer.next_repair(edit self) -> Batch? {
+  claim result?.number == (old @requested).first()
+
+  if @requested.is_empty() { return none }
+  @batches[@requested.remove(0) - @oldest]
+}

@@ -1,7 +1,7 @@
 // These tests run the real receiver on a simulated network, disk and clock, and play the sender.
 import server/scenarios {
-  checkpoint, main_host, move_clock, power_loss, read_file, send_sigterm, set_disk_fault, start,
-  udp_connect_to, wait, write_bytes, write_file,
+  DiskFault, becomes_true, checkpoint, main_host, move_clock, power_loss, read_file, send_sigterm,
+  set_disk_fault, start, udp_connect_to, wait, write_bytes, write_file,
 }
 import /share/examples
 import /share/wire { Packet, Reply }
@@ -183,5 +183,24 @@ test "a shutdown doesn't wait for a run to end" {
     since = checkpoint()
     send_sigterm()
     expect since.exit_codes() == [0] and checkpoint().at - since.at < 1000
+  })
+}
+
+test "the receiver outlasts a failing disk, and then asks for what it couldn't save" {
+  with_receiver(() => {
+    since = checkpoint()
+    _ = send(examples.packet(120, 0))
+    set_disk_fault(each(DiskFault.error, DiskFault.full))
+    for _ in 0..6 {
+      _ = send(examples.packet(120, 1))
+      wait(1s)
+    }
+
+    set_disk_fault(:ok)
+    expect becomes_true(1m, () => send(examples.heartbeat(120, 0, 3)) is some(:nack(_)))
+    for number in 1..3 { _ = send(examples.packet(120, number)) }
+
+    expect recorded_stretches() == ["measured,1000.000,1119.000,,,"]
+    expect since.exit_codes().is_empty()
   })
 }

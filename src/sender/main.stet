@@ -1,7 +1,9 @@
 // The sender: streams a file of track measurements to the receiver.
+import backoff
 import cli
 import codec
 import io
+import net
 import settings
 import /share/track { RunName, Spacing }
 import ./buffer { Buffer }
@@ -26,14 +28,25 @@ data Options {
 
 Options is cli.Cli { file as "FILE" }
 
+data Unreachable {}
+
+// This sends nothing, but it may look up a name, and a car's network is unreliable.
+fn connect(receiver: settings.Peer) -> net.Socket {
+  backoff.retry_any_failure(() => {
+    :ok(socket) = Udp.connect(receiver.host, receiver.port) else fail Unreachable {}
+    socket
+  })
+}
+
 // The exit code is 2 for a bad option or file, when nothing has been sent, and 1 for any other
 // failure.
 fn main() -> u8 {
   options = cli.read<Options>("sender") catch e { return cli.report(e) }
   file = io.open(options.file.path()) catch e { return io.report(2, "sender: {e}") }
   plan = source.survey(file, options.max_spacing) catch e { return io.report(2, "sender: {e}") }
-  :ok(socket) = Udp.connect(options.to.host, options.to.port)
-    else return io.report(1, "sender: couldn't find a way to the receiver")
+  socket = connect(options.to) catch _ {
+    return io.report(1, "sender: couldn't find a way to the receiver")
+  }
 
   run: RunName = "{options.name}-{codec.hex(Random.bytes(8))}"
   Console.print("{run}: sending {plan.sample_count} samples, from {plan.start} m to {plan.end} m")

@@ -73,6 +73,7 @@ fn Link.take_turn(edit self, deadline: MonotonicTime) -> Reply? {
 // With no batch, this is a heartbeat. A packet that can't be sent is just one more that's lost,
 // since the receiver or the network may be back soon.
 fn Link.send(edit self, batch: Batch?) {
+  // allow(slow-guard): it checks only the 50 samples that are about to be encoded.
   packet = Packet { run: @run, plan: @plan, window: @buffer.window(), batch }
   _ = Udp.write(@socket, wire.encode_packet(packet))
   @sent_at = Clock.monotonic()

@@ -12,3 +12,17 @@
 4. A repeated or reordered packet never duplicates or misplaces a sample.
 5. The sender never pauses for the receiver, and keeps only a limited buffer.
 6. Once the sender is told that its run is recorded, the record is on disk.
+
+## Other rules
+- The sender's file is a regular CSV file with a header. Columns other than `chainage_m`, `gauge_mm` and `cant_mm` are ignored, and aren't sent.
+- A number has at most three decimal places. Chainage is within a billion meters of 0, and a reading within a million millimeters.
+- Chainage keeps rising or keeps falling. A file that stands still, turns back, has a bad row or has no samples is refused before anything is sent.
+- A run's extent is that of the file when the sender starts. If the file stops matching it or can't be read, the sender exits, and the rest is uninspected.
+- Each time a file is sent is a new run, named by `--name` and a random suffix, with its own record.
+- A run of which no packet at all arrives has no record. The sender's exit code of 1 is the only sign of it.
+- A record is in the order that the car traveled. An uninspected stretch reaches from the last sample before it to the first one after it, or to the run's own start or end.
+- A gap that ended in silence has that as its reason, even if part of it had already left the buffer.
+- A record appears only when its run has ended, and is replaced whole. If it can't be written, the receiver logs that and tries again every 5 s.
+- A restarted receiver carries on with its open runs, and gives each sender the whole of `--silence` again.
+- The receiver takes 1,000 open runs at once. It drops a packet that would open another, or that contradicts its run, and logs that at most every 5 s. Of two packets with the same number, the first is kept.
+- The receiver never deletes a run's samples from its data folder.

@@ -44,8 +44,11 @@ pub fn divide(plan: Plan, received: [Received], buffer_start: Int) -> List<Stret
 
   var first = 0
   for at in 1..received.size {
+    // The samples from `first` on are the measured stretch that's still growing.
     invariant first < at
     invariant every i in first + 1..at { are_neighbors(plan, received[i - 1], received[i]) }
+
+    // Those before it are finished.
     invariant every stretch in stretches { is_truthful(plan, received, stretch) }
 
     before = received[at - 1]

@@ -19,12 +19,25 @@ pub fn Buffer.new(capacity: Capacity) -> Buffer { Buffer { capacity } }
 // What the receiver is told about the buffer.
 pub fn Buffer.window(self) -> Window { Window { oldest: @oldest, sent: @oldest + @batches.size } }
 
+// The batch that the buffer has under this number, samples and all.
+pub spec fn Buffer.held(self, number: Int) -> Batch? { @batches.items().get(number - @oldest) }
+
 // Adds the run's next batch. If the buffer is full its oldest is dropped, even if that's been asked
 // for.
 pub fn Buffer.push(edit self, take batch: Batch) {
   require batch.number == @oldest + @batches.size and batch.number < track.max_packets
   claim @window().sent == old batch.number + 1
   claim @batches.size == min(old @batches.size + 1, @capacity)
+  claim @capacity == old @capacity
+
+  // A batch stays as it was pushed, for as long as it's in the window.
+  claim @held(old batch.number) == old batch
+  claim every number in @window().oldest..old batch.number {
+    @held(number) == (old self).held(number)
+  }
+
+  // A request is only forgotten when its batch is dropped.
+  claim @requested == (old @requested).filter(number => number >= @window().oldest)
 
   if @batches.size == @capacity {
     spec before = @batches
@@ -43,6 +56,8 @@ pub fn Buffer.push(edit self, take batch: Batch) {
 // next packet tells the receiver so.
 pub fn Buffer.request(edit self, number: PacketNumber) {
   claim @requested.has(number) == (@window().oldest <= number < @window().sent)
+  claim (old @requested).is_prefix_of(@requested)
+  claim identical(self, Buffer { ..old self, requested: @requested })
 
   if @oldest <= number < @oldest + @batches.size { @requested.push_unique(number) }
 }
@@ -52,6 +67,11 @@ pub fn Buffer.has_requests(self) -> Bool { not @requested.is_empty() }
 // Returns the batch that has been asked for longest.
 pub fn Buffer.next_repair(edit self) -> Batch? {
   claim result?.number == (old @requested).first()
+  claim if result is some(batch) {
+    batch == (old self).held(batch.number) and @requested == (old @requested)[1..]
+  }
+
+  claim identical(self, Buffer { ..old self, requested: @requested })
 
   if @requested.is_empty() { return none }
   @batches[@requested.remove(0) - @oldest]

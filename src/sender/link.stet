@@ -32,6 +32,10 @@ pub fn Link.new(
 
 // Sends the run's next batch when it's due. That depends only on the rate, as the car never waits.
 pub fn Link.stream(edit self, batch: Batch) {
+  // What's kept for repairs is what was sent.
+  claim last Link.send(_, sent) returned _ and sent == batch
+  claim @buffer.held(batch.number) == batch
+
   due = @started_at + 1s * (batch.number * track.samples_per_packet) / @rate
 
   // A sender that's behind still takes one turn, or it would never make a repair.
@@ -58,6 +62,10 @@ pub fn Link.linger(edit self, limit: Duration) -> u32? {
 // Sends at most one packet, and takes in at most one reply, which it returns. It waits no later
 // than `deadline`.
 fn Link.take_turn(edit self, deadline: MonotonicTime) -> Reply? {
+  claim before Link.send(_, sent) {
+    if sent is some(batch) { batch == (old @buffer).held(batch.number) }
+  }
+
   repair = @buffer.next_repair()
   if repair is not none or Clock.monotonic() - @sent_at >= heartbeat_interval { @send(repair) }
 
@@ -73,6 +81,14 @@ fn Link.take_turn(edit self, deadline: MonotonicTime) -> Reply? {
 // With no batch, this is a heartbeat. A packet that can't be sent is just one more that's lost,
 // since the receiver or the network may be back soon.
 fn Link.send(edit self, batch: Batch?) {
+  // The receiver gives up on what's before the window, so it has to be the buffer's own.
+  claim before Udp.write(_, datagram) {
+    last wire.encode_packet(sent) returned encoded
+      and datagram == encoded
+      and sent.batch == batch
+      and sent.window == (old @buffer).window()
+  }
+
   // allow(slow-guard): it checks only the 50 samples that are about to be encoded.
   packet = Packet { run: @run, plan: @plan, window: @buffer.window(), batch }
   _ = Udp.write(@socket, wire.encode_packet(packet))

@@ -1,30 +1,71 @@
-// The timers for one sender. They aren't saved, so they start afresh when the receiver does.
-import /share/track { PacketNumber }
+// The timers for each sender. They aren't saved, so they start afresh when the receiver does.
+import /share/track { PacketNumber, RunName }
 import /share/wire
 
 const nack_repeat_interval = 200ms
 
-// Every missing packet before `asked_before` has been asked for since `round_began`.
-pub type Contact { heard_at: MonotonicTime, round_began: MonotonicTime, asked_before: Int = 0 }
+// The receiver waits this long for a datagram. If it takes longer to come back to its socket, it
+// was stalled, and the socket may have overflowed. So the rest of that time isn't anyone's silence.
+pub const max_wait = 250ms
 
-pub fn Contact.new(now: MonotonicTime) -> Contact { Contact { heard_at: now, round_began: now } }
+// `listened` is how long the receiver had spent listening by `read_at`, when it last read its
+// socket.
+pub type Contacts {
+  pub readonly read_at: MonotonicTime,
+  listened: Duration = 0s,
+  by_run: Map<RunName, Contact> = Map(),
+}
 
-pub fn Contact.hear(edit self, now: MonotonicTime) { @heard_at = now }
+// The sender was last heard when the receiver had listened for `heard_after`. Every missing packet
+// before `asked_before` has been asked for since `round_began`.
+type Contact { heard_after: Duration, round_began: MonotonicTime, asked_before: Int = 0 }
 
-pub fn Contact.is_silent(self, now: MonotonicTime, limit: Duration) -> Bool {
-  now - @heard_at >= limit
+pub fn Contacts.new(now: MonotonicTime) -> Contacts { Contacts { read_at: now } }
+
+// Call this each time that the socket has been read, before hearing what it held.
+pub fn Contacts.pass_time(edit self, now: MonotonicTime) {
+  @listened += min(now - @read_at, max_wait)
+  @read_at = now
+}
+
+pub fn Contacts.hear(edit self, name: RunName) {
+  if edit @by_run.get(name) is some(contact) { contact.heard_after = @listened }
+}
+
+// Returns the open runs whose senders have been silent for `limit`. It starts timing any that are
+// new to it, and forgets the runs that aren't open.
+pub fn Contacts.find_silent(edit self, open: Set<RunName>, limit: Duration) -> List<RunName> {
+  @by_run.retain((name, _) => open.has(name))
+  var silent = List<RunName>()
+  for name in open {
+    fresh = @fresh_contact()
+    if @listened - @by_run.get_or_insert(name, fresh).heard_after >= limit { silent.push(name) }
+  }
+
+  silent
 }
 
 // Returns the packets to ask for now. A new gap is asked for at once, and again in each later
 // round. The oldest come first, since they're the next to leave the sender's buffer.
-pub fn Contact.ask(edit self, missing: [PacketNumber], now: MonotonicTime) -> List<PacketNumber> {
-  if now - @round_began >= nack_repeat_interval {
-    @round_began = now
-    @asked_before = 0
+pub fn Contacts.ask(
+  edit self,
+  name: RunName,
+  missing: [PacketNumber],
+  now: MonotonicTime,
+) -> List<PacketNumber> {
+  fresh = @fresh_contact()
+  edit contact = @by_run.get_or_insert(name, fresh)
+  if now - contact.round_began >= nack_repeat_interval {
+    contact.round_began = now
+    contact.asked_before = 0
   }
 
-  var wanted = missing.filter(number => number >= @asked_before)
+  var wanted = missing.filter(number => number >= contact.asked_before)
   wanted.truncate(wire.max_nack_size)
-  if wanted.last() is some(last) { @asked_before = last + 1 }
+  if wanted.last() is some(last) { contact.asked_before = last + 1 }
   wanted
+}
+
+fn Contacts.fresh_contact(self) -> Contact {
+  Contact { heard_after: @listened, round_began: @read_at }
 }

@@ -1,16 +1,31 @@
 test "a gap is asked for at once, and then once in each round" {
   start = Clock.monotonic()
-  var contact = Contact.new(start)
-  expect contact.ask([3], start) == [3]
-  expect contact.ask([3, 7], start + 10ms) == [7]
-  expect contact.ask([3, 7], start + 199ms) == []
-  expect contact.ask([3, 7], start + 200ms) == [3, 7]
+  var contacts = Contacts.new(start)
+  expect contacts.ask("east", [3], start) == [3]
+  expect contacts.ask("east", [3, 7], start + 10ms) == [7]
+  expect contacts.ask("east", [3, 7], start + 199ms) == []
+  expect contacts.ask("east", [3, 7], start + 200ms) == [3, 7]
 }
 
 test "a long gap is asked for in parts, oldest first" {
   now = Clock.monotonic()
   missing = List.filled_by(100, i => PacketNumber(i))
-  var contact = Contact.new(now)
-  expect contact.ask(missing, now) == missing[..64]
-  expect contact.ask(missing, now) == missing[64..]
+  var contacts = Contacts.new(now)
+  expect contacts.ask("east", missing, now) == missing[..64]
+  expect contacts.ask("east", missing, now) == missing[64..]
+}
+
+test "each sender's silence is counted from when it was last heard, and only while listening" {
+  var now = Clock.monotonic(), contacts = Contacts.new(now)
+  open = Set<RunName>.of(["east", "west"])
+  for turn in [1h, 250ms, 250ms, 249ms] {
+    expect contacts.find_silent(open, 1s) == []
+    now += turn
+    contacts.pass_time(now)
+    contacts.hear("west")
+  }
+
+  expect contacts.find_silent(open, 1s) == []
+  contacts.pass_time(now + 1ms)
+  expect contacts.find_silent(open, 1s) == ["east"]
 }

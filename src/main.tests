@@ -108,6 +108,18 @@ test "the receiver's own trouble doesn't count as the sender's silence" {
   })
 }
 
+// A busy car soon fills a stalled receiver's socket, and then all that the others send is dropped.
+test "a stall doesn't count as silence, even if nothing that was sent during it is left to read" {
+  with_receiver(() => {
+    _ = send(examples.packet(120, 0))
+    main_host().pause(15s)
+    wait(15s + 9s)
+    expect recorded_stretches().is_empty()
+    wait(2s)
+    expect recorded_stretches().size == 2
+  })
+}
+
 test "a sender that comes back after its silence carries on with its run" {
   with_receiver(() => {
     _ = send(examples.packet(170, 0))

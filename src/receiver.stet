@@ -5,7 +5,7 @@ import server/rules
 import server/store
 import /share/track { RunName }
 import /share/wire { Packet, Reply }
-import ./contact { Contact }
+import ./contact { Contacts }
 import ./run { Run }
 import ./state { Refusal, State, database }
 
@@ -29,23 +29,20 @@ data Arrival { from: net.Peer, packet: Packet }
 // with the address of its latest packet, since a car's can change on the way.
 data Saved { runs: Map<RunName, (Run, net.Peer)> = Map(), last_refusal: (RunName, Refusal)? = none }
 
-type Receiver {
-  socket: read net.Socket,
-  contacts: Map<RunName, Contact> = Map(),
-  complained_at: MonotonicTime? = none,
-}
+type Receiver { socket: read net.Socket, contacts: Contacts, complained_at: MonotonicTime? = none }
 
 // Returns when it's canceled.
 pub fn serve(socket: net.Socket, silence_limit: Duration) {
-  var receiver = Receiver { socket }, checked_at = Clock.monotonic()
+  var checked_at = Clock.monotonic()
+  var receiver = Receiver { socket, contacts: Contacts.new(checked_at) }
   loop {
-    // Silence is judged as of this time, because what had arrived by then is read first. So a slow
-    // disk or a pause here doesn't count against a sender.
+    arrivals = receiver.next_arrivals() else return
     now = Clock.monotonic()
-    receiver.handle(receiver.next_arrivals() else return)
+    receiver.contacts.pass_time(now)
+    receiver.handle(arrivals)
     if now - checked_at < silence_check_interval { continue }
     checked_at = now
-    receiver.end_silent_runs(now, silence_limit) catch e {
+    receiver.end_silent_runs(silence_limit) catch e {
       receiver.complain("couldn't end the runs whose senders are silent: {e}")
     }
   }
@@ -56,7 +53,7 @@ pub fn serve(socket: net.Socket, silence_limit: Duration) {
 fn Receiver.next_arrivals(self) -> List<Arrival>? {
   var arrivals = List<Arrival>(), datagram = List<u8>()
   first = tasks.limit_waits(
-    silence_check_interval,
+    contact.max_wait,
     () => Udp.receive(@socket, edit datagram, wire.max_datagram_size),
   )
   match first {
@@ -82,10 +79,7 @@ fn add_arrival(edit arrivals: List<Arrival>, from: net.Peer, datagram: [u8]) {
 // If they can't be saved, they're as good as lost, and later packets will show the gap.
 fn Receiver.handle(edit self, arrivals: [Arrival]) {
   if arrivals.is_empty() { return }
-  now = Clock.monotonic()
-  for arrival in arrivals {
-    if edit @contacts.get(arrival.packet.run) is some(contact) { contact.hear(now) }
-  }
+  for arrival in arrivals { @contacts.hear(arrival.packet.run) }
 
   saved = database.change(rules.no_caller(), (state, _) => save(edit state, arrivals)) catch e {
     return @complain("couldn't save what arrived: {e}")
@@ -120,22 +114,14 @@ fn save(edit state: State, arrivals: [Arrival]) -> Saved {
 
 fn Receiver.reply_to(edit self, name: RunName, run: Run) -> Reply? {
   if run.phase is :recorded { return :recorded(u32(run.samples_received)) }
-  now = Clock.monotonic()
-  wanted = @contacts.get_or_insert(name, Contact.new(now)).ask(run.progress.missing, now)
+  wanted = @contacts.ask(name, run.progress.missing, Clock.monotonic())
   if wanted.is_empty() { none } else { :nack(wanted) }
 }
 
 // The open runs come from the store, so those from before a restart are timed too.
-fn Receiver.end_silent_runs(edit self, now: MonotonicTime, limit: Duration) {
+fn Receiver.end_silent_runs(edit self, limit: Duration) {
   open = Set.of(store.read_state(database.state(), state => state.runs_in(:receiving)))
-  @contacts.retain((name, _) => open.has(name))
-  var silent = List<RunName>()
-  for name in open {
-    if @contacts.get_or_insert(name, Contact.new(Clock.monotonic())).is_silent(now, limit) {
-      silent.push(name)
-    }
-  }
-
+  silent = @contacts.find_silent(open, limit)
   if silent.is_empty() { return }
   database.change(rules.no_caller(), (state, _) => {
     for name in silent { state.give_up(name) }

@@ -15,29 +15,72 @@ pub type Contacts {
   listened: Duration = 0s,
   by_run: Map<RunName, Contact> = Map(),
 }
+  claim @listened >= 0s
+  claim every _, contact in @by_run { 0s <= contact.heard_after <= @listened }
 
 // The sender was last heard when the receiver had listened for `heard_after`. Every missing packet
 // before `asked_before` has been asked for since `round_began`.
 type Contact { heard_after: Duration, round_began: MonotonicTime, asked_before: Int = 0 }
 
-pub fn Contacts.new(now: MonotonicTime) -> Contacts { Contacts { read_at: now } }
+// How long the run's sender has been silent. It's 0 for one that isn't being timed.
+pub spec fn Contacts.silence(self, name: RunName) -> Duration {
+  if @by_run.get(name) is some(contact) { @listened - contact.heard_after } else { 0s }
+}
+
+pub fn Contacts.new(now: MonotonicTime) -> Contacts {
+  claim every name: RunName { result.silence(name) == 0s }
+
+  Contacts { read_at: now }
+}
 
 // Call this each time that the socket has been read, before hearing what it held.
 pub fn Contacts.pass_time(edit self, now: MonotonicTime) {
+  require now >= @read_at
+
+  // Silence grows no faster than time passes, and a stall adds hardly any.
+  claim every name: RunName {
+    growth = @silence(name) - (old self).silence(name)
+    0s <= growth <= now - old @read_at and growth <= max_wait
+  }
+
+  claim @read_at == now
+
   @listened += min(now - @read_at, max_wait)
   @read_at = now
 }
 
 pub fn Contacts.hear(edit self, name: RunName) {
+  claim every other: RunName {
+    @silence(other) == if other == name { 0s } else { (old self).silence(other) }
+  }
+
   if edit @by_run.get(name) is some(contact) { contact.heard_after = @listened }
 }
 
 // Returns the open runs whose senders have been silent for `limit`. It starts timing any that are
 // new to it, and forgets the runs that aren't open.
 pub fn Contacts.find_silent(edit self, open: Set<RunName>, limit: Duration) -> List<RunName> {
+  claim every name: RunName {
+    result.has(name) == (open.has(name) and (old self).silence(name) >= limit)
+  }
+
+  claim every name: RunName {
+    @silence(name) == if open.has(name) { (old self).silence(name) } else { 0s }
+  }
+
   @by_run.retain((name, _) => open.has(name))
   var silent = List<RunName>()
   for name in open {
+    invariant @listened == old @listened
+    invariant every other: RunName {
+      @silence(other) == if open.has(other) { (old self).silence(other) } else { 0s }
+    }
+
+    invariant every other: RunName {
+      silent.has(other)
+        == (open.has(other) and not _rest.has(other) and (old self).silence(other) >= limit)
+    }
+
     fresh = @fresh_contact()
     if @listened - @by_run.get_or_insert(name, fresh).heard_after >= limit { silent.push(name) }
   }
@@ -53,6 +96,8 @@ pub fn Contacts.ask(
   missing: [PacketNumber],
   now: MonotonicTime,
 ) -> List<PacketNumber> {
+  claim every other: RunName { @silence(other) == (old self).silence(other) }
+
   fresh = @fresh_contact()
   edit contact = @by_run.get_or_insert(name, fresh)
   if now - contact.round_began >= nack_repeat_interval {

@@ -8,7 +8,12 @@ import server/saved_state
 import server/saved_state_disk
 import ./receiver
 import ./recorder
-import ./state { database }
+import ./run { Run }
+import ./state { State, database }
+
+// There's one way to give up on a run, and it claims that the sender has been silent.
+claim never uses Run.give_up except [State.give_up]
+claim never uses State.give_up except [receiver.Receiver.end_silent_runs]
 
 // A sender is heard from every 100 ms, so with less than this a few losses would pass for silence.
 type SilenceLimit = Duration where it >= 1s, "must be at least 1s"

@@ -8,9 +8,9 @@ import /share/wire { Packet, Reply }
 
 with scenarios
 
-fn with_receiver(scene: fn()) {
+fn with_receiver(options: [Str] = [], scene: fn()) {
   settings: [Str] = ["--listen", "127.0.0.1:8090", "--data", "data", "--records", "records"]
-  scenarios.run(main, settings: settings, () => {
+  scenarios.run(main, settings: settings + options, () => {
     udp_connect_to("car", 8090)
     scene()
   })
@@ -67,6 +67,16 @@ test "the end of a run is uninspected once its sender has been silent for ten se
       "measured,1000.000,1049.000,,,",
       "uninspected,1049.000,1119.000,,,lost: the sender went silent",
     ]
+  })
+}
+
+test "--silence sets how long a silent sender is waited for" {
+  with_receiver(options: ["--silence", "1m"], () => {
+    _ = send(examples.packet(120, 0))
+    wait(59s)
+    expect recorded_stretches().is_empty()
+    wait(2s)
+    expect recorded_stretches().size == 2
   })
 }
 

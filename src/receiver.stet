@@ -33,6 +33,14 @@ type Receiver { socket: read net.Socket, contacts: Contacts, complained_at: Mono
 
 // Returns when it's canceled.
 pub fn serve(socket: net.Socket, silence_limit: Duration) {
+  // Silence is judged by the whole limit, and only once what has just been read has been heard.
+  claim before Receiver.end_silent_runs(_, limit) {
+    limit == silence_limit
+      and last Receiver.next_arrivals returned some(arrived)
+      and last Receiver.handle(_, handled) returned _
+      and handled == arrived
+  }
+
   var checked_at = Clock.monotonic()
   var receiver = Receiver { socket, contacts: Contacts.new(checked_at) }
   loop {
@@ -78,6 +86,9 @@ fn add_arrival(edit arrivals: List<Arrival>, from: net.Peer, datagram: [u8]) {
 
 // If they can't be saved, they're as good as lost, and later packets will show the gap.
 fn Receiver.handle(edit self, arrivals: [Arrival]) {
+  // Any packet ends its sender's silence, even if it's refused or can't be saved.
+  claim every arrival in arrivals { @contacts.silence(arrival.packet.run) == 0s }
+
   if arrivals.is_empty() { return }
   for arrival in arrivals { @contacts.hear(arrival.packet.run) }
 
@@ -120,6 +131,8 @@ fn Receiver.reply_to(edit self, name: RunName, run: Run) -> Reply? {
 
 // The open runs come from the store, so those from before a restart are timed too.
 fn Receiver.end_silent_runs(edit self, limit: Duration) {
+  claim before State.give_up(_, name) { (old @contacts).silence(name) >= limit }
+
   open = Set.of(store.read_state(database.state(), state => state.runs_in(:receiving)))
   silent = @contacts.find_silent(open, limit)
   if silent.is_empty() { return }

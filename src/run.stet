@@ -13,6 +13,10 @@ pub type Run {
   pub readonly phase: Phase = :receiving,
   pub readonly samples_received: Size = 0,
 }
+  // Unless its sender is given up on, a run goes on receiving until it's settled.
+  claim every method except [give_up] {
+    if old @phase is :receiving and @phase is not :receiving { @is_settled() }
+  }
 
 pub Run is Bytes
 
@@ -65,11 +69,17 @@ pub fn Run.hear(edit self, window: Window, new_batch: Batch?) {
 // Stops waiting for a sender that has gone silent. The gaps are kept, so if it comes back, as a car
 // does from a tunnel, the run goes on.
 pub fn Run.give_up(edit self) {
+  claim @phase == if old @phase is :receiving { :ended } else { old @phase }
+  claim self == Run { ..old self, phase: @phase }
+
   if @phase is :receiving { @phase = :ended }
 }
 
 // `written` is the run that the record was made from. If more has been heard since, the record has
 // to be written again.
 pub fn Run.mark_recorded(edit self, written: Run) {
+  claim @phase == if old @phase is :ended and old self == written { :recorded } else { old @phase }
+  claim self == Run { ..old self, phase: @phase }
+
   if @phase is :ended and self == written { @phase = :recorded }
 }

@@ -49,6 +49,9 @@ pub fn Run.hear(edit self, window: Window, new_batch: Batch?) {
   // A record that lacks some samples that have arrived doesn't count as written.
   claim if @phase is :recorded { old @phase is :recorded and new_batch is none }
   claim @plan == old @plan
+  claim @samples_received == old @samples_received + (new_batch?.samples.size else 0)
+  claim @progress.window.oldest == max(old @progress.window.oldest, window.oldest)
+  claim @progress.window.sent == max(old @progress.window.sent, window.sent)
 
   is_record_current = @phase is :recorded and @is_settled() and new_batch is none
   @progress.see_window(window)

@@ -41,6 +41,40 @@ pub table Refusal | message: LogLine {
 
 // Takes in a packet, or else changes nothing and returns why it was refused.
 pub fn State.receive(edit self, packet: Packet) -> Refusal? {
+  claim if result is not none { identical(self, old self) }
+
+  // A packet is accepted unless it contradicts what's stored, or would open one run too many.
+  claim match result {
+    some(:other_plan) => @stored_run(packet.run) is some(run) and run.plan != packet.plan
+    some(:out_of_order) => packet.batch is some(batch)
+      and @stored_batch(packet.run, batch.number) is none
+      and any other: PacketNumber { @contradicts(packet.run, packet.plan, batch, other) }
+    some(:too_many_runs) => @stored_run(packet.run)?.phase != :receiving
+      and (last State.open_run_count returned count and count >= max_open_runs)
+    none => @stored_run(packet.run)?.plan == packet.plan
+  }
+
+  // Its samples are stored under its own number, unless it's a repeat, and no others are touched.
+  claim if result is none {
+    every name: RunName {
+      every number: PacketNumber {
+        earlier = (old self).stored_batch(name, number)
+        is_new = name == packet.run and packet.batch?.number == number and earlier is none
+        @stored_batch(name, number) == if is_new { packet.batch?.samples } else { earlier }
+      }
+    }
+  }
+
+  claim every name: RunName {
+    if name != packet.run { @stored_run(name) == (old self).stored_run(name) }
+  }
+
+  // All that's known of a sender's buffer is what its packets have said.
+  claim if result is none {
+    earlier = (old self).stored_run(packet.run)?.progress.window.oldest else 0
+    @stored_run(packet.run)?.progress.window.oldest == max(earlier, packet.window.oldest)
+  }
+
   var run = @runs.get(packet.run) else Run.new(packet.plan)
   if run.plan != packet.plan { return :other_plan }
   is_open = @runs.has(packet.run) and run.phase is :receiving
@@ -64,11 +98,48 @@ fn State.open_run_count(self) -> Int { @runs.count_by(it => it.phase, Phase.rece
 
 // Whether a new batch lies between the nearest ones that are stored on each side of it.
 fn State.is_in_order(self, name: RunName, plan: Plan, batch: Batch) -> Bool {
-  key = (name, batch.number)
-  earlier = @batches.all().under(name).before(key).reversed().limit(1).values()
-  later = @batches.all().under(name).after(key).limit(1).values()
-  earlier.all(other => precedes(plan, other.samples, batch.samples))
-    and later.all(other => precedes(plan, batch.samples, other.samples))
+  claim result or any other: PacketNumber { @contradicts(name, plan, batch, other) }
+
+  if @batch_before(name, batch.number) is some(earlier) {
+    if not precedes(plan, earlier.samples, batch.samples) { return false }
+  }
+
+  later = @batch_after(name, batch.number) else return true
+  precedes(plan, batch.samples, later.samples)
+}
+
+// Returns the run's nearest stored batch before this number.
+fn State.batch_before(self, name: RunName, number: PacketNumber) -> Batch? {
+  claim if result is some(found) {
+    found.number < number and @stored_batch(name, found.number) == found.samples
+  }
+
+  claim every other: PacketNumber {
+    if other < number and @stored_batch(name, other) is not none {
+      result is some(found) and other <= found.number
+    }
+  }
+
+  rows = @batches.all().under(name).before((name, number)).reversed().limit(1).to_list()
+  ((_, found), stored) = try rows.first()
+  Batch { number: found, samples: stored.samples }
+}
+
+// Returns the run's nearest stored batch after this number.
+fn State.batch_after(self, name: RunName, number: PacketNumber) -> Batch? {
+  claim if result is some(found) {
+    found.number > number and @stored_batch(name, found.number) == found.samples
+  }
+
+  claim every other: PacketNumber {
+    if other > number and @stored_batch(name, other) is not none {
+      result is some(found) and other >= found.number
+    }
+  }
+
+  rows = @batches.all().under(name).after((name, number)).limit(1).to_list()
+  ((_, found), stored) = try rows.first()
+  Batch { number: found, samples: stored.samples }
 }
 
 fn precedes(plan: Plan, first: [Sample], second: [Sample]) -> Bool {
@@ -100,4 +171,32 @@ pub fn State.give_up(edit self, name: RunName) {
 
 pub fn State.mark_recorded(edit self, name: RunName, written: Run) {
   if not @runs.update(name, run => run.mark_recorded(written)) { panic("a run is never removed") }
+}
+
+// ## Terms for the claims
+
+pub spec fn State.stored_run(self, name: RunName) -> Run? { @runs.row(name) }
+
+pub spec fn State.stored_batch(self, name: RunName, number: PacketNumber) -> List<Sample>? {
+  @batches.row((name, number))?.samples
+}
+
+// Whether the car would have had to stop or turn back between a batch and the stored packet
+// `other`.
+spec fn State.contradicts(
+  self,
+  name: RunName,
+  plan: Plan,
+  batch: Batch,
+  other: PacketNumber,
+) -> Bool {
+  samples = @stored_batch(name, other) else return false
+  if other < batch.number { return turns_back(plan, samples, batch.samples) }
+  other > batch.number and turns_back(plan, batch.samples, samples)
+}
+
+spec fn turns_back(plan: Plan, first: [Sample], second: [Sample]) -> Bool {
+  first.last() is some(left)
+    and second.first() is some(reached)
+    and not stretches.is_behind(plan, left.chainage, reached.chainage)
 }

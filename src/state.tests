@@ -32,3 +32,49 @@ test "only so many runs are received at once" {
   state.give_up("run-0")
   expect state.receive(first) is none
 }
+
+type Car = east | west
+type FewPackets = Int where 0 <= it <= 4
+
+type Step =
+  | samples(Car, number: FewPackets, oldest: FewPackets, is_altered: Bool)
+  | heartbeat(Car, oldest: FewPackets, sent: FewPackets)
+
+// The same packet with other readings, to show which of two copies was kept.
+fn altered(packet: Packet) -> Packet {
+  batch = packet.batch else panic("a heartbeat has no readings")
+  samples = batch.samples.map(sample => Sample { ..sample, cant: 99 })
+  Packet { ..packet, batch: Batch { ..batch, samples } }
+}
+
+test "in any order and with any repeats, each sample is kept once, at its own place" (
+  steps: List<Step>,
+) {
+  var state = State {}, model = Map<(Text, Int), Sample>()
+  for step in steps {
+    (car, example) = match step {
+      :samples(car, number, oldest, is_altered) => {
+        original = examples.packet(220, number, min(oldest, number))
+        (car, if is_altered { altered(original) } else { original })
+      }
+      :heartbeat(car, oldest, sent) => (car, examples.heartbeat(220, min(oldest, sent), sent))
+    }
+
+    expect state.receive(Packet { ..example, run: car.name }) is none
+    if example.batch is some(batch) {
+      for offset, sample in batch.samples {
+        _ = model.get_or_insert((car.name, batch.number * 50 + offset), sample)
+      }
+    }
+  }
+
+  for car in Car.all {
+    var expected = List<Received>()
+    for index in 0..220 {
+      if model.get((car.name, index)) is some(sample) { expected.push(Received { index, sample }) }
+    }
+
+    expect state.samples_from(car.name, 0, 5) == expected
+    expect (state.run(car.name)?.samples_received else 0) == expected.size
+  }
+}

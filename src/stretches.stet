@@ -151,7 +151,7 @@ proof fn neighbors_skip_nothing(
 
 // ## Terms for the claims
 
-spec fn is_behind(plan: Plan, a: Chainage, b: Chainage) -> Bool {
+pub spec fn is_behind(plan: Plan, a: Chainage, b: Chainage) -> Bool {
   if plan.start <= plan.end { a < b } else { a > b }
 }
 

@@ -109,8 +109,12 @@ fn Receiver.handle(edit self, arrivals: [Arrival]) {
 }
 
 fn save(edit state: State, arrivals: [Arrival]) -> Saved {
+  claim state.has_only_heard_since(old state)
+
   var saved = Saved {}
   for Arrival { from, packet } in arrivals {
+    invariant state.has_only_heard_since(old state)
+
     match state.receive(packet) {
       some(refusal) => saved.last_refusal = (packet.run, refusal)
       none => {
@@ -137,7 +141,12 @@ fn Receiver.end_silent_runs(edit self, limit: Duration) {
   silent = @contacts.find_silent(open, limit)
   if silent.is_empty() { return }
   database.change(rules.no_caller(), (state, _) => {
-    for name in silent { state.give_up(name) }
+    spec before = state
+    for name in silent {
+      invariant state.has_only_ended_runs_since(before)
+
+      state.give_up(name)
+    }
   })
 }
 

@@ -29,8 +29,38 @@ pub const database = saved_state.Database<State>.new()
 pub State is saved_state.Stored {
   fn rules(before: State, after: State, edit tx: saved_state.Tx) {
     samples_are_fixed = after.batches.all_old_rows(before.batches, _ => false)
-    tx.guard_rule("a stored sample is never changed or removed", samples_are_fixed)
+    kept_samples = tx.keeps_rule("a stored sample is never changed or removed", samples_are_fixed)
+    proved require kept_samples
+
+    runs_stay =
+      after.runs.all_changes(before.runs, (_, was, now) => was is none or now?.plan == was?.plan)
+    kept_runs = tx.keeps_rule("a run is never removed, and keeps its plan", runs_stay)
+    proved require kept_runs
+
+    ends_in_time = after.runs.all_changes(before.runs, (_, was, now) => may_have_ended(was, now))
+    kept_ends = tx.keeps_rule("a run receives until it's settled or given up on", ends_in_time)
+    proved require kept_ends
+
+    records_are_current =
+      after.runs.all_changes(before.runs, (_, was, now) => may_be_recorded(was, now))
+    kept_records = tx.keeps_rule("a run is recorded only as it had ended", records_are_current)
+    proved require kept_records
   }
+}
+
+// A run that still awaits a packet only stops receiving in a change that brings no news of it.
+// That's giving up, which main.stet leaves to the check for silence.
+fn may_have_ended(was: Run?, now: Run?) -> Bool {
+  run = now else return true
+  if run.phase is :receiving or run.is_settled() { return true }
+  was?.progress == run.progress and was?.samples_received == run.samples_received
+}
+
+// The record was made from the run as it was before this change, so it has no samples since.
+fn may_be_recorded(was: Run?, now: Run?) -> Bool {
+  run = now else return true
+  if run.phase is not :recorded { return true }
+  was?.phase is some(:ended | :recorded) and was?.samples_received == run.samples_received
 }
 
 pub table Refusal | message: LogLine {
@@ -42,6 +72,7 @@ pub table Refusal | message: LogLine {
 // Takes in a packet, or else changes nothing and returns why it was refused.
 pub fn State.receive(edit self, packet: Packet) -> Refusal? {
   claim if result is not none { identical(self, old self) }
+  claim @has_only_heard_since(old self)
 
   // A packet is accepted unless it contradicts what's stored, or would open one run too many.
   claim match result {
@@ -166,6 +197,12 @@ pub fn State.samples_from(self, name: RunName, first: PacketNumber, limit: Int) 
 }
 
 pub fn State.give_up(edit self, name: RunName) {
+  claim @has_only_ended_runs_since(old self)
+  claim @stored_run(name) is some(run) and run.phase is not :receiving
+  claim every other: RunName {
+    if other != name { @stored_run(other) == (old self).stored_run(other) }
+  }
+
   if not @runs.update(name, run => run.give_up()) { panic("a run is never removed") }
 }
 
@@ -179,6 +216,38 @@ pub spec fn State.stored_run(self, name: RunName) -> Run? { @runs.row(name) }
 
 pub spec fn State.stored_batch(self, name: RunName, number: PacketNumber) -> List<Sample>? {
   @batches.row((name, number))?.samples
+}
+
+// What any number of packets can do. A run that they've touched is receiving unless it's settled.
+pub spec fn State.has_only_heard_since(self, before: State) -> Bool {
+  keeps_batches = every key: (RunName, PacketNumber) {
+    before.batches.row(key) is none or identical(@batches.row(key), before.batches.row(key))
+  }
+
+  keeps_batches and every name: RunName {
+    was = before.runs.row(name)
+    identical(@runs.row(name), was)
+      or (@runs.row(name) is some(run)
+        and (was is none or was?.plan == run.plan)
+        and (run.phase is :receiving or run.is_settled())
+        and if run.phase is :recorded {
+          was?.phase == :recorded and was?.samples_received == run.samples_received
+        })
+  }
+}
+
+// What giving up on any number of runs can do.
+pub spec fn State.has_only_ended_runs_since(self, before: State) -> Bool {
+  identical(@batches, before.batches) and every name: RunName {
+    identical(@runs.row(name), before.runs.row(name))
+      or (before.runs.row(name) is some(was)
+        and @runs.row(name) is some(run)
+        and was.phase is :receiving
+        and run.phase is :ended
+        and run.plan == was.plan
+        and run.progress == was.progress
+        and run.samples_received == was.samples_received)
+  }
 }
 
 // Whether the car would have had to stop or turn back between a batch and the stored packet

@@ -78,3 +78,49 @@ test "in any order and with any repeats, each sample is kept once, at its own pl
     expect (state.run(car.name)?.samples_received else 0) == expected.size
   }
 }
+
+// Makes a change to a state in which "east" has the first of its three packets, and returns the
+// rule that it breaks.
+fn rule_broken_by(change: fn(edit State)) -> Text? {
+  var before = State {}
+  _ = before.receive(examples.packet(120, 0))
+  var after = copy before, tx = saved_state.fake_tx("", Moment.epoch())
+  change(edit after)
+  saved_state.run_rules(before, after, edit tx)
+  tx.broken_rule.map(broken => "{broken.text()}")
+}
+
+test "the rules let a run go on, settle or be given up on" {
+  expect rule_broken_by(state => { _ = state.receive(examples.packet(120, 1)) }) is none
+  expect rule_broken_by(state => { _ = state.receive(examples.heartbeat(120, 3, 3)) }) is none
+  expect rule_broken_by(state => state.give_up("east")) is none
+}
+
+test "the rules refuse a change to a stored sample or plan" {
+  fixed_samples = "a stored sample is never changed or removed"
+  expect rule_broken_by(state => state.batches.remove(("east", 0))) == fixed_samples
+  expect rule_broken_by(state => state.batches.put(("east", 0), StoredBatch { samples: [] }))
+    == fixed_samples
+
+  fixed_runs = "a run is never removed, and keeps its plan"
+  expect rule_broken_by(state => state.runs.remove("east")) == fixed_runs
+  expect rule_broken_by(state => state.runs.put("east", Run.new(examples.plan(50)))) == fixed_runs
+}
+
+test "the rules refuse to end a run that has just been heard from, and still has a gap" {
+  broken = rule_broken_by(state => {
+    _ = state.receive(examples.packet(120, 2))
+    state.give_up("east")
+  })
+
+  expect broken == "a run receives until it's settled or given up on"
+}
+
+test "the rules refuse to mark a run as recorded before its record could have been written" {
+  broken = rule_broken_by(state => {
+    state.give_up("east")
+    state.mark_recorded("east", state.run("east") else panic("it's stored"))
+  })
+
+  expect broken == "a run is recorded only as it had ended"
+}

@@ -57,6 +57,20 @@ test "a packet that left the sender's buffer is uninspected, unless it was only 
   })
 }
 
+test "a record has every stored sample, even if they take several turns to read" {
+  with_receiver(() => {
+    // Two packets in three arrive, which is one more than a turn reads.
+    for number in 0..151 {
+      if number % 3 != 1 { _ = send(examples.packet(7550, number, oldest: number)) }
+    }
+
+    expect send(examples.heartbeat(7550, 150, 151)) == :recorded(5050)
+    record = read_file("records/east.csv") else panic("it was confirmed")
+    samples = record.lines().filter(line => line.starts_with("sample,"))
+    expect samples.size == 5050 and samples.last() == "sample,8549.000,,1442.549,-7.549,"
+  })
+}
+
 test "the end of a run is uninspected once its sender has been silent for ten seconds" {
   with_receiver(() => {
     _ = send(examples.packet(120, 0))

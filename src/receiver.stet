@@ -110,10 +110,12 @@ fn Receiver.handle(edit self, arrivals: [Arrival]) {
 
 fn save(edit state: State, arrivals: [Arrival]) -> Saved {
   claim state.has_only_heard_since(old state)
+  claim if (old state).is_valid() { state.is_valid() }
 
   var saved = Saved {}
   for Arrival { from, packet } in arrivals {
     invariant state.has_only_heard_since(old state)
+    invariant if (old state).is_valid() { state.is_valid() }
 
     match state.receive(packet) {
       some(refusal) => saved.last_refusal = (packet.run, refusal)
@@ -144,6 +146,7 @@ fn Receiver.end_silent_runs(edit self, limit: Duration) {
     spec before = state
     for name in silent {
       invariant state.has_only_ended_runs_since(before)
+      invariant if before.is_valid() { state.is_valid() }
 
       state.give_up(name)
     }

@@ -3,7 +3,7 @@ import io
 import tasks
 import server/rules
 import server/store
-import /share/track { Meters, Plan, RunName }
+import /share/track { Meters, PacketNumber, Plan, RunName }
 import ./run { Run }
 import ./state { State, database }
 import ./stretches { Received, Stretch }
@@ -74,16 +74,26 @@ fn mark_recorded(name: RunName, written: Run) {
 }
 
 fn read_samples(snapshot: Frozen<State>, name: RunName, run: Run) -> List<Received> {
-  var received = List<Received>()
+  proved require snapshot.stored_run(name) == run
+
+  // Stopping at the run's count leaves nothing out.
+  claim if succeeds and snapshot.is_valid() { result == snapshot.stored_samples(name) }
+
+  var received = List<Received>(), next: PacketNumber = 0
   received.reserve(run.samples_received)
   while received.size < run.samples_received {
-    next = if received.last() is some(last) { last.index / track.samples_per_packet + 1 } else { 0 }
-    more = store.read_state(snapshot, state => state.samples_from(name, next, packets_per_turn))
+    invariant received == snapshot.samples_before(name, next)
+
+    first = next
+    (more, end) =
+      store.read_state(snapshot, state => state.samples_from(name, first, packets_per_turn))
     if more.is_empty() { panic("a run has as many stored samples as it counted") }
     received.append(more)
+    next = end
     _ = tasks.yield_now()
   }
 
+  proof state.earlier_samples_come_first(snapshot, name, next, track.max_packets)
   received
 }
 

@@ -1,4 +1,6 @@
 // The stored data, and the rules that every change to it has to follow.
+part state_validity
+
 import server/saved_state
 import server/store
 import /share/track { PacketNumber, Plan, RunName, Sample }
@@ -45,6 +47,9 @@ pub State is saved_state.Stored {
       after.runs.all_changes(before.runs, (_, was, now) => may_be_recorded(was, now))
     kept_records = tx.keeps_rule("a run is recorded only as it had ended", records_are_current)
     proved require kept_records
+
+    // This one would take too long to check as the receiver runs.
+    proved require if before.is_valid() { after.is_valid() }
   }
 }
 
@@ -73,6 +78,7 @@ pub table Refusal | message: LogLine {
 pub fn State.receive(edit self, packet: Packet) -> Refusal? {
   claim if result is not none { identical(self, old self) }
   claim @has_only_heard_since(old self)
+  claim if (old self).is_valid() { @is_valid() }
 
   // A packet is accepted unless it contradicts what's stored, or would open one run too many.
   claim match result {
@@ -122,6 +128,7 @@ pub fn State.receive(edit self, packet: Packet) -> Refusal? {
 
   run.hear(packet.window, new_batch)
   @runs.put(packet.run, run)
+  proof counts_follow(old self, self, new_batch?.number else 0)
   none
 }
 
@@ -183,31 +190,86 @@ pub fn State.runs_in(self, phase: Phase) -> List<RunName> {
   @runs.all_with_key(it => it.phase, phase.name).keys()
 }
 
-// Returns the samples of the run's next `limit` stored packets, from number `first` on.
-pub fn State.samples_from(self, name: RunName, first: PacketNumber, limit: Int) -> List<Received> {
-  var received = List<Received>()
-  for row in @batches.all().under(name).from((name, first)).limit(limit) {
-    (_, number) = row.key()
-    for offset, sample in row.value().samples {
+// Returns the samples of the run's next `limit` stored packets, from number `first` on, and the
+// number to go on from.
+pub fn State.samples_from(
+  self,
+  name: RunName,
+  first: PacketNumber,
+  limit: Int,
+) -> (List<Received>, PacketNumber) {
+  claim @samples_before(name, result.1) == @samples_before(name, first) + result.0
+
+  var received = List<Received>(), next: PacketNumber = first
+  batches = @batches_from(name, first, limit)
+  for at, Batch { number, samples } in batches {
+    invariant next == if at == 0 { first } else { batches[at - 1].number + 1 }
+    invariant @samples_before(name, next) == @samples_before(name, first) + received
+
+    proof gap_adds_nothing(self, name, next, number)
+    spec earlier = received
+    for offset, sample in samples {
+      invariant received == earlier + @samples_in(name, number)[..offset]
+
       received.push(Received { index: number * track.samples_per_packet + offset, sample })
+    }
+
+    next = number + 1
+  }
+
+  (received, next)
+}
+
+fn State.batches_from(self, name: RunName, first: PacketNumber, limit: Int) -> List<Batch> {
+  // They're stored, they're in order, and none is skipped.
+  claim every batch in result { @stored_batch(name, batch.number) == batch.samples }
+  claim every at in 0..result.size {
+    next = if at == 0 { first } else { result[at - 1].number + 1 }
+    next <= result[at].number
+      and every skipped in next..result[at].number { @stored_batch(name, skipped) is none }
+  }
+
+  rows = @batches.all().under(name).from((name, first)).limit(limit).to_list()
+  prove every at in 0..rows.size { rows[at].0.0 == name and rows[at].0.1 >= first }
+  prove every at in 1..rows.size { rows[at - 1].0.1 < rows[at].0.1 }
+  prove every j in 0..rows.size {
+    every i in 0..j { rows[i].0.1 < rows[j].0.1 }
+  }
+
+  spec keys = rows.map(row => row.0)
+  prove every number: PacketNumber {
+    if number >= first
+        and @batches.row((name, number)) is not none
+        and rows.size > 0
+        and number < keys[keys.size - 1].1 {
+      keys.has((name, number))
     }
   }
 
-  received
+  prove every at in 0..rows.size {
+    every number in first..rows[at].0.1 {
+      @stored_batch(name, number) is none or any i in 0..at { rows[i].0.1 == number }
+    }
+  }
+
+  rows.map((((_, number), stored)) => Batch { number, samples: stored.samples })
 }
 
 pub fn State.give_up(edit self, name: RunName) {
   claim @has_only_ended_runs_since(old self)
+  claim if (old self).is_valid() { @is_valid() }
   claim @stored_run(name) is some(run) and run.phase is not :receiving
   claim every other: RunName {
     if other != name { @stored_run(other) == (old self).stored_run(other) }
   }
 
   if not @runs.update(name, run => run.give_up()) { panic("a run is never removed") }
+  proof counts_follow(old self, self, 0)
 }
 
 pub fn State.mark_recorded(edit self, name: RunName, written: Run) {
   if not @runs.update(name, run => run.mark_recorded(written)) { panic("a run is never removed") }
+  proof counts_follow(old self, self, 0)
 }
 
 // ## Terms for the claims

@@ -74,7 +74,7 @@ test "in any order and with any repeats, each sample is kept once, at its own pl
       if model.get((car.name, index)) is some(sample) { expected.push(Received { index, sample }) }
     }
 
-    expect state.samples_from(car.name, 0, 5) == expected
+    expect state.samples_from(car.name, 0, 5).0 == expected
     expect (state.run(car.name)?.samples_received else 0) == expected.size
   }
 }

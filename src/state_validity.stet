@@ -1,0 +1,111 @@
+// What's true of the stored data after any number of changes. Nothing here runs.
+part of state
+
+pub spec fn State.is_valid(self) -> Bool {
+  every name: RunName { @counts_its_samples(name) }
+}
+
+// A run's count is that of the samples that are stored for it.
+pub spec fn State.counts_its_samples(self, name: RunName) -> Bool {
+  (@stored_run(name)?.samples_received else 0) == @stored_samples(name).size
+}
+
+// All that's stored of a run, in the order of its packets.
+pub spec fn State.stored_samples(self, name: RunName) -> [Received] {
+  opaque
+  @samples_before(name, track.max_packets)
+}
+
+pub spec fn State.samples_before(self, name: RunName, end: PacketNumber) -> [Received] {
+  if end == 0 { return [] }
+  @samples_before(name, end - 1) + @samples_in(name, end - 1)
+}
+
+// The samples of one stored packet, each with its place in the run.
+pub spec fn State.samples_in(self, name: RunName, number: PacketNumber) -> [Received] {
+  samples = @stored_batch(name, number) else return []
+  placed(number, samples)
+}
+
+pub spec fn placed(number: PacketNumber, samples: [Sample]) -> [Received] {
+  require samples.size <= 1 << 48
+  claim result.size == samples.size
+  claim every offset in 0..samples.size {
+    result[offset].index == number * track.samples_per_packet + offset
+      and result[offset].sample == samples[offset]
+  }
+
+  sample = samples.last() else return []
+  offset = samples.size - 1
+  placed(number, samples[..offset])
+    + [Received { index: number * track.samples_per_packet + offset, sample }]
+}
+
+// ## Lemmas
+
+pub proof fn new_state_is_valid() {
+  claim State {}.is_valid()
+
+  prove every name: RunName { State {}.counts_its_samples(name) } by {
+    gap_adds_nothing(State {}, name, 0, track.max_packets)
+  }
+}
+
+proof fn gap_adds_nothing(state: State, name: RunName, first: PacketNumber, end: PacketNumber) {
+  require first <= end
+  require every number in first..end { state.stored_batch(name, number) is none }
+  claim state.samples_before(name, end) == state.samples_before(name, first)
+
+  if first < end { gap_adds_nothing(state, name, first, end - 1) }
+}
+
+pub proof fn earlier_samples_come_first(
+  state: State,
+  name: RunName,
+  first: PacketNumber,
+  end: PacketNumber,
+) {
+  require first <= end
+  claim state.samples_before(name, first).is_prefix_of(state.samples_before(name, end))
+
+  if first < end { earlier_samples_come_first(state, name, first, end - 1) }
+}
+
+// A change to one packet's batch changes its run's count by as much, and no other run's.
+proof fn count_follows(
+  before: State,
+  after: State,
+  name: RunName,
+  changed: PacketNumber,
+  end: PacketNumber,
+) {
+  require every number: PacketNumber {
+    number == changed or after.stored_batch(name, number) == before.stored_batch(name, number)
+  }
+
+  claim after.samples_before(name, end).size - before.samples_before(name, end).size
+    == if changed < end {
+      after.samples_in(name, changed).size - before.samples_in(name, changed).size
+    } else {
+      0
+    }
+
+  if end > 0 { count_follows(before, after, name, changed, end - 1) }
+}
+
+proof fn counts_follow(before: State, after: State, changed: PacketNumber) {
+  require changed < track.max_packets
+  require every name: RunName {
+    every number: PacketNumber {
+      number == changed or after.stored_batch(name, number) == before.stored_batch(name, number)
+    }
+  }
+
+  claim every name: RunName {
+    after.stored_samples(name).size - before.stored_samples(name).size
+      == (after.stored_batch(name, changed)?.size else 0)
+        - (before.stored_batch(name, changed)?.size else 0)
+  } by {
+    count_follows(before, after, name, changed, track.max_packets)
+  }
+}

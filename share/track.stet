@@ -40,9 +40,17 @@ pub fn Plan.distance(self, from: Chainage, to: Chainage) -> Meters {
 // Whether these could be the samples of that packet. Packet n has the run's samples from
 // n * samples_per_packet on, so its number alone says where they belong.
 pub fn Plan.fits(self, number: PacketNumber, samples: [Sample]) -> Bool {
+  claim result == @could_be_packet(number, samples)
+
   left = @sample_count - number * samples_per_packet
   if left <= 0 or samples.size != min(left, samples_per_packet) { return false }
   for i in 1..samples.size {
+    invariant every later in 0..i {
+      every earlier in 0..later {
+        @is_behind(samples[earlier].chainage, samples[later].chainage)
+      }
+    }
+
     if @distance(samples[i - 1].chainage, samples[i].chainage) <= 0 { return false }
   }
 
@@ -51,4 +59,30 @@ pub fn Plan.fits(self, number: PacketNumber, samples: [Sample]) -> Bool {
   starts_well = if number == 0 { from_start == 0 } else { from_start > 0 }
   ends_well = if samples.size == left { to_end == 0 } else { to_end > 0 }
   starts_well and ends_well
+}
+
+// ## Terms for the claims
+
+// Whether the car passes `a` before `b`.
+pub spec fn Plan.is_behind(self, a: Chainage, b: Chainage) -> Bool {
+  if @start <= @end { a < b } else { a > b }
+}
+
+// Whether the sample with this index could have that chainage. The first and the last are at the
+// run's ends, and the others are in between.
+pub spec fn Plan.could_be_at(self, index: Int, chainage: Chainage) -> Bool {
+  0 <= index < @sample_count
+    and (if index == 0 { chainage == @start } else { @is_behind(@start, chainage) })
+    and (if index == @sample_count - 1 { chainage == @end } else { @is_behind(chainage, @end) })
+}
+
+pub spec fn Plan.could_be_packet(self, number: PacketNumber, samples: [Sample]) -> Bool {
+  first = number * samples_per_packet
+  0 < samples.size
+    and samples.size == min(@sample_count - first, samples_per_packet)
+    and every later in 0..samples.size {
+      @could_be_at(first + later, samples[later].chainage) and every earlier in 0..later {
+        @is_behind(samples[earlier].chainage, samples[later].chainage)
+      }
+    }
 }

@@ -138,6 +138,11 @@ fn State.open_run_count(self) -> Int { @runs.count_by(it => it.phase, Phase.rece
 fn State.is_in_order(self, name: RunName, plan: Plan, batch: Batch) -> Bool {
   claim result or any other: PacketNumber { @contradicts(name, plan, batch, other) }
 
+  // It's enough to compare it with those two, since the others are in order with them.
+  claim if result and @is_in_order_for(name, plan) {
+    every other: PacketNumber { not @contradicts(name, plan, batch, other) }
+  }
+
   if @batch_before(name, batch.number) is some(earlier) {
     if not precedes(plan, earlier.samples, batch.samples) { return false }
   }
@@ -329,5 +334,5 @@ spec fn State.contradicts(
 spec fn turns_back(plan: Plan, first: [Sample], second: [Sample]) -> Bool {
   first.last() is some(left)
     and second.first() is some(reached)
-    and not stretches.is_behind(plan, left.chainage, reached.chainage)
+    and not plan.is_behind(left.chainage, reached.chainage)
 }

@@ -2,7 +2,25 @@
 part of state
 
 pub spec fn State.is_valid(self) -> Bool {
-  every name: RunName { @counts_its_samples(name) }
+  every name: RunName {
+    @counts_its_samples(name) and match @stored_run(name) {
+      some(run) => @is_in_order_for(name, run.plan)
+      none => every number: PacketNumber { @stored_batch(name, number) is none }
+    }
+  }
+}
+
+// Each of a run's stored batches fits its plan, and is further along than all those before it.
+pub spec fn State.is_in_order_for(self, name: RunName, plan: Plan) -> Bool {
+  every later: PacketNumber {
+    if @stored_batch(name, later) is some(second) {
+      plan.could_be_packet(later, second) and every earlier: PacketNumber {
+        if earlier < later and @stored_batch(name, earlier) is some(first) {
+          not turns_back(plan, first, second)
+        }
+      }
+    }
+  }
 }
 
 // A run's count is that of the samples that are stored for it.
@@ -69,6 +87,27 @@ pub proof fn earlier_samples_come_first(
   claim state.samples_before(name, first).is_prefix_of(state.samples_before(name, end))
 
   if first < end { earlier_samples_come_first(state, name, first, end - 1) }
+}
+
+// Whatever arrives, the samples that are stored for a run are each there once, and in the order
+// that the car passed them. So a record can always be made of them.
+pub proof fn stored_samples_are_in_order(state: State, name: RunName, run: Run) {
+  require state.is_valid() and state.stored_run(name) == run
+  claim stretches.are_in_order(run.plan, state.stored_samples(name))
+
+  samples_before_are_in_order(state, name, run.plan, track.max_packets)
+}
+
+proof fn samples_before_are_in_order(state: State, name: RunName, plan: Plan, end: PacketNumber) {
+  require state.is_in_order_for(name, plan)
+  claim stretches.are_in_order(plan, state.samples_before(name, end))
+  claim if state.samples_before(name, end).last() is some(last) {
+    last.index < end * track.samples_per_packet and any number in 0..end {
+      state.stored_batch(name, number) is some(samples) and samples.last() == last.sample
+    }
+  }
+
+  if end > 0 { samples_before_are_in_order(state, name, plan, end - 1) }
 }
 
 // A change to one packet's batch changes its run's count by as much, and no other run's.

@@ -24,7 +24,7 @@ pub fn divide(plan: Plan, received: [Received], buffer_start: Int) -> List<Stret
   // The stretches run from the start to the end, with no hole between them and no overlap.
   claim result.size > 0 and result[0].from == plan.start and result[result.size - 1].to == plan.end
   claim every i in 1..result.size { result[i - 1].to == result[i].from }
-  claim every stretch in result { not is_behind(plan, stretch.to, stretch.from) }
+  claim every stretch in result { not plan.is_behind(stretch.to, stretch.from) }
 
   // Each received sample is in exactly one of them.
   claim result[0].first == 0 and result[result.size - 1].end == received.size
@@ -92,6 +92,8 @@ fn cause_of_loss(next_index: Int, buffer_start: Int) -> Cause {
 
 // Whether these could be some of the run's samples, each once and in order.
 fn is_in_order(plan: Plan, received: [Received]) -> Bool {
+  claim result == are_in_order(plan, received)
+
   (received.all(each => is_placed(plan, each))) and every i in 1..received.size {
     received[i - 1].index < received[i].index
       and plan.distance(received[i - 1].sample.chainage, received[i].sample.chainage) > 0
@@ -116,7 +118,7 @@ pub proof fn hides_no_loss(
   index: Int,
 ) {
   require every j in 0..driven.size {
-    every i in 0..j { is_behind(plan, driven[i], driven[j]) }
+    every i in 0..j { plan.is_behind(driven[i], driven[j]) }
   }
 
   require every one in received {
@@ -125,8 +127,8 @@ pub proof fn hides_no_loss(
 
   require 0 <= index < driven.size
   require stretch.status is :measured and is_truthful(plan, received, stretch)
-  require not is_behind(plan, driven[index], stretch.from)
-    and not is_behind(plan, stretch.to, driven[index])
+  require not plan.is_behind(driven[index], stretch.from)
+    and not plan.is_behind(stretch.to, driven[index])
   claim any one in received { one.index == index }
 
   neighbors_skip_nothing(plan, received, stretch.first, stretch.end - 1, index)
@@ -151,8 +153,12 @@ proof fn neighbors_skip_nothing(
 
 // ## Terms for the claims
 
-pub spec fn is_behind(plan: Plan, a: Chainage, b: Chainage) -> Bool {
-  if plan.start <= plan.end { a < b } else { a > b }
+pub spec fn are_in_order(plan: Plan, received: [Received]) -> Bool {
+  (every one in received { plan.could_be_at(one.index, one.sample.chainage) })
+    and every i in 1..received.size {
+      received[i - 1].index < received[i].index
+        and plan.is_behind(received[i - 1].sample.chainage, received[i].sample.chainage)
+    }
 }
 
 // No sample is missing between these two, and they're close enough together.

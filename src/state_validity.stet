@@ -4,7 +4,7 @@ part of state
 pub spec fn State.is_valid(self) -> Bool {
   every name: RunName {
     @counts_its_samples(name) and match @stored_run(name) {
-      some(run) => @is_in_order_for(name, run.plan)
+      some(run) => @is_in_order_for(name, run.plan) and @knows_its_gaps(name, run)
       none => every number: PacketNumber { @stored_batch(name, number) is none }
     }
   }
@@ -20,6 +20,15 @@ pub spec fn State.is_in_order_for(self, name: RunName, plan: Plan) -> Bool {
         }
       }
     }
+  }
+}
+
+// A run awaits exactly the packets that aren't stored, and that the sender's buffer hasn't moved
+// past.
+pub spec fn State.knows_its_gaps(self, name: RunName, run: Run) -> Bool {
+  every number: PacketNumber {
+    run.progress.awaits(number)
+      == (@stored_batch(name, number) is none and number >= run.progress.window.oldest)
   }
 }
 
@@ -108,6 +117,27 @@ proof fn samples_before_are_in_order(state: State, name: RunName, plan: Plan, en
   }
 
   if end > 0 { samples_before_are_in_order(state, name, plan, end - 1) }
+}
+
+// A run that has settled only lacks samples that have left the sender's buffer.
+pub proof fn settled_run_lacks_only_what_has_left(
+  state: State,
+  name: RunName,
+  run: Run,
+  index: Int,
+) {
+  require state.is_valid() and state.stored_run(name) == run and run.is_settled()
+  require run.progress.window.oldest * track.samples_per_packet <= index < run.plan.sample_count
+  claim any one in state.stored_samples(name) { one.index == index }
+
+  number = index / track.samples_per_packet
+  offset = index % track.samples_per_packet
+  prove not run.progress.awaits(number)
+  prove state.stored_batch(name, number) is some(samples) and offset < samples.size
+  earlier_samples_come_first(state, name, number + 1, track.max_packets)
+  at = state.samples_before(name, number).size + offset
+  prove state.samples_before(name, number + 1)[at].index == index
+  prove state.stored_samples(name)[at].index == index
 }
 
 // A change to one packet's batch changes its run's count by as much, and no other run's.

@@ -31,6 +31,7 @@ pub fn divide(plan: Plan, received: [Received], buffer_start: Int) -> List<Stret
   claim every i in 1..result.size { result[i - 1].end == result[i].first }
 
   claim every stretch in result { is_truthful(plan, received, stretch) }
+  claim every stretch in result { has_true_cause(plan, received, buffer_start, stretch) }
 
   var stretches = List<Stretch>()
   if received.is_empty() {
@@ -50,6 +51,7 @@ pub fn divide(plan: Plan, received: [Received], buffer_start: Int) -> List<Stret
 
     // Those before it are finished.
     invariant every stretch in stretches { is_truthful(plan, received, stretch) }
+    invariant every stretch in stretches { has_true_cause(plan, received, buffer_start, stretch) }
 
     before = received[at - 1]
     after = received[at]
@@ -134,6 +136,29 @@ pub proof fn hides_no_loss(
   neighbors_skip_nothing(plan, received, stretch.first, stretch.end - 1, index)
 }
 
+// If every sample from `buffer_start` on has arrived, no stretch says that the sender went silent.
+pub proof fn silence_is_not_blamed(
+  plan: Plan,
+  received: [Received],
+  buffer_start: Int,
+  stretch: Stretch,
+) {
+  require are_in_order(plan, received) and stretch.first <= received.size
+  require has_true_cause(plan, received, buffer_start, stretch)
+  require every index in buffer_start..plan.sample_count {
+    any one in received { one.index == index }
+  }
+
+  claim stretch.status != :uninspected(:sender_silent)
+
+  prove every j in 0..received.size {
+    every i in 0..j { received[i].index < received[j].index }
+  }
+
+  last_lost = (received.get(stretch.first)?.index else plan.sample_count) - 1
+  prove last_lost < buffer_start or any one in received { one.index == last_lost }
+}
+
 proof fn neighbors_skip_nothing(
   plan: Plan,
   received: [Received],
@@ -187,4 +212,27 @@ spec fn is_truthful(plan: Plan, received: [Received], stretch: Stretch) -> Bool 
   if first == 0 { return received[0].index > 0 }
   if first == received.size { return received[first - 1].index < plan.sample_count - 1 }
   not are_neighbors(plan, received[first - 1], received[first])
+}
+
+// An uninspected stretch reaches from the received sample before it to the one after it, or to the
+// run's own start or end. It's only "not sampled" if no sample in it was lost, and the buffer is
+// only blamed if it has moved past every one.
+pub spec fn has_true_cause(
+  plan: Plan,
+  received: [Received],
+  buffer_start: Int,
+  stretch: Stretch,
+) -> Bool {
+  :uninspected(cause) = stretch.status else return true
+  before = received.get(stretch.first - 1)
+  after = received.get(stretch.first)
+  first_lost = (before?.index else -1) + 1
+  last_lost = (after?.index else plan.sample_count) - 1
+  stretch.from == (before?.sample.chainage else plan.start)
+    and stretch.to == (after?.sample.chainage else plan.end)
+    and match cause {
+      :too_far_apart => last_lost < first_lost
+      :buffer_moved => first_lost <= last_lost < buffer_start
+      :sender_silent => first_lost <= last_lost and last_lost >= buffer_start
+    }
 }

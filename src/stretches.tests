@@ -45,3 +45,10 @@ test "a run of one sample has one stretch, whether or not it arrived" {
   expect describe(divide(examples.plan(1), [received], 0)) == "1000-1000 measured"
   expect describe(divide(examples.plan(1), [], 0)) == "1000-1000 sender_silent"
 }
+
+test "a gap in which only the last sample was still in the buffer ended in silence" {
+  expect divide_ten([0, 5, 6, 7, 8, 9])
+    == "1000-1000 measured, 1000-1005 buffer_moved, 1005-1009 measured"
+  expect divide_ten([0, 6, 7, 8, 9])
+    == "1000-1000 measured, 1000-1006 sender_silent, 1006-1009 measured"
+}

@@ -4,19 +4,15 @@ import tasks
 import server/rules
 import server/store
 import /share/track { Meters, PacketNumber, Plan, RunName }
+import ./rows
 import ./run { Run }
 import ./state { State, database }
 import ./stretches { Received, Stretch }
 
 const retry_interval = 5s
 
-// A record is read and written this many packets at a time, so that other runs are served
-// meanwhile.
+// A run's samples are read this many packets at a time, so that other runs are served meanwhile.
 const packets_per_turn = 100
-const samples_per_turn = packets_per_turn * track.samples_per_packet
-
-// Stretches and samples are in one file, so that nobody reads the samples without their gaps.
-const header = "kind,chainage_m,to_chainage_m,gauge_mm,cant_mm,reason\n"
 
 // Returns when it's canceled.
 pub fn write_records(folder: Path) {
@@ -59,7 +55,7 @@ fn write_record(folder: Path, name: RunName) {
   divided = stretches.divide(run.plan, received, buffer_start)
 
   io.make_folders(folder)
-  io.save_with("{folder}/{name}.csv", add => write_rows(divided, received, add))
+  io.save_with("{folder}/{name}.csv", add => { _ = rows.write(divided, received, add) })
   mark_recorded(name, run)
 
   gaps = divided.filter(stretch => stretch.status is :uninspected(_))
@@ -95,21 +91,4 @@ fn read_samples(snapshot: Frozen<State>, name: RunName, run: Run) -> List<Receiv
 
   proof state.earlier_samples_come_first(snapshot, name, next, track.max_packets)
   received
-}
-
-// Each stretch has a row, and a measured one's samples follow it.
-fn write_rows(divided: [Stretch], received: [Received], add: fn([u8]) fails io.Error) {
-  add(header)
-  for Stretch { from, to, status, first, end } in divided {
-    match status {
-      :measured => add("measured,{from},{to},,,\n")
-      :uninspected(cause) => add("uninspected,{from},{to},,,{cause.text}\n")
-    }
-
-    for at in first..end {
-      sample = received[at].sample
-      add("sample,{sample.chainage},,{sample.gauge},{sample.cant},\n")
-      if at % samples_per_turn == 0 { _ = tasks.yield_now() }
-    }
-  }
 }

@@ -15,6 +15,10 @@ import ./state { State, database }
 claim never uses Run.give_up except [State.give_up]
 claim never uses State.give_up except [receiver.Receiver.end_silent_runs]
 
+// There's one way to mark a run as recorded, and it claims that the record has been saved.
+claim never uses Run.mark_recorded except [State.mark_recorded]
+claim never uses State.mark_recorded except [recorder.write_record]
+
 // A sender is heard from every 100 ms, so with less than this a few losses would pass for silence.
 type SilenceLimit = Duration where it >= 1s, "must be at least 1s"
 

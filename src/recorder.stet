@@ -2,6 +2,7 @@
 import io
 import tasks
 import server/rules
+import server/saved_state
 import server/store
 import /share/track { Meters, PacketNumber, Plan, RunName }
 import ./rows
@@ -16,6 +17,9 @@ const packets_per_turn = 100
 
 // Returns when it's canceled.
 pub fn write_records(folder: Path) {
+  // A record is never removed, and only replaced by a newer one.
+  claim never uses files except [files.read, save_record, saved_state.Store]
+
   while not tasks.is_canceled() {
     all_written = write_next_records(folder) catch e {
       if not tasks.is_canceled() { Log.line("couldn't find the runs that have ended: {e}") }
@@ -44,26 +48,64 @@ fn write_next_records(folder: Path) -> Bool {
 }
 
 fn write_record(folder: Path, name: RunName) {
-  // A run only counts as recorded once its record is on disk.
-  claim before mark_recorded(_, _) { io.save_with returned _ }
+  // A run only counts as recorded once the record of that very run is on disk.
+  claim before State.mark_recorded(_, marked, written) {
+    marked == name and any save_record(to, _, saved, run) returned _ {
+      to == folder and saved == name and run == written
+    }
+  }
 
   snapshot = database.state()
   run = store.read_state(snapshot, state => state.run(name)) else panic("a run is never removed")
   if run.phase is not :ended { return }
-  received = read_samples(snapshot, name, run)
-  buffer_start = run.progress.window.oldest * track.samples_per_packet
-  divided = stretches.divide(run.plan, received, buffer_start)
-
-  io.make_folders(folder)
-  io.save_with("{folder}/{name}.csv", add => { _ = rows.write(divided, received, add) })
+  divided = save_record(folder, snapshot, name, run)
   mark_recorded(name, run)
 
   gaps = divided.filter(stretch => stretch.status is :uninspected(_))
   length = gaps.sum(gap => run.plan.distance(gap.from, gap.to))
   Log.line(
-    "{name}: recorded {received.size} of {run.plan.sample_count} samples; uninspected: {length} m, stretches: {gaps.size}"
+    "{name}: recorded {run.samples_received} of {run.plan.sample_count} samples; uninspected: {length} m, stretches: {gaps.size}"
   )
 }
+
+// Returns the stretches that it saved.
+fn save_record(folder: Path, snapshot: Frozen<State>, name: RunName, run: Run) -> List<Stretch> {
+  proved require snapshot.stored_run(name) == run
+
+  // The stretches are worked out from all of the run's stored samples, which are fit to be divided.
+  claim before stretches.divide(plan, received, buffer_start) {
+    plan == run.plan
+      and buffer_start == run.progress.window.oldest * track.samples_per_packet
+      and if snapshot.is_valid() {
+        received == snapshot.stored_samples(name)
+          and received.size == run.samples_received
+          and stretches.are_in_order(plan, received)
+      }
+  }
+
+  // The rows are those of the same samples and their stretches.
+  claim before rows.write(divided, received, _) {
+    any stretches.divide(_, input, _) returned output { received == input and divided == output }
+  }
+
+  // They're written once, to the run's own file, which is synced.
+  claim rows.write.calls.size <= 1 and io.save_with.calls.size <= 1
+  claim never uses files except [files.read, io.make_folders, io.save_with]
+  claim before io.save_with(path, durable, _) { path == record_path(folder, name) and durable }
+
+  claim if succeeds { rows.write returned _ and io.save_with returned _ }
+
+  received = read_samples(snapshot, name, run)
+  proof if snapshot.is_valid() { state.stored_samples_are_in_order(snapshot, name, run) }
+  buffer_start = run.progress.window.oldest * track.samples_per_packet
+  divided = stretches.divide(run.plan, received, buffer_start)
+
+  io.make_folders(folder)
+  io.save_with(record_path(folder, name), add => { _ = rows.write(divided, received, add) })
+  divided
+}
+
+fn record_path(folder: Path, name: RunName) -> Path { "{folder}/{name}.csv" }
 
 fn mark_recorded(name: RunName, written: Run) {
   database.change(rules.no_caller(), (state, _) => state.mark_recorded(name, written))

@@ -17,7 +17,7 @@ pub fn write(
   received: [Received],
   add: fn([u8]) fails io.Error,
 ) -> ProofOnly<List<u8>> {
-  proved require every stretch in divided { stretch.first <= stretch.end <= received.size }
+  require every stretch in divided { stretch.first <= stretch.end <= received.size }
   claim if succeeds {
     result == header.bytes + divided.flat_map(stretch => rows_of(stretch, received))
   }

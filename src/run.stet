@@ -18,6 +18,13 @@ pub type Run {
     if old @phase is :receiving and @phase is not :receiving { @is_settled() }
   }
 
+  // Nothing else makes it count as recorded.
+  claim every method except [mark_recorded] {
+    if @phase is :recorded {
+      old @phase is :recorded and @samples_received == old @samples_received
+    }
+  }
+
 pub Run is Bytes
 
 pub fn Run.new(plan: Plan) -> Run { Run { plan, progress: Progress.new() } }

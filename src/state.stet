@@ -273,6 +273,15 @@ pub fn State.give_up(edit self, name: RunName) {
 }
 
 pub fn State.mark_recorded(edit self, name: RunName, written: Run) {
+  claim every other: RunName {
+    was = (old self).stored_run(other)
+    if other == name and was == written and written.phase is :ended {
+      @stored_run(other)?.phase == :recorded
+    } else {
+      @stored_run(other) == was
+    }
+  }
+
   if not @runs.update(name, run => run.mark_recorded(written)) { panic("a run is never removed") }
   proof counts_follow(old self, self, 0)
 }

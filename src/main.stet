@@ -19,6 +19,9 @@ claim never uses State.give_up except [receiver.Receiver.end_silent_runs]
 claim never uses Run.mark_recorded except [State.mark_recorded]
 claim never uses State.mark_recorded except [recorder.write_record]
 
+// There's one way to reply, and it claims when a run may be confirmed.
+claim never uses Udp.reply except [receiver.Receiver.handle]
+
 // A sender is heard from every 100 ms, so with less than this a few losses would pass for silence.
 type SilenceLimit = Duration where it >= 1s, "must be at least 1s"
 

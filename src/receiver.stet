@@ -2,6 +2,7 @@
 import net
 import tasks
 import server/rules
+import server/saved_state
 import server/store
 import /share/track { RunName }
 import /share/wire { Packet, Reply }
@@ -89,6 +90,22 @@ fn Receiver.handle(edit self, arrivals: [Arrival]) {
   // Any packet ends its sender's silence, even if it's refused or can't be saved.
   claim every arrival in arrivals { @contacts.silence(arrival.packet.run) == 0s }
 
+  // A run is only confirmed if the change that was just synced left it recorded, with that count.
+  claim before wire.encode_reply(name, reply) {
+    if reply is :recorded(count) {
+      any saved_state.Database<State>.change<Saved>(_, _) returned saved {
+        (any save(_, _) returned made { identical(made, saved) })
+          and saved.runs.get(name) is some((run, _))
+          and run.phase is :recorded
+          and count == run.samples_received
+      }
+    }
+  }
+
+  claim before Udp.reply(_, _, datagram) {
+    last wire.encode_reply returned encoded and datagram == encoded
+  }
+
   if arrivals.is_empty() { return }
   for arrival in arrivals { @contacts.hear(arrival.packet.run) }
 
@@ -112,10 +129,14 @@ fn save(edit state: State, arrivals: [Arrival]) -> Saved {
   claim state.has_only_heard_since(old state)
   claim if (old state).is_valid() { state.is_valid() }
 
+  // Replies are made from the runs as this change leaves them.
+  claim every name, (run, _) in result.runs { state.stored_run(name) == run }
+
   var saved = Saved {}
   for Arrival { from, packet } in arrivals {
     invariant state.has_only_heard_since(old state)
     invariant if (old state).is_valid() { state.is_valid() }
+    invariant every name, (run, _) in saved.runs { state.stored_run(name) == run }
 
     match state.receive(packet) {
       some(refusal) => saved.last_refusal = (packet.run, refusal)

@@ -51,6 +51,12 @@ pub fn Link.stream(edit self, batch: Batch) {
 // After the last batch, goes on making repairs until the receiver confirms its record. Returns how
 // many samples that has, or none if `limit` passes first.
 pub fn Link.linger(edit self, limit: Duration) -> u32? {
+  claim if result is some(count) {
+    any wire.decode_reply(run, _) returned some(:recorded(confirmed)) {
+      run == old @run and confirmed == count
+    }
+  }
+
   deadline = Clock.monotonic() + limit
   while Clock.monotonic() < deadline {
     if @take_turn(deadline) is some(:recorded(sample_count)) { return sample_count }

@@ -41,6 +41,9 @@ fn connect(receiver: settings.Peer) -> net.Socket {
 // The exit code is 2 for a bad option or file, when nothing has been sent, and 1 for any other
 // failure.
 fn main() -> u8 {
+  // Once it has begun to send, it only reports success if the receiver has confirmed the record.
+  claim if succeeds and result == 0 { not Link.new called or Link.linger returned some(_) }
+
   options = cli.read<Options>("sender") catch e { return cli.report(e) }
   file = io.open(options.file.path()) catch e { return io.report(2, "sender: {e}") }
   plan = source.survey(file, options.max_spacing) catch e { return io.report(2, "sender: {e}") }

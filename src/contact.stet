@@ -18,6 +18,11 @@ pub type Contacts {
   claim @listened >= 0s
   claim every _, contact in @by_run { 0s <= contact.heard_after <= @listened }
 
+  // Only the passing of time adds to a sender's silence.
+  claim every method except [pass_time] {
+    every name: RunName { @silence(name) <= (old self).silence(name) }
+  }
+
 // The sender was last heard when the receiver had listened for `heard_after`. Every missing packet
 // before `asked_before` has been asked for since `round_began`.
 type Contact { heard_after: Duration, round_began: MonotonicTime, asked_before: Int = 0 }

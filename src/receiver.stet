@@ -42,6 +42,10 @@ pub fn serve(socket: net.Socket, silence_limit: Duration) {
       and handled == arrived
   }
 
+  claim before Contacts.pass_time(_, now) {
+    any Clock.monotonic returned time { time == now }
+  }
+
   var checked_at = Clock.monotonic()
   var receiver = Receiver { socket, contacts: Contacts.new(checked_at) }
   loop {

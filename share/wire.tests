@@ -1,3 +1,4 @@
+import codec
 import ./examples
 
 test "a packet reads back as it was written" {
@@ -10,6 +11,46 @@ test "any sample reads back as it was written" (sample: Sample) {
   plan = Plan { start: sample.chainage, end: sample.chainage, sample_count: 1, max_spacing: 1 }
   batch = Batch { number: 0, samples: [sample] }
   packet = Packet { run: "a", plan, window: Window { oldest: 0, sent: 1 }, batch }
+  expect decode_packet(encode_packet(packet)) == packet
+}
+
+// These bytes were worked out from README.md, and not by this code. A round trip would miss a slip
+// that's made in both directions, and cars and receivers aren't upgraded together.
+test "the datagrams are laid out as README.md says" {
+  samples = [
+    Sample { chainage: -1, gauge: 1435.1, cant: -2.5 },
+    Sample { chainage: -1.5, gauge: 1436, cant: 0.003 },
+  ]
+  plan = Plan { start: 2, end: -1.5, sample_count: 52, max_spacing: 0.75 }
+  heartbeat = Packet { run: "east", plan, window: Window { oldest: 1, sent: 2 }, batch: none }
+  packet = Packet { ..heartbeat, batch: Batch { number: 1, samples } }
+
+  start = "04 65617374 00000000000007d0 fffffffffffffa24 00000034 000002ee 00000001 00000002"
+  batch = "00000001 02 fffffffffffffc18 0015e5dc fffff63c fffffffffffffa24 0015e960 00000003"
+  expect encode_packet(packet) == padded("52444731 01 {start} {batch}") + from_hex("0afefc97")
+  expect encode_packet(heartbeat) == padded("52444731 02 {start}") + from_hex("e29fdca2")
+  expect decode_packet(encode_packet(packet)) == packet
+
+  expect encode_reply("east", :nack([7, 70_000]))
+    == from_hex("52444731 03 04 65617374 02 00000007 00011170 cd2703c2")
+  expect encode_reply("east", :recorded(100_000))
+    == from_hex("52444731 04 04 65617374 000186a0 1d1190e3")
+}
+
+fn from_hex(text: Str) -> List<u8> { codec.from_hex(text.replace(" ", "")) else panic("it's hex") }
+
+fn padded(text: Str) -> List<u8> {
+  var bytes = from_hex(text)
+  bytes.grow_to(336, 0)
+  bytes
+}
+
+test "the last packet of the largest run reads back as it was written" {
+  packet = examples.packet(
+    track.max_samples,
+    track.max_packets - 1,
+    oldest: track.max_packets - max_buffer_size,
+  )
   expect decode_packet(encode_packet(packet)) == packet
 }
 

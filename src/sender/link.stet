@@ -1,7 +1,7 @@
 // Sends a run's packets on time, and uses the time between them for repairs and heartbeats.
 import net
 import tasks
-import /share/track { Plan, RunName }
+import /share/track { PacketNumber, Plan, RunName }
 import /share/wire { Batch, Packet, Reply }
 import ./buffer { Buffer }
 
@@ -36,7 +36,14 @@ pub fn Link.stream(edit self, batch: Batch) {
   claim last Link.send(_, sent) returned _ and sent == batch
   claim @buffer.held(batch.number) == batch
 
-  due = @started_at + 1s * (batch.number * track.samples_per_packet) / @rate
+  // Whatever the receiver asks for, no further turn begins once the batch is due.
+  claim Link.take_turn called
+  claim before Link.take_turn(_, deadline) {
+    deadline == (old self).due_at(batch.number)
+      and (not Link.take_turn called or (last Clock.monotonic returned now and now < deadline))
+  }
+
+  due = @due_at(batch.number)
 
   // A sender that's behind still takes one turn, or it would never make a repair.
   loop {
@@ -46,6 +53,10 @@ pub fn Link.stream(edit self, batch: Batch) {
 
   @buffer.push(batch)
   @send(batch)
+}
+
+fn Link.due_at(self, number: PacketNumber) -> MonotonicTime {
+  @started_at + 1s * (number * track.samples_per_packet) / @rate
 }
 
 // After the last batch, goes on making repairs until the receiver confirms its record. Returns how
@@ -70,6 +81,11 @@ pub fn Link.linger(edit self, limit: Duration) -> u32? {
 fn Link.take_turn(edit self, deadline: MonotonicTime) -> Reply? {
   claim before Link.send(_, sent) {
     if sent is some(batch) { batch == (old @buffer).held(batch.number) }
+  }
+
+  claim Link.send.calls.size <= 1 and Link.receive.calls.size <= 1
+  claim before Link.receive(_, limit) {
+    limit <= 0s or (last Clock.monotonic returned now and limit <= deadline - now)
   }
 
   repair = @buffer.next_repair()

@@ -1,7 +1,7 @@
 // These tests run the real sender on a simulated network and clock, and play the receiver.
 import server/scenarios {
-  CommandResult, HostProcess, checkpoint, run_command, start_command, udp_listen_at, wait,
-  write_bytes, write_file,
+  CommandResult, HostProcess, checkpoint, main_host, run_command, start_command, udp_listen_at,
+  wait, write_bytes, write_file,
 }
 import /share/examples
 import /share/wire { Packet, Reply, Window }
@@ -59,6 +59,19 @@ test "requests don't delay the run" {
     }
 
     expect 450 <= checkpoint().at - start <= 460
+  })
+}
+
+test "a sender that has fallen behind makes one repair for each new packet, and no more" {
+  with_sender(examples.file(400), () => {
+    _ = start_sender()
+    fourth = packet_after(4)
+    main_host().pause(500ms)
+    var numbers: List<Int?> = [answer(fourth, :nack([0, 1, 2, 3]))?.batch?.number]
+    for _ in 0..6 { numbers.push(next_packet()?.batch?.number) }
+
+    // The wait that was paused has timed out, so the request is read in the turn before packet 5.
+    expect numbers == [4, 5, 0, 6, 1, 7, 2]
   })
 }
 

@@ -209,6 +209,22 @@ test "a heartbeat shows that the last packets were lost" {
   })
 }
 
+test "packets that are saved together are each answered at their own car's latest address" {
+  with_receiver(() => {
+    for address in ["moved", "other"] { udp_connect_to(address, 8090) }
+
+    main_host().pause(1s)
+    _ = send(examples.packet(200, 0))
+    _ = send(examples.packet(200, 2), from: "moved")
+    _ = send(Packet { ..examples.packet(200, 3), run: "west" }, from: "other")
+    wait(1s)
+
+    expect wire.decode_reply("east", write_bytes("moved", [], 50ms).bytes()) == :nack([1])
+    expect wire.decode_reply("west", write_bytes("other", [], 50ms).bytes()) == :nack([0, 1, 2])
+    expect write_bytes("car", [], 50ms).bytes().is_empty()
+  })
+}
+
 test "a datagram that isn't a packet gets no reply" {
   with_receiver(() => expect write_bytes("car", "hello", 1s).bytes().is_empty())
 }

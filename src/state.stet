@@ -87,6 +87,7 @@ pub fn State.receive(edit self, packet: Packet) -> Refusal? {
       and @stored_batch(packet.run, batch.number) is none
       and any other: PacketNumber { @contradicts(packet.run, packet.plan, batch, other) }
     some(:too_many_runs) => @stored_run(packet.run)?.phase != :receiving
+      and @stored_run(packet.run)?.is_settled() != true
       and (last State.open_run_count returned count and count >= max_open_runs)
     none => @stored_run(packet.run)?.plan == packet.plan
   }

@@ -33,6 +33,20 @@ test "only so many runs are received at once" {
   expect state.receive(first) is none
 }
 
+test "with no room for another run, a settled one is still answered but a silent one can't reopen" {
+  var state = State {}
+  settled = Packet { ..examples.packet(3, 0), run: "settled" }
+  silent = Packet { ..examples.packet(120, 0), run: "silent" }
+  expect state.receive(settled) is none and state.receive(silent) is none
+  state.give_up("silent")
+  for i in 0..max_open_runs {
+    expect state.receive(Packet { ..silent, run: "run-{i}" }) is none
+  }
+
+  expect state.receive(settled) is none
+  expect state.receive(silent) == :too_many_runs
+}
+
 type Car = east | west
 type FewPackets = Int where 0 <= it <= 4
 

@@ -45,12 +45,6 @@ pub fn Plan.fits(self, number: PacketNumber, samples: [Sample]) -> Bool {
   left = @sample_count - number * samples_per_packet
   if left <= 0 or samples.size != min(left, samples_per_packet) { return false }
   for i in 1..samples.size {
-    invariant every later in 0..i {
-      every earlier in 0..later {
-        @is_behind(samples[earlier].chainage, samples[later].chainage)
-      }
-    }
-
     if @distance(samples[i - 1].chainage, samples[i].chainage) <= 0 { return false }
   }
 

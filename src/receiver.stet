@@ -138,6 +138,7 @@ fn save(edit state: State, arrivals: [Arrival]) -> Saved {
 
   var saved = Saved {}
   for Arrival { from, packet } in arrivals {
+    // What each packet keeps true, so do any number of them in one change.
     invariant state.has_only_heard_since(old state)
     invariant if (old state).is_valid() { state.is_valid() }
     invariant every name, (run, _) in saved.runs { state.stored_run(name) == run }

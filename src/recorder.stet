@@ -17,7 +17,7 @@ const packets_per_turn = 100
 
 // Returns when it's canceled.
 pub fn write_records(folder: Path) {
-  // A record is never removed, and only replaced by a newer one.
+  // Saving one is all that's ever done to a record.
   claim never uses files except [files.read, save_record, saved_state.Store]
 
   while not tasks.is_canceled() {
@@ -72,14 +72,12 @@ fn write_record(folder: Path, name: RunName) {
 fn save_record(folder: Path, snapshot: Frozen<State>, name: RunName, run: Run) -> List<Stretch> {
   proved require snapshot.stored_run(name) == run
 
-  // The stretches are worked out from all of the run's stored samples, which are fit to be divided.
+  // The stretches are worked out from all of the run's stored samples.
   claim before stretches.divide(plan, received, buffer_start) {
     plan == run.plan
       and buffer_start == run.progress.window.oldest * track.samples_per_packet
       and if snapshot.is_valid() {
-        received == snapshot.stored_samples(name)
-          and received.size == run.samples_received
-          and stretches.are_in_order(plan, received)
+        received == snapshot.stored_samples(name) and received.size == run.samples_received
       }
   }
 
@@ -96,7 +94,12 @@ fn save_record(folder: Path, snapshot: Frozen<State>, name: RunName, run: Run) -
   claim if succeeds { rows.write returned _ and io.save_with returned _ }
 
   received = read_samples(snapshot, name, run)
-  proof if snapshot.is_valid() { state.stored_samples_are_in_order(snapshot, name, run) }
+
+  // So `divide` never refuses them.
+  prove if snapshot.is_valid() { stretches.are_in_order(run.plan, received) } by {
+    state.stored_samples_are_in_order(snapshot, name, run)
+  }
+
   buffer_start = run.progress.window.oldest * track.samples_per_packet
   divided = stretches.divide(run.plan, received, buffer_start)
 

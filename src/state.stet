@@ -210,6 +210,8 @@ pub fn State.samples_from(
   batches = @batches_from(name, first, limit)
   for at, Batch { number, samples } in batches {
     invariant next == if at == 0 { first } else { batches[at - 1].number + 1 }
+
+    // `received` has all that's stored from `first` up to `next`.
     invariant @samples_before(name, next) == @samples_before(name, first) + received
 
     proof gap_adds_nothing(self, name, next, number)
@@ -236,6 +238,8 @@ fn State.batches_from(self, name: RunName, first: PacketNumber, limit: Int) -> L
   }
 
   rows = @batches.all().under(name).from((name, first)).limit(limit).to_list()
+
+  // The keys rise, and have every stored packet up to the last of them.
   prove every at in 0..rows.size { rows[at].0.0 == name and rows[at].0.1 >= first }
   prove every at in 1..rows.size { rows[at - 1].0.1 < rows[at].0.1 }
   prove every j in 0..rows.size {
@@ -270,7 +274,6 @@ pub fn State.give_up(edit self, name: RunName) {
   }
 
   if not @runs.update(name, run => run.give_up()) { panic("a run is never removed") }
-  proof counts_follow(old self, self, 0)
 }
 
 pub fn State.mark_recorded(edit self, name: RunName, written: Run) {
@@ -284,7 +287,6 @@ pub fn State.mark_recorded(edit self, name: RunName, written: Run) {
   }
 
   if not @runs.update(name, run => run.mark_recorded(written)) { panic("a run is never removed") }
-  proof counts_follow(old self, self, 0)
 }
 
 // ## Terms for the claims

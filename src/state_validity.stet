@@ -132,12 +132,9 @@ pub proof fn settled_run_lacks_only_what_has_left(
 
   number = index / track.samples_per_packet
   offset = index % track.samples_per_packet
-  prove not run.progress.awaits(number)
-  prove state.stored_batch(name, number) is some(samples) and offset < samples.size
   earlier_samples_come_first(state, name, number + 1, track.max_packets)
   at = state.samples_before(name, number).size + offset
   prove state.samples_before(name, number + 1)[at].index == index
-  prove state.stored_samples(name)[at].index == index
 }
 
 // A change to one packet's batch changes its run's count by as much, and no other run's.

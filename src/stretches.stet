@@ -51,7 +51,6 @@ pub fn divide(plan: Plan, received: [Received], buffer_start: Int) -> List<Stret
 
     // Those before it are finished.
     invariant every stretch in stretches { is_truthful(plan, received, stretch) }
-    invariant every stretch in stretches { has_true_cause(plan, received, buffer_start, stretch) }
 
     before = received[at - 1]
     after = received[at]
@@ -150,10 +149,6 @@ pub proof fn silence_is_not_blamed(
   }
 
   claim stretch.status != :uninspected(:sender_silent)
-
-  prove every j in 0..received.size {
-    every i in 0..j { received[i].index < received[j].index }
-  }
 
   last_lost = (received.get(stretch.first)?.index else plan.sample_count) - 1
   prove last_lost < buffer_start or any one in received { one.index == last_lost }

@@ -159,6 +159,18 @@ test "a sender that comes back after its silence carries on with its run" {
   })
 }
 
+test "a sender that comes back too late has its record's reason put right" {
+  with_receiver(() => {
+    _ = send(examples.packet(120, 1))
+    _ = send(examples.packet(120, 2))
+    wait(11s)
+    expect recorded_stretches()[0] == "uninspected,1000.000,1050.000,,,lost: the sender went silent"
+    expect send(examples.heartbeat(120, 1, 3)) is none
+    expect recorded_stretches()[0]
+      == "uninspected,1000.000,1050.000,,,lost: left the sender's buffer"
+  })
+}
+
 test "a run that was open at a power cut still gets its record" {
   with_receiver(() => {
     _ = send(examples.packet(120, 1))

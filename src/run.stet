@@ -55,6 +55,10 @@ pub fn Run.hear(edit self, window: Window, new_batch: Batch?) {
 
   // A record that lacks some samples that have arrived doesn't count as written.
   claim if @phase is :recorded { old @phase is :recorded and new_batch is none }
+
+  // Nor does one that blames a silence, once the sender has been heard again.
+  claim if @phase is :recorded { (old self).is_settled() }
+
   claim @plan == old @plan
   claim @samples_received == old @samples_received + (new_batch?.samples.size else 0)
   claim @progress.window.oldest == max(old @progress.window.oldest, window.oldest)

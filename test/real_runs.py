@@ -6,8 +6,14 @@ PORT = int(os.environ["PORT"])
 SENDER = os.path.join(os.environ["BIN"], "sender")
 
 
+# These are looked up, because formatting them for ten million samples took most of the script's time.
+QUARTERS = [".000", ".250", ".500", ".750"]
+GAUGES = [f"1435.{i:03}" for i in range(1000)]
+CANTS = [f"-{i + 1}.500" for i in range(7)]
+
+
 def sample(index):
-    return f"{index / 4:.3f}", f"1435.{index % 1000:03}", f"-{index % 7 + 1}.500"
+    return str(index // 4) + QUARTERS[index % 4], GAUGES[index % 1000], CANTS[index % 7]
 
 
 def write_samples(count):

@@ -1,7 +1,7 @@
 // These tests run the real receiver on a simulated network, disk and clock, and play the sender.
 import server/scenarios {
   DiskFault, becomes_true, checkpoint, main_host, move_clock, power_loss, read_file, send_sigterm,
-  set_disk_fault, start, udp_connect_to, wait, write_bytes, write_file,
+  set_disk_fault, start, start_command, udp_connect_to, wait, write_bytes, write_file,
 }
 import /share/examples
 import /share/wire { Packet, Reply }
@@ -10,10 +10,23 @@ with scenarios
 
 fn with_receiver(options: [Str] = [], scene: fn()) {
   settings: [Str] = ["--listen", "127.0.0.1:8090", "--data", "data", "--records", "records"]
-  scenarios.run(main, settings: settings + options, () => {
+  scenarios.run(main, settings: settings + options, other_programs: _ => busy_car(), () => {
     udp_connect_to("car", 8090)
     scene()
   })
+}
+
+// Sends more at once than the receiver's socket holds.
+fn busy_car() -> u8 {
+  :ok(socket) = Udp.connect("127.0.0.1", 8090) else panic("the receiver is on this machine")
+  datagram = wire.encode_packet(Packet { ..examples.heartbeat(120, 0, 0), run: "busy" })
+  for _ in 0..1100 { _ = Udp.write(socket, datagram) }
+
+  0
+}
+
+fn fill_socket() {
+  expect start_command("", program: "busy").wait_for_exit(1s) == 0
 }
 
 // Sends a packet, and returns the reply if there is one.
@@ -141,6 +154,22 @@ test "a stall doesn't count as silence, even if nothing that was sent during it 
     expect recorded_stretches().is_empty()
     wait(2s)
     expect recorded_stretches().size == 2
+  })
+}
+
+test "a slow disk doesn't add up to silence, though a busy car fills the socket during each save" {
+  with_receiver(options: ["--silence", "1s"], () => {
+    _ = send(examples.packet(120, 0))
+    set_disk_fault(:slow(400ms))
+    for _ in 0..40 {
+      fill_socket()
+      _ = send(examples.heartbeat(120, 0, 1))
+    }
+
+    set_disk_fault(:ok)
+    for _ in 0..40 { _ = send(examples.heartbeat(120, 0, 1)) }
+
+    expect recorded_stretches() == []
   })
 }
 

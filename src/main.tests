@@ -16,17 +16,18 @@ fn with_receiver(options: [Str] = [], scene: fn()) {
   })
 }
 
-// Sends more at once than the receiver's socket holds.
+// Sends more at once than the receiver's socket holds. With an argument, none of it is a packet.
 fn busy_car() -> u8 {
   :ok(socket) = Udp.connect("127.0.0.1", 8090) else panic("the receiver is on this machine")
-  datagram = wire.encode_packet(Packet { ..examples.heartbeat(120, 0, 0), run: "busy" })
+  var datagram = wire.encode_packet(Packet { ..examples.heartbeat(120, 0, 0), run: "busy" })
+  if Env.args().size > 0 { datagram.reverse() }
   for _ in 0..1100 { _ = Udp.write(socket, datagram) }
 
   0
 }
 
-fn fill_socket() {
-  expect start_command("", program: "busy").wait_for_exit(1s) == 0
+fn fill_socket(is_junk: Bool = false) {
+  expect start_command(if is_junk { "junk" } else { "" }, program: "busy").wait_for_exit(1s) == 0
 }
 
 // Sends a packet, and returns the reply if there is one.
@@ -170,6 +171,46 @@ test "a slow disk doesn't add up to silence, though a busy car fills the socket 
     for _ in 0..40 { _ = send(examples.heartbeat(120, 0, 1)) }
 
     expect recorded_stretches() == []
+  })
+}
+
+type StallMs = Int where 200 <= it <= 5000
+data Stall { is_disk: Bool, ms: StallMs, is_junk: Bool }
+
+// Runs `f` as the stall begins, and returns just after it has ended.
+fn during(stall: Stall, f: fn()) {
+  end = checkpoint().at + stall.ms
+  if stall.is_disk {
+    set_disk_fault(:slow(Duration.from_ms(stall.ms)))
+    _ = send(Packet { ..examples.heartbeat(120, 0, 0), run: "saved-at-{end}" })
+    set_disk_fault(:ok)
+  } else {
+    main_host().pause(Duration.from_ms(stall.ms))
+  }
+
+  f()
+  wait(Duration.from_ms(end + 1 - checkpoint().at))
+}
+
+test "no series of stalls ends the run of a sender whose packets a full socket has dropped" (
+  stalls: [Stall; 6],
+) {
+  set_time_limit(120s)
+  with_receiver(options: ["--silence", "1s"], () => {
+    _ = send(examples.packet(120, 0))
+    for stall in stalls {
+      during(stall, () => {
+        fill_socket(stall.is_junk)
+        _ = send(examples.heartbeat(120, 0, 1))
+      })
+    }
+
+    wait(300ms)
+    expect recorded_stretches() == []
+
+    // Now the sender really is silent.
+    wait(1s)
+    expect recorded_stretches().size == 2
   })
 }
 

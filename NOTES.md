@@ -23,7 +23,7 @@
 - A record is in the order that the car traveled. An uninspected stretch reaches from the last sample before it to the first one after it, or to the run's own start or end.
 - A gap that ended in silence has that as its reason, even if part of it had already left the buffer.
 - A record appears only when its run has ended, and is replaced whole. If it can't be written, the receiver logs that and tries again every 5 s.
-- Silence is only counted while the receiver is listening. A stall of its own counts as 250 ms at most, since what was sent meanwhile may have been dropped.
+- Silence is only counted while the receiver is listening. A stall of its own counts as 250 ms at most, since what was sent meanwhile may have been dropped. If 64 datagrams or more were waiting, the socket may have been full, and the time since it was last read counts as 10 ms at most. So an overloaded receiver takes longer than `--silence` to give up.
 - A restarted receiver carries on with its open runs, and gives each sender the whole of `--silence` again.
 - The receiver takes 1,000 open runs at once. It drops a packet that would open another, or that contradicts its run, and logs that at most every 5 s. Of two packets with the same number, the first is kept.
 - The receiver never deletes a run's samples from its data folder.

@@ -8,6 +8,12 @@ const nack_repeat_interval = 200ms
 // was stalled, and the socket may have overflowed. So the rest of that time isn't anyone's silence.
 pub const max_wait = 250ms
 
+// Even a small socket holds this many packets. If that many were waiting, it may have filled up at
+// any time since it was last read, and dropped the rest. So only about as long as the busiest cars
+// take to fill it is anyone's silence.
+const backlog_size = 64
+const time_to_fill = 10ms
+
 // `listened` is how long the receiver had spent listening by `read_at`, when it last read its
 // socket.
 pub type Contacts {
@@ -38,19 +44,22 @@ pub fn Contacts.new(now: MonotonicTime) -> Contacts {
   Contacts { read_at: now }
 }
 
-// Call this each time that the socket has been read, before hearing what it held.
-pub fn Contacts.pass_time(edit self, now: MonotonicTime) {
+// Call this each time that the socket has been read, before hearing the datagrams that it held.
+pub fn Contacts.pass_time(edit self, now: MonotonicTime, datagram_count: Size) {
   require now >= @read_at
 
-  // Silence grows no faster than time passes, and a stall adds hardly any.
+  // Silence grows no faster than time passes, and a stall or a backlog adds hardly any.
   claim every name: RunName {
     growth = @silence(name) - (old self).silence(name)
-    0s <= growth <= now - old @read_at and growth <= max_wait
+    0s <= growth <= now - old @read_at and growth <= if datagram_count < 64 { 250ms } else { 10ms }
   }
 
   claim @read_at == now
 
-  @listened += min(now - @read_at, max_wait)
+  @listened += min(
+    now - @read_at,
+    if datagram_count < backlog_size { max_wait } else { time_to_fill },
+  )
   @read_at = now
 }
 

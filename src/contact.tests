@@ -21,11 +21,23 @@ test "each sender's silence is counted from when it was last heard, and only whi
   for turn in [1h, 250ms, 250ms, 249ms] {
     expect contacts.find_silent(open, 1s) == []
     now += turn
-    contacts.pass_time(now)
+    contacts.pass_time(now, 1)
     contacts.hear("west")
   }
 
   expect contacts.find_silent(open, 1s) == []
-  contacts.pass_time(now + 1ms)
+  contacts.pass_time(now + 1ms, 0)
+  expect contacts.find_silent(open, 1s) == ["east"]
+}
+
+test "a silent sender is given up on even if the socket always has a backlog" {
+  var now = Clock.monotonic(), contacts = Contacts.new(now)
+  open = Set<RunName>.of(["east"])
+  for _ in 0..100 {
+    expect contacts.find_silent(open, 1s) == []
+    now += 2s
+    contacts.pass_time(now, 64)
+  }
+
   expect contacts.find_silent(open, 1s) == ["east"]
 }

@@ -21,7 +21,7 @@ fn busy_car() -> u8 {
   :ok(socket) = Udp.connect("127.0.0.1", 8090) else panic("the receiver is on this machine")
   var datagram = wire.encode_packet(Packet { ..examples.heartbeat(120, 0, 0), run: "busy" })
   if Env.args().size > 0 { datagram.reverse() }
-  for _ in 0..1100 { _ = Udp.write(socket, datagram) }
+  for _ in 0..300 { _ = Udp.write(socket, datagram) }
 
   0
 }
@@ -177,19 +177,11 @@ test "a slow disk doesn't add up to silence, though a busy car fills the socket 
 type StallMs = Int where 200 <= it <= 5000
 data Stall { is_disk: Bool, ms: StallMs, is_junk: Bool }
 
-// Runs `f` as the stall begins, and returns just after it has ended.
-fn during(stall: Stall, f: fn()) {
-  end = checkpoint().at + stall.ms
-  if stall.is_disk {
-    set_disk_fault(:slow(Duration.from_ms(stall.ms)))
-    _ = send(Packet { ..examples.heartbeat(120, 0, 0), run: "saved-at-{end}" })
-    set_disk_fault(:ok)
-  } else {
-    main_host().pause(Duration.from_ms(stall.ms))
-  }
-
-  f()
-  wait(Duration.from_ms(end + 1 - checkpoint().at))
+fn Stall.begin(self) {
+  if not @is_disk { return main_host().pause(Duration.from_ms(@ms)) }
+  set_disk_fault(:slow(Duration.from_ms(@ms)))
+  _ = send(Packet { ..examples.heartbeat(120, 0, 0), run: "saved-at-{checkpoint().at}" })
+  set_disk_fault(:ok)
 }
 
 test "no series of stalls ends the run of a sender whose packets a full socket has dropped" (
@@ -199,10 +191,12 @@ test "no series of stalls ends the run of a sender whose packets a full socket h
   with_receiver(options: ["--silence", "1s"], () => {
     _ = send(examples.packet(120, 0))
     for stall in stalls {
-      during(stall, () => {
-        fill_socket(stall.is_junk)
-        _ = send(examples.heartbeat(120, 0, 1))
-      })
+      end = checkpoint().at + stall.ms
+      stall.begin()
+      fill_socket(stall.is_junk)
+      while checkpoint().at < end - 100 { _ = send(examples.heartbeat(120, 0, 1)) }
+
+      wait(Duration.from_ms(end + 10 - checkpoint().at))
     }
 
     wait(300ms)

@@ -26,6 +26,9 @@ SocketFailed is Shown {
 
 data Arrival { from: net.Peer, packet: Packet }
 
+// What one reading of the socket found. The count includes the datagrams that weren't packets.
+data Intake { arrivals: List<Arrival> = [], datagram_count: Size = 0 }
+
 // What became of some arrivals. `runs` has those that any were accepted for, as they now are, each
 // with the address of its latest packet, since a car's can change on the way.
 data Saved { runs: Map<RunName, (Run, net.Peer)> = Map(), last_refusal: (RunName, Refusal)? = none }
@@ -37,22 +40,24 @@ pub fn serve(socket: net.Socket, silence_limit: Duration) {
   // Silence is judged by the whole limit, and only once what has just been read has been heard.
   claim before Receiver.end_silent_runs(_, limit) {
     limit == silence_limit
-      and last Receiver.next_arrivals returned some(arrived)
+      and last Receiver.read_socket returned some(intake)
       and last Receiver.handle(_, handled) returned _
-      and handled == arrived
+      and handled == intake.arrivals
   }
 
-  claim before Contacts.pass_time(_, now) {
-    any Clock.monotonic returned time { time == now }
+  claim before Contacts.pass_time(_, now, datagram_count) {
+    (any Clock.monotonic returned time { time == now })
+      and last Receiver.read_socket returned some(intake)
+      and datagram_count == intake.datagram_count
   }
 
   var checked_at = Clock.monotonic()
   var receiver = Receiver { socket, contacts: Contacts.new(checked_at) }
   loop {
-    arrivals = receiver.next_arrivals() else return
+    intake = receiver.read_socket() else return
     now = Clock.monotonic()
-    receiver.contacts.pass_time(now)
-    receiver.handle(arrivals)
+    receiver.contacts.pass_time(now, intake.datagram_count)
+    receiver.handle(intake.arrivals)
     if now - checked_at < silence_check_interval { continue }
     checked_at = now
     receiver.end_silent_runs(silence_limit) catch e {
@@ -61,16 +66,16 @@ pub fn serve(socket: net.Socket, silence_limit: Duration) {
   }
 }
 
-// Waits a short while for a datagram, and returns the packets among those that have arrived by
-// then. Returns none if it's canceled.
-fn Receiver.next_arrivals(self) -> List<Arrival>? {
-  var arrivals = List<Arrival>(), datagram = List<u8>()
+// Waits a short while for a datagram, and returns what has arrived by then. Returns none if it's
+// canceled.
+fn Receiver.read_socket(self) -> Intake? {
+  var intake = Intake {}, datagram = List<u8>()
   first = tasks.limit_waits(
     contact.max_wait,
     () => Udp.receive(@socket, edit datagram, wire.max_datagram_size),
   )
   match first {
-    :ok(_, from) => add_arrival(edit arrivals, from, datagram)
+    :ok(_, from) => intake.add(from, datagram)
     :refused | :timed_out => {}
     :canceled => return none
     :closed | :malformed => fail SocketFailed {}
@@ -79,14 +84,15 @@ fn Receiver.next_arrivals(self) -> List<Arrival>? {
   for _ in 1..max_datagrams_per_change {
     datagram.clear()
     :ok(_, from) = Udp.receive_now(@socket, edit datagram, wire.max_datagram_size) else break
-    add_arrival(edit arrivals, from, datagram)
+    intake.add(from, datagram)
   }
 
-  arrivals
+  intake
 }
 
-fn add_arrival(edit arrivals: List<Arrival>, from: net.Peer, datagram: [u8]) {
-  if wire.decode_packet(datagram) is some(packet) { arrivals.push(Arrival { from, packet }) }
+fn Intake.add(edit self, from: net.Peer, datagram: [u8]) {
+  @datagram_count += 1
+  if wire.decode_packet(datagram) is some(packet) { @arrivals.push(Arrival { from, packet }) }
 }
 
 // If they can't be saved, they're as good as lost, and later packets will show the gap.

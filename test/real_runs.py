@@ -102,6 +102,13 @@ def junk_does_not_spoil_a_run():
     assert check_record(name, 20_000) == []
 
 
+def a_pipe_is_refused_before_anything_is_sent():
+    command = [SENDER, "/dev/stdin", "--to", f"127.0.0.1:{PORT}"]
+    rows = "chainage_m,gauge_mm,cant_mm\n1,1435,0\n"
+    outcome = subprocess.run(command, input=rows, capture_output=True, text=True, timeout=60)
+    assert (outcome.returncode, outcome.stdout) == (2, ""), outcome
+
+
 def the_largest_run_is_recorded():
     # How much is lost at this rate depends on the machine, but the last 4,096 packets never are.
     count = 10_000_000
@@ -114,7 +121,12 @@ command = [os.environ["PROGRAM"], "--listen", f"127.0.0.1:{PORT}", "--data", "da
 receiver = subprocess.Popen(command, stdout=subprocess.PIPE, text=True)
 try:
     assert receiver.stdout.readline().startswith("listening on")
-    for check in losses_are_repaired_or_marked, junk_does_not_spoil_a_run, the_largest_run_is_recorded:
+    for check in (
+        a_pipe_is_refused_before_anything_is_sent,
+        losses_are_repaired_or_marked,
+        junk_does_not_spoil_a_run,
+        the_largest_run_is_recorded,
+    ):
         began = time.monotonic()
         check()
         print(f"{check.__name__}: {time.monotonic() - began:.1f} s")

@@ -14,7 +14,7 @@
 6. Once the sender is told that its run is recorded, the record is on disk.
 
 ## Other rules
-- The sender's file is a regular CSV file with a header. Columns other than `chainage_m`, `gauge_mm` and `cant_mm` are ignored, and aren't sent.
+- The sender's file is a CSV file in UTF-8, with a header. It's read twice, so a pipe is refused. Columns other than `chainage_m`, `gauge_mm` and `cant_mm` are ignored, and aren't sent.
 - A number has at most three decimal places. Chainage is within a billion meters of 0, and a reading within a million millimeters.
 - Chainage keeps rising or keeps falling. A file that stands still, turns back, has a bad row or has no samples is refused before anything is sent.
 - A run's extent is that of the file when the sender starts. If the file stops matching it or can't be read, the sender exits, and the rest is uninspected.

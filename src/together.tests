@@ -165,7 +165,8 @@ test "whatever fails, a record is truthful, and one that was confirmed is on dis
     exit_code = car.wait_for_exit(2m)
 
     // The car itself may be ended by SIGKILL or SIGTERM, or fail to read its file.
-    has_car_failed = exit_code is some(137 | 143) or car.stderr().starts_with(`sender: "in.csv": `)
+    has_car_failed =
+      exit_code is some(137 | 143) or car.stderr().starts_with(`sender: "./in.csv": `)
     if has_car_failed { wait(20s) }
     power_loss()
 

@@ -2,6 +2,7 @@
 import backoff
 import cli
 import codec
+import file_details
 import io
 import net
 import settings
@@ -45,7 +46,10 @@ fn main() -> u8 {
   claim if succeeds and result == 0 { not Link.new called or Link.linger returned some(_) }
 
   options = cli.read<Options>("sender") catch e { return cli.report(e) }
-  file = io.open(options.file.path()) catch e { return io.report(2, "sender: {e}") }
+  file = file_details.open_regular_file(options.file.path()) catch e {
+    return io.report(2, "sender: {e}")
+  }
+
   plan = source.survey(file, options.max_spacing) catch e { return io.report(2, "sender: {e}") }
   socket = connect(options.to) catch _ {
     return io.report(1, "sender: couldn't find a way to the receiver")

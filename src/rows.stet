@@ -2,7 +2,7 @@
 import io
 import tasks
 import /share/track { Sample }
-import ./stretches { Received, Stretch }
+import ./stretches { Cause, Received, Stretch }
 
 // Other runs are served each time that this many samples have been written.
 const samples_per_turn = 5000
@@ -66,7 +66,16 @@ pub spec fn rows_of(stretch: Stretch, received: [Received]) -> [u8] {
 pub spec fn stretch_row(stretch: Stretch) -> [u8] {
   match stretch.status {
     :measured => "measured,{stretch.from},{stretch.to},,,\n".bytes
-    :uninspected(cause) => "uninspected,{stretch.from},{stretch.to},,,{cause.text}\n".bytes
+    :uninspected(cause) => "uninspected,{stretch.from},{stretch.to},,,{reason(cause)}\n".bytes
+  }
+}
+
+// These are README.md's words, kept apart from the code's so that a slip in those is caught.
+pub spec fn reason(cause: Cause) -> Str {
+  match cause {
+    :buffer_moved => "lost: left the sender's buffer"
+    :sender_silent => "lost: the sender went silent"
+    :too_far_apart => "not sampled"
   }
 }
 

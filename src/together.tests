@@ -145,6 +145,25 @@ test "a car that passes through a tunnel loses only what its buffer couldn't hol
   })
 }
 
+test "a step of over --max-spacing in the car's own file is shown as not sampled" {
+  with_receiver(() => {
+    host("car")
+      .write_file("in.csv", "chainage_m,gauge_mm,cant_mm\n0,1435,0\n0.25,1436,1\n0.501,1437,2\n")
+    car = host("car").start_command("in.csv --to server:8090 --max-spacing 0.25", program: "sender")
+    expect car.wait_for_exit(1m) == 0
+    expect read_file("records/{car.stdout().cut(':').0}.csv") == """
+      kind,chainage_m,to_chainage_m,gauge_mm,cant_mm,reason
+      measured,0.000,0.250,,,
+      sample,0.000,,1435.000,0.000,
+      sample,0.250,,1436.000,1.000,
+      uninspected,0.250,0.501,,,not sampled
+      measured,0.501,0.501,,,
+      sample,0.501,,1437.000,2.000,
+
+      """
+  })
+}
+
 test "a car that dies leaves the rest of its run uninspected" {
   with_receiver(() => {
     car = start_sender("car", 1000, "--to server:8090 --rate 50")

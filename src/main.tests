@@ -56,6 +56,17 @@ test "a run is confirmed once its record is written" {
   })
 }
 
+test "runs whose long names differ only at the end each have their own record" {
+  with_receiver(() => {
+    for count in [2, 3] {
+      _ = send(Packet { ..examples.packet(count, 0), run: "{"a".repeat(63)}{count}" })
+    }
+
+    expect recorded_stretches("{"a".repeat(63)}2") == ["measured,1000.000,1001.000,,,"]
+    expect recorded_stretches("{"a".repeat(63)}3") == ["measured,1000.000,1002.000,,,"]
+  })
+}
+
 test "a packet that left the sender's buffer is uninspected, unless it was only delayed" {
   with_receiver(() => {
     _ = send(examples.packet(120, 0))

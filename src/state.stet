@@ -8,7 +8,7 @@ import /share/wire { Batch, Packet }
 import ./run { Phase, Run }
 import ./stretches { Received }
 
-pub const max_open_runs = 1000
+const max_open_runs = 1000
 
 data StoredBatch { samples: List<Sample> }
 
@@ -88,7 +88,7 @@ pub fn State.receive(edit self, packet: Packet) -> Refusal? {
       and any other: PacketNumber { @contradicts(packet.run, packet.plan, batch, other) }
     some(:too_many_runs) => @stored_run(packet.run)?.phase != :receiving
       and @stored_run(packet.run)?.is_settled() != true
-      and (last State.open_run_count returned count and count >= max_open_runs)
+      and (last State.open_run_count returned count and count >= 1000)
     none => @stored_run(packet.run)?.plan == packet.plan
   }
 

@@ -23,7 +23,7 @@ test "a packet that contradicts what's stored is refused, and changes nothing" {
 test "only so many runs are received at once" {
   var state = State {}
   first = examples.packet(120, 0)
-  for i in 0..max_open_runs {
+  for i in 0..1000 {
     expect state.receive(Packet { ..first, run: "run-{i}" }) is none
   }
 
@@ -39,7 +39,7 @@ test "with no room for another run, a settled one is still answered but a silent
   silent = Packet { ..examples.packet(120, 0), run: "silent" }
   expect state.receive(settled) is none and state.receive(silent) is none
   state.give_up("silent")
-  for i in 0..max_open_runs {
+  for i in 0..1000 {
     expect state.receive(Packet { ..silent, run: "run-{i}" }) is none
   }
 

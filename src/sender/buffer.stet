@@ -14,7 +14,11 @@ pub type Buffer {
   claim every i in 0..@batches.size { @batches[i].number == @oldest + i }
   claim every number in @requested { @oldest <= number < @oldest + @batches.size }
 
-pub fn Buffer.new(capacity: Capacity) -> Buffer { Buffer { capacity } }
+pub fn Buffer.new(capacity: Capacity) -> Buffer {
+  claim result.capacity == capacity
+
+  Buffer { capacity }
+}
 
 // What the receiver is told about the buffer.
 pub fn Buffer.window(self) -> Window { Window { oldest: @oldest, sent: @oldest + @batches.size } }

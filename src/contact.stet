@@ -38,6 +38,12 @@ pub spec fn Contacts.silence(self, name: RunName) -> Duration {
   if @by_run.get(name) is some(contact) { @listened - contact.heard_after } else { 0s }
 }
 
+// The run's missing packets before this one have been asked for in the last 200 ms.
+pub spec fn Contacts.asked_before(self, name: RunName, now: MonotonicTime) -> Int {
+  contact = @by_run.get(name) else return 0
+  if now - contact.round_began < 200ms { contact.asked_before } else { 0 }
+}
+
 pub fn Contacts.new(now: MonotonicTime) -> Contacts {
   claim every name: RunName { result.silence(name) == 0s }
 
@@ -111,6 +117,17 @@ pub fn Contacts.ask(
   now: MonotonicTime,
 ) -> List<PacketNumber> {
   claim every other: RunName { @silence(other) == (old self).silence(other) }
+
+  // It asks for the oldest 64 that are missing, leaving out only what it has asked for lately.
+  claim result
+    == missing.filter(number => number >= (old self).asked_before(name, now)).first_items(64)
+  claim @asked_before(name, now)
+    == if result.last() is some(last) { last + 1 } else { (old self).asked_before(name, now) }
+
+  // A round that's still going isn't made any longer.
+  claim if (old @by_run).get(name) is some(was) and now - was.round_began < 200ms {
+    @by_run.get(name)?.round_began == was.round_began
+  }
 
   fresh = @fresh_contact()
   edit contact = @by_run.get_or_insert(name, fresh)

@@ -162,6 +162,14 @@ fn save(edit state: State, arrivals: [Arrival]) -> Saved {
 }
 
 fn Receiver.reply_to(edit self, name: RunName, run: Run) -> Reply? {
+  // Until a run is recorded, its own gaps are what's asked for.
+  claim if run.phase is not :recorded {
+    last Contacts.ask(_, asked, missing, _) returned wanted
+      and asked == name
+      and missing == run.progress.missing
+      and if result is some(:nack(sent)) { sent == wanted } else { wanted.is_empty() }
+  }
+
   if run.phase is :recorded { return :recorded(u32(run.samples_received)) }
   wanted = @contacts.ask(name, run.progress.missing, Clock.monotonic())
   if wanted.is_empty() { none } else { :nack(wanted) }

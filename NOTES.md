@@ -3,7 +3,9 @@
 ## Open questions
 - **May a final record still improve?** The spec doesn't say what happens when a sender comes back after the receiver gave up on it, as a car does that leaves a tunnel. Throwing away the rest of its run seemed worse, so late samples are accepted and the record is written again. A sample never leaves a record.
 - **Is a hole in the sender's own file measured track?** Taken as no, since an engineer could mistake it for sound track too. Two neighboring samples that are more than `--max-spacing` apart have an uninspected stretch between them.
-- **Who may send?** The spec has no sign-in, so anyone who can reach the port may send a run. Keep the port on a trusted network.
+- **Who may send?** The spec has no sign-in, so anyone who can reach the port may send a run. Keep the port on a trusted network. A stranger can keep every new car out by holding 1,000 runs open, at 200 datagrams a second. One datagram can also make a run that has already ended, which that limit doesn't count, so 10 s of them kept a real car's record waiting for over 30 s. A key that cars and the receiver share would stop both.
+- **How soon is a record due?** They're written one at a time, which bounds the memory. So a short run that ended beside four of the largest waited 14 s, and after `--linger` a sender exits with 1 though its record is still written. Writing short runs first would help them, and delay long ones.
+- **What if the sender's file is overwritten as it's sent?** It's only noticed if the chainages no longer fit the run, so a record can have the readings of two surveys of one line. Checking every packet against the first reading of the file would end such a run as uninspected.
 
 ## Rules that must always hold
 1. Every stretch of a run, from its first chainage to its last, is shown as either measured or uninspected, even if the very end was lost.
@@ -14,7 +16,7 @@
 6. Once the sender is told that its run is recorded, the record is on disk.
 
 ## Other rules
-- The sender's file is a CSV file in UTF-8, with a header. It's read twice, so a pipe is refused. Columns other than `chainage_m`, `gauge_mm` and `cant_mm` are ignored, and aren't sent.
+- The sender's file is a CSV file in UTF-8, with a header. It's read twice, so a pipe is refused. Columns other than `chainage_m`, `gauge_mm` and `cant_mm` are ignored, and aren't sent, but have to be valid CSV too.
 - A number has at most three decimal places. Chainage is within a billion meters of 0, and a reading within a million millimeters.
 - Chainage keeps rising or keeps falling. A file that stands still, turns back, has a bad row or has no samples is refused before anything is sent.
 - A run's extent is that of the file when the sender starts. If the file stops matching it or can't be read, the sender exits, and the rest is uninspected.

@@ -1,0 +1,91 @@
+// These tests change the sender's file as it's sent, and read the real receiver's record.
+import io
+import server/scenarios { host, read_file, wait }
+import /share/track { Meters, Sample }
+import ./main
+import ./sender/main as sender
+
+with scenarios
+
+// A survey has a sample every 0.25 m, and a wide gauge at 20,000 m.
+fn sample(index: Int) -> Sample {
+  Sample {
+    chainage: Meters.units(250 * index),
+    gauge: if index == 80_000 { 1470 } else { 1435 },
+    cant: 2,
+  }
+}
+
+fn cells(of: Sample) -> Text { "{of.chainage},{of.gauge},{of.cant}" }
+
+fn survey_rows(sample_count: Size) -> List<Text> {
+  List.filled_by(sample_count, index => cells(sample(index)))
+}
+
+fn file_with(rows: [Text], note: Str = "a") -> Text {
+  "chainage_m,gauge_mm,cant_mm,note\n" + rows.map(row => "{row},{note}\n").join("")
+}
+
+fn survey(sample_count: Size = 100_000) -> Text { file_with(survey_rows(sample_count)) }
+
+// A survey's record, if its sender stops after `sent` samples.
+fn record_with(sent: Int, sample_count: Int) -> Text {
+  reached = sample(sent - 1).chainage
+  var text = "kind,chainage_m,to_chainage_m,gauge_mm,cant_mm,reason\nmeasured,0.000,{reached},,,\n"
+  for index in 0..sent {
+    Sample { chainage, gauge, cant } = sample(index)
+    text.add("sample,{chainage},,{gauge},{cant},\n")
+  }
+
+  end = sample(sample_count - 1).chainage
+  if sent < sample_count {
+    text.add("uninspected,{reached},{end},,,lost: the sender went silent\n")
+  }
+
+  text
+}
+
+// Sends a survey, and calls `change` on the car's machine just after sending begins. Whatever that
+// does, the record has to have the survey's own samples up to some point, and a sender that stops
+// short has to say why. Returns how many samples that was.
+fn samples_sent(sample_count: Size = 100_000, change: fn()) -> Int {
+  var sent = 0
+  settings: [Str] = ["--listen", "0.0.0.0:8090", "--data", "data", "--records", "records"]
+  scenarios.run(main.main, settings: settings, other_programs: _ => sender.main(), () => {
+    host("car").write_file("in.csv", survey(sample_count))
+
+    // At this rate, a run of any size takes 2 s.
+    car = host("car")
+      .start_command("in.csv --to server:8090 --rate {sample_count / 2}", program: "sender")
+    while car.stdout().is_empty() { wait(10ms) }
+
+    host("car").run_function(change)
+    exit_code = car.wait_for_exit(1m)
+    if exit_code != 0 { wait(11s) }
+
+    record = read_file("records/{car.stdout().cut(':').0}.csv") else panic("there's no record")
+    sent = record.count("\nsample,")
+    expect record == record_with(sent, sample_count)
+    if sent == sample_count {
+      expect exit_code == 0 and car.stderr() == ""
+    } else {
+      expect exit_code == 1
+      expect car.stderr() == "sender: the file changed while it was being sent\n"
+    }
+  })
+
+  sent
+}
+
+// Changes the file in place, so that the sender's open file changes too.
+fn overwrite(contents: [u8]) {
+  file = io.open_to_write("in.csv")
+  file.write_at(0, contents)
+  file.resize(contents.size)
+}
+
+test "a file that's cut short is said to have changed" {
+  set_time_limit(120s)
+  shortened = survey(80_025) + each("", "20006.250,14")
+  expect samples_sent(() => overwrite(shortened)) == 80_000
+}

@@ -22,11 +22,13 @@ fn survey_rows(sample_count: Size) -> List<Text> {
   List.filled_by(sample_count, index => cells(sample(index)))
 }
 
-fn file_with(rows: [Text], note: Str = "a") -> Text {
+fn file_with(rows: [Text], note: Str) -> Text {
   "chainage_m,gauge_mm,cant_mm,note\n" + rows.map(row => "{row},{note}\n").join("")
 }
 
-fn survey(sample_count: Size = 100_000) -> Text { file_with(survey_rows(sample_count)) }
+fn survey(sample_count: Size = 100_000, note: Str = "a") -> Text {
+  file_with(survey_rows(sample_count), note)
+}
 
 // A survey's record, if its sender stops after `sent` samples.
 fn record_with(sent: Int, sample_count: Int) -> Text {
@@ -48,11 +50,11 @@ fn record_with(sent: Int, sample_count: Int) -> Text {
 // Sends a survey, and calls `change` on the car's machine just after sending begins. Whatever that
 // does, the record has to have the survey's own samples up to some point, and a sender that stops
 // short has to say why. Returns how many samples that was.
-fn samples_sent(sample_count: Size = 100_000, change: fn()) -> Int {
+fn samples_sent(sample_count: Size = 100_000, note: Str = "a", change: fn()) -> Int {
   var sent = 0
   settings: [Str] = ["--listen", "0.0.0.0:8090", "--data", "data", "--records", "records"]
   scenarios.run(main.main, settings: settings, other_programs: _ => sender.main(), () => {
-    host("car").write_file("in.csv", survey(sample_count))
+    host("car").write_file("in.csv", survey(sample_count, note))
 
     // At this rate, a run of any size takes 2 s.
     car = host("car")
@@ -88,4 +90,37 @@ test "a file that's cut short is said to have changed" {
   set_time_limit(120s)
   shortened = survey(80_025) + each("", "20006.250,14")
   expect samples_sent(() => overwrite(shortened)) == 80_000
+}
+
+// The generated tests use a short run. Its notes are so long that the sender hasn't read the second
+// half of its file when sending begins.
+const short_run = 390
+const long_note = "a".repeat(2000)
+
+type Unread = Int where 200 <= it < short_run
+
+type Damage = cut(bytes_kept: u8) | short_row | not_a_number | open_quote | not_text | endless_line
+
+// The survey, with no good row for the sample at `index`.
+fn damaged_survey(index: Unread, damage: Damage) -> List<u8> {
+  row = cells(sample(index))
+  rest: List<u8> = match damage {
+    :cut(bytes_kept) => copy row.bytes.first_items(bytes_kept)
+    :short_row => concat([row, "\n"])
+    :not_a_number => concat([row, "x,a\n"])
+    :open_quote => concat([row, ",\"a\n"])
+    :not_text => concat([row, [0xff], ",a\n"])
+    :endless_line => List.filled(2 << 20, u8(0))
+  }
+
+  concat([survey(index, long_note), rest])
+}
+
+test "however a file stops having a sample, the sender says that it changed" (
+  index: Unread,
+  damage: Damage,
+) {
+  set_time_limit(120s)
+  damaged = damaged_survey(index, damage)
+  expect samples_sent(short_run, long_note, () => overwrite(damaged)) == index / 50 * 50
 }

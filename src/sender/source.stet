@@ -54,7 +54,7 @@ fn goes_on(start: Chainage, end: Chainage, next: Chainage) -> Bool {
 
 // Calls `f` with each of the run's batches in turn. Samples that have been added to the file since
 // it was surveyed aren't part of the run.
-pub fn each_batch<E>(file: io.File, plan: Plan, f: fn(Batch) fails E) {
+pub fn each_batch(file: io.File, plan: Plan, f: fn(Batch)) {
   var samples = List<Sample>(), count = 0, previous: Chainage? = none
   each_sample(file, (sample, _) => {
     if previous is some(last) and plan.distance(last, sample.chainage) <= 0 { fail BadFile.changed }
@@ -66,8 +66,13 @@ pub fn each_batch<E>(file: io.File, plan: Plan, f: fn(Batch) fails E) {
     if not plan.fits(number, samples) { fail BadFile.changed }
     f(Batch { number, samples: replace(edit samples, []) })
     if count == plan.sample_count { fail Finished {} }
-  }) catch Finished(_) {
-    return
+  }) catch e {
+    match e {
+      Finished(_) => return
+      // Every row was good when the file was surveyed.
+      BadFile(_) | csv.RecordError(_) | io.Error { reason: :too_large, .. } => {}
+      else => fail e
+    }
   }
 
   fail BadFile.changed
@@ -76,11 +81,16 @@ pub fn each_batch<E>(file: io.File, plan: Plan, f: fn(Batch) fails E) {
 data Finished {}
 
 // Calls `f` with each sample and the number of its line.
-fn each_sample<E>(file: io.File, f: fn(Sample, Int) fails E) {
+fn each_sample<E>(file: io.File, f: fn(Sample, Int) fails E | BadFile) {
   var rows = csv.named_line_reader(',')
+  before = file.stat()
   file.each_line(rows.max_row_bytes, line => {
     if has_row(rows.add_line(line), rows) { f(sample_in(rows), rows.line) }
-  })
+  }) catch io.Error { reason: :busy, .. } {
+    // The library says this of a file that has become shorter, as well as of a read that times out.
+    if file.stat() != before { fail BadFile.changed }
+    fail file.error(:busy)
+  }
 
   if has_row(rows.end(), rows) { f(sample_in(rows), rows.line) }
 }

@@ -124,3 +124,49 @@ test "however a file stops having a sample, the sender says that it changed" (
   damaged = damaged_survey(index, damage)
   expect samples_sent(short_run, long_note, () => overwrite(damaged)) == index / 50 * 50
 }
+
+test "a survey that's written over the one being sent doesn't hide its defect" {
+  set_time_limit(120s)
+  var rows = survey_rows(100_000)
+  for index in 80_000..100_000 { rows[index] = cells(Sample { ..sample(index), gauge: 1436 }) }
+
+  expect samples_sent(() => overwrite(file_with(rows, "a"))) == 80_000
+}
+
+test "the slightest change to a sample ends the run before its packet" {
+  set_time_limit(120s)
+  (before, after) = each(
+    ("20006.250,1435.000,2.000", "20006.250,1435.000,2.001"),
+    ("20006.250,", "20006.251,"),
+    ("1470.000,2.000,a\n20000.250,1435.000", "1435.000,2.000,a\n20000.250,1470.000"),
+  )
+  expect samples_sent(() => overwrite(survey().replace(before, after))) == 80_000
+}
+
+test "a change to the very last sample holds back the last packet" {
+  set_time_limit(120s)
+  changed = survey().replace("24999.750,1435.000", "24999.750,1436.000")
+  expect samples_sent(() => overwrite(changed)) == 99_950
+}
+
+test "a change that leaves the samples as they were doesn't stop the run" {
+  set_time_limit(120s)
+  (note, added) =
+    each(("b", ""), ("a", ""), ("a", "25000.000,1435.000,2.000,a\n"), ("a", "25000.000,14"))
+  expect samples_sent(() => overwrite(survey(note: note) + added)) == 100_000
+}
+
+test "a file that another is renamed over is sent to its end" {
+  set_time_limit(120s)
+  sent = samples_sent(() => {
+    io.save("other.csv", survey().replace(",1470.000,", ",1436.000,"))
+    io.rename("other.csv", "in.csv")
+  })
+
+  expect sent == 100_000
+}
+
+test "a file that's deleted is sent to its end" {
+  set_time_limit(120s)
+  expect samples_sent(() => io.remove("in.csv")) == 100_000
+}

@@ -1,7 +1,7 @@
 // These tests change the sender's file as it's sent, and read the real receiver's record.
 import io
 import server/scenarios { host, read_file, wait }
-import /share/track { Meters, Sample }
+import /share/track { Meters, Millimeters, Sample }
 import ./main
 import ./sender/main as sender
 
@@ -169,4 +169,94 @@ test "a file that another is renamed over is sent to its end" {
 test "a file that's deleted is sent to its end" {
   set_time_limit(120s)
   expect samples_sent(() => io.remove("in.csv")) == 100_000
+}
+
+// Notes of another size move every row, so the sender's place in the file is no longer a row's.
+type NoteSize = Int where 0 <= it <= 4000
+
+// The numbers are thousandths to add.
+type Edit =
+  | chainage(i8)
+  | gauge(i16)
+  | cant(i16)
+  | swap_readings
+  | swap_rows(Unread)
+  | remove
+  | repeat
+
+fn edited_rows(index: Size, change: Edit) -> List<Text> {
+  var samples = List.filled_by(short_run, sample)
+  was = samples[index]
+  match change {
+    :chainage(step) => samples[index].chainage += Meters.units(step)
+    :gauge(step) => samples[index].gauge += Millimeters.units(step)
+    :cant(step) => samples[index].cant += Millimeters.units(step)
+    :swap_readings => samples[index] = Sample { ..was, gauge: was.cant, cant: was.gauge }
+    :swap_rows(other) => samples.swap(index, other)
+    :remove => _ = samples.remove(index)
+    :repeat => samples.insert(index, was)
+  }
+
+  samples.map(cells)
+}
+
+// How many of the run's samples come before the first packet that these rows would change.
+fn samples_before_change(rows: [Text]) -> Int {
+  for index, row in survey_rows(short_run) {
+    if rows.get(index) != row { return index / 50 * 50 }
+  }
+
+  short_run
+}
+
+test "a record has just the packets before the first that changed" (
+  index: Unread,
+  change: Edit,
+  note_size: NoteSize?,
+) {
+  set_time_limit(120s)
+  rows = edited_rows(index, change)
+  changed = file_with(rows, "b".repeat(note_size else long_note.size))
+  expect samples_sent(short_run, long_note, () => overwrite(changed)) == samples_before_change(rows)
+}
+
+type AnySample = Int where 0 <= it < short_run
+type Milliseconds = Int where 0 <= it <= 1000
+
+// A sample that had already been read is sent as it was, so the run may get further.
+test "whenever and wherever the file changes, its record has only the first survey" (
+  after: Milliseconds,
+  index: AnySample,
+  change: Edit,
+  note_size: NoteSize?,
+) {
+  set_time_limit(120s)
+  rows = edited_rows(index, change)
+  sent = samples_sent(short_run, long_note, () => {
+    wait(2ms * after)
+    overwrite(file_with(rows, "b".repeat(note_size else long_note.size)))
+  })
+
+  expect sent >= samples_before_change(rows)
+}
+
+data Rewrite { after: Milliseconds, empty_for: Milliseconds, note_size: NoteSize }
+
+test "a file may be emptied and written again, with any notes, if that takes up to a second" (
+  rewrites: [Rewrite; 2],
+) {
+  set_time_limit(120s)
+  sent = samples_sent(short_run, long_note, () => {
+    for rewrite in rewrites {
+      wait(1ms * rewrite.after)
+      overwrite([])
+      wait(1ms * rewrite.empty_for)
+      overwrite(survey(short_run, "b".repeat(rewrite.note_size)))
+
+      // Two rewrites with no time to read the file between them would be one long one.
+      wait(100ms)
+    }
+  })
+
+  expect sent == short_run
 }

@@ -5,7 +5,7 @@
 - **Is a hole in the sender's own file measured track?** Taken as no, since an engineer could mistake it for sound track too. Two neighboring samples that are more than `--max-spacing` apart have an uninspected stretch between them.
 - **Who may send?** The spec has no sign-in, so anyone who can reach the port may send a run. Keep the port on a trusted network. A stranger can keep every new car out by holding 1,000 runs open, at 200 datagrams a second. One datagram can also make a run that has already ended, which that limit doesn't count, so 10 s of them kept a real car's record waiting for over 30 s. A key that cars and the receiver share would stop both.
 - **How soon is a record due?** They're written one at a time, which bounds the memory. So a short run that ended beside four of the largest waited 14 s, and after `--linger` a sender exits with 1 though its record is still written. Writing short runs first would help them, and delay long ones.
-- **What if the sender's file is overwritten as it's sent?** It's only noticed if the chainages no longer fit the run, so a record can have the readings of two surveys of one line. Checking every packet against the first reading of the file would end such a run as uninspected.
+- **How long may a rewrite of the sender's file take?** A change that leaves the samples alone mustn't stop a run, but a file that's been emptied to be written again looks like one that was cut short. Taken as one second from when the sender finds its next packet missing. A slower rewrite ends the run as a change does.
 
 ## Rules that must always hold
 1. Every stretch of a run, from its first chainage to its last, is shown as either measured or uninspected, even if the very end was lost.
@@ -14,12 +14,15 @@
 4. A repeated or reordered packet never duplicates or misplaces a sample.
 5. The sender never pauses for the receiver, and keeps only a limited buffer.
 6. Once the sender is told that its run is recorded, the record is on disk.
+7. Every sample in a record is the one that the file had when the sender checked it at the start.
 
 ## Other rules
-- The sender's file is a CSV file in UTF-8, with a header. It's read twice, so a pipe is refused. Columns other than `chainage_m`, `gauge_mm` and `cant_mm` are ignored, and aren't sent, but have to be valid CSV too.
+- The sender's file is a CSV file in UTF-8, with a header. It's read more than once, so a pipe is refused. Columns other than `chainage_m`, `gauge_mm` and `cant_mm` are ignored, and aren't sent, but have to be valid CSV too.
 - A number has at most three decimal places. Chainage is within a billion meters of 0, and a reading within a million millimeters.
 - Chainage keeps rising or keeps falling. A file that stands still, turns back, has a bad row or has no samples is refused before anything is sent.
-- A run's extent is that of the file when the sender starts. If the file stops matching it or can't be read, the sender exits, and the rest is uninspected.
+- If the file can't be read as it's sent, the sender exits with 1, and the rest is uninspected. One that's cut short during the check at the start is said to have changed, and exits with 2.
+- The sender reads a little ahead. A sample that changes once it has been read is sent as it was, and doesn't stop the run. But if the file has to be read again from its top, a bad row among those already sent counts as a change.
+- Time that's spent waiting for the file, or reading it again, puts off the rest of the run, which goes on at `--rate`.
 - Each time a file is sent is a new run, named by `--name` and a random suffix, with its own record.
 - A run of which no packet at all arrives has no record. The sender's exit code of 1 is the only sign of it.
 - A record is in the order that the car traveled. An uninspected stretch reaches from the last sample before it to the first one after it, or to the run's own start or end.

@@ -30,7 +30,8 @@ pub fn Link.new(
   Link { socket, run, plan, rate, buffer, started_at: now, sent_at: now }
 }
 
-// Sends the run's next batch when it's due. That depends only on the rate, as the car never waits.
+// Sends the run's next batch when it's due. The receiver has no say in that, as the car never
+// waits for it.
 pub fn Link.stream(edit self, batch: Batch) {
   // What's kept for repairs is what was sent.
   claim last Link.send(_, sent) returned _ and sent == batch
@@ -57,6 +58,19 @@ pub fn Link.stream(edit self, batch: Batch) {
 
 fn Link.due_at(self, number: PacketNumber) -> MonotonicTime {
   @started_at + 1s * (number * track.samples_per_packet) / @rate
+}
+
+pub fn Link.batches_sent(self) -> PacketNumber { @buffer.window().sent }
+
+// Sends only repairs and heartbeats for this long.
+pub fn Link.idle(edit self, time: Duration) {
+  deadline = Clock.monotonic() + time
+  while Clock.monotonic() < deadline { _ = @take_turn(deadline) }
+}
+
+// Puts off the rest of the run by as long as its next batch is overdue.
+pub fn Link.reschedule(edit self) {
+  @started_at += max(Clock.monotonic() - @due_at(@batches_sent()), 0s)
 }
 
 // After the last batch, goes on making repairs until the receiver confirms its record. Returns how

@@ -9,7 +9,10 @@ import settings
 import /share/track { RunName, Spacing }
 import ./buffer { Buffer }
 import ./link { Link }
-import ./source
+import ./source { BadFile, Survey }
+
+const rewrite_allowance = 1s  // how long a file that's being written again may lack the next packet
+const reread_interval = 10ms
 
 // A run's name is this, and a random suffix. So a second run can't be mixed into the first.
 type Label = Text
@@ -39,6 +42,34 @@ fn connect(receiver: settings.Peer) -> net.Socket {
   })
 }
 
+// Sends each batch in turn, or fails with `changed` at the first that the file no longer has.
+//
+// One bad reading doesn't show that. A change to another column may have moved the rows under it,
+// or the same samples may be only partly written again. So the file is read again from its top.
+fn send_batches(edit connection: Link, file: io.File, survey: Survey) {
+  var deadline = Clock.monotonic() + rewrite_allowance
+  loop {
+    first = connection.batches_sent()
+    is_last_chance = Clock.monotonic() >= deadline
+    source.each_batch(file, survey, first, batch => {
+      // Sending all that fell due meanwhile at once would overrun the receiver, and lose samples.
+      if batch.number == first { connection.reschedule() }
+      connection.stream(batch)
+    }) catch BadFile.changed {
+      if connection.batches_sent() > first {
+        deadline = Clock.monotonic() + rewrite_allowance
+      } else if is_last_chance {
+        fail BadFile.changed
+      }
+
+      connection.idle(reread_interval)
+      continue
+    }
+
+    return
+  }
+}
+
 // The exit code is 2 for a bad option or file, when nothing has been sent, and 1 for any other
 // failure.
 fn main() -> u8 {
@@ -50,7 +81,8 @@ fn main() -> u8 {
     return io.report(2, "sender: {e}")
   }
 
-  plan = source.survey(file, options.max_spacing) catch e { return io.report(2, "sender: {e}") }
+  survey = source.survey(file, options.max_spacing) catch e { return io.report(2, "sender: {e}") }
+  plan = survey.plan
   socket = connect(options.to) catch _ {
     return io.report(1, "sender: couldn't find a way to the receiver")
   }
@@ -58,9 +90,7 @@ fn main() -> u8 {
   run: RunName = "{options.name}-{codec.hex(Random.bytes(8))}"
   Console.print("{run}: sending {plan.sample_count} samples, from {plan.start} m to {plan.end} m")
   var connection = Link.new(socket, run, plan, options.rate, Buffer.new(options.buffer))
-  source.each_batch(file, plan, batch => connection.stream(batch)) catch e {
-    return io.report(1, "sender: {e}")
-  }
+  send_batches(edit connection, file, survey) catch e { return io.report(1, "sender: {e}") }
 
   recorded = connection.linger(options.linger)
     else return io.report(1, "sender: the receiver didn't confirm the run's record")

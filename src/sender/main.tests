@@ -1,4 +1,5 @@
 // These tests run the real sender on a simulated network and clock, and play the receiver.
+import io
 import server/scenarios {
   CommandResult, HostProcess, checkpoint, main_host, run_command, start_command, udp_listen_at,
   wait, write_bytes, write_file,
@@ -80,6 +81,35 @@ test "a slow run has heartbeats between its packets" {
     _ = start_sender("--rate 1")
     first = packet_after(1)
     for _ in 0..20 { expect next_packet() == Packet { ..first, batch: none } }
+  })
+}
+
+test "a sender that's waiting for its file still makes repairs, and gives up after a second" {
+  with_sender(examples.file(10_000), () => {
+    sender = start_sender()
+    _ = packet_after(1)
+    main_host().run_function(() => io.open_to_write("in.csv").resize(examples.file(5000).size))
+    last = packet_after(100)
+    expect answer(last, :nack([98]))?.batch == examples.batch(10_000, 98)
+    expect next_packet() == Packet { ..last, batch: none }
+    expect sender.wait_for_exit(800ms) is none
+    expect sender.wait_for_exit(200ms) == 1
+  })
+}
+
+test "a sender that has waited for its file goes on at its rate, and not in a burst" {
+  with_sender(examples.file(10_000), () => {
+    _ = start_sender()
+    _ = packet_after(1)
+    main_host().run_function(() => io.open_to_write("in.csv").resize(examples.file(5000).size))
+    last = packet_after(100)
+    for _ in 0..5 { expect next_packet() == Packet { ..last, batch: none } }
+
+    main_host().run_function(() => io.open_to_write("in.csv").write_at(0, examples.file(10_000)))
+    expect packet_after(101).batch == examples.batch(10_000, 100)
+    start = checkpoint().at
+    _ = packet_after(105)
+    expect checkpoint().at - start == 200
   })
 }
 

@@ -1,9 +1,10 @@
-// Reads the file of samples. It's read once to find where the run ends, and again as it's sent, so
-// it's never all in memory.
+// Reads the file of samples. It's read once to check it, and again as it's sent, so it's never all
+// in memory. A checksum of each packet shows whether the two readings agree.
 import csv
 import io
 import system
-import /share/track { Chainage, Plan, Reading, Sample, Spacing }
+import xxh
+import /share/track { Chainage, PacketNumber, Plan, Reading, Sample, Spacing }
 import /share/wire { Batch }
 
 data Row is csv.Csv { chainage_m: Chainage, gauge_mm: Reading, cant_mm: Reading }
@@ -27,9 +28,30 @@ BadFile is Shown {
   }
 }
 
-// Checks the whole file, and returns its run's plan.
-pub fn survey(file: io.File, max_spacing: Spacing) -> Plan {
+// What the file had when it was checked. There's a checksum for each packet.
+pub type Survey { pub readonly plan: Plan, checksums: List<u64> }
+
+// Whether the file had these samples for this packet.
+pub fn Survey.has(self, batch: Batch) -> Bool {
+  @checksums.get(batch.number) == checksum(batch.samples)
+}
+
+// This is of the values and not their text, since the same samples can be written in many ways.
+fn checksum(samples: [Sample]) -> u64 {
+  var hash = xxh.Xxh64.new()
+  for sample in samples {
+    for units in [sample.chainage.units, sample.gauge.units, sample.cant.units] {
+      hash.add(u64.wrap(units).le_bytes())
+    }
+  }
+
+  hash.digest()
+}
+
+// Checks the whole file.
+pub fn survey(file: io.File, max_spacing: Spacing) -> Survey {
   var extent: (Chainage, Chainage)? = none, count = 0
+  var samples = List<Sample>(), checksums = List<u64>()
   each_sample(file, (sample, line) => {
     next = sample.chainage
     if extent is some((start, end)) {
@@ -41,10 +63,17 @@ pub fn survey(file: io.File, max_spacing: Spacing) -> Plan {
 
     count += 1
     if count > track.max_samples { fail BadFile.too_long }
+
+    samples.push(sample)
+    if samples.size == track.samples_per_packet {
+      checksums.push(checksum(samples))
+      samples.clear()
+    }
   })
 
+  if not samples.is_empty() { checksums.push(checksum(samples)) }
   (start, end) = extent else fail BadFile.empty
-  Plan { start, end, sample_count: count, max_spacing }
+  Survey { plan: Plan { start, end, sample_count: count, max_spacing }, checksums }
 }
 
 // Whether a car that has come from `start` to `end` can reach `next` without stopping or turning.
@@ -52,20 +81,22 @@ fn goes_on(start: Chainage, end: Chainage, next: Chainage) -> Bool {
   start <= end < next or start >= end > next
 }
 
-// Calls `f` with each of the run's batches in turn. Samples that have been added to the file since
-// it was surveyed aren't part of the run.
-pub fn each_batch(file: io.File, plan: Plan, f: fn(Batch)) {
-  var samples = List<Sample>(), count = 0, previous: Chainage? = none
+// Reads the file from its top, and calls `f` with each of the run's batches from number `first` on.
+// Fails with `changed` at the first that isn't as it was surveyed. Samples that have been added
+// since aren't part of the run.
+pub fn each_batch(file: io.File, surveyed: Survey, first: PacketNumber, f: fn(Batch)) {
+  sample_count = surveyed.plan.sample_count
+  var samples = List<Sample>(), count = 0
   each_sample(file, (sample, _) => {
-    if previous is some(last) and plan.distance(last, sample.chainage) <= 0 { fail BadFile.changed }
-    previous = sample.chainage
     number = count / track.samples_per_packet
-    samples.push(sample)
     count += 1
-    if samples.size < track.samples_per_packet and count < plan.sample_count { return }
-    if not plan.fits(number, samples) { fail BadFile.changed }
-    f(Batch { number, samples: replace(edit samples, []) })
-    if count == plan.sample_count { fail Finished {} }
+    if number < first { return }
+    samples.push(sample)
+    if samples.size < track.samples_per_packet and count < sample_count { return }
+    batch = Batch { number, samples: replace(edit samples, []) }
+    if not surveyed.has(batch) { fail BadFile.changed }
+    f(batch)
+    if count == sample_count { fail Finished {} }
   }) catch e {
     match e {
       Finished(_) => return

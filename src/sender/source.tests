@@ -10,23 +10,41 @@ fn disk_with_run() -> FakeDisk {
 
 with Fs, Disk, FileInfo, FileControl = disk_with_run()
 
-fn batches_for(plan: Plan) -> List<Batch> {
+// Surveys one text, and then reads the batches from another.
+fn batches_after_change(before: Str, after: Str, first: PacketNumber = 0) -> List<Batch> {
+  Fs.files["in.csv"] = copy before.bytes
+  surveyed = survey(io.open("in.csv"), 1)
+  Fs.files["in.csv"] = copy after.bytes
   var batches = List<Batch>()
-  each_batch(io.open("in.csv"), plan, batch => batches.push(batch))
+  each_batch(io.open("in.csv"), surveyed, first, batch => batches.push(batch))
   batches
 }
 
 test "samples that were added after the survey aren't sent" {
-  expect batches_for(examples.plan(70)) == [examples.batch(70, 0), examples.batch(70, 1)]
+  expect batches_after_change(examples.file(70), examples.file(120))
+    == [examples.batch(70, 0), examples.batch(70, 1)]
 }
 
 test "a file that no longer matches its plan isn't sent to the end" {
-  plan = each(
-    examples.plan(121),
-    Plan { ..examples.plan(120), end: 2000 },
-    Plan { ..examples.plan(120), start: 2000 },
+  after = examples.file(120)
+  before = each(
+    examples.file(121),
+    after.replace("1119.000,", "2000.000,"),
+    after.replace("1000.000,", "999.000,"),
   )
-  expect batches_for(plan) fails BadFile.changed
+  expect batches_after_change(before, after) fails BadFile.changed
+}
+
+test "the same samples may be written another way" {
+  before = examples.file(2)
+  after = "\u{feff}note,cant_mm,gauge_mm,chainage_m\r\n\"a\r\nb\",0,1435,1000\r\n\r\n,-0.001, 1435.001,1001.0"
+  expect batches_after_change(before, after) == [examples.batch(2, 0)]
+}
+
+test "a reading that starts again leaves out the batches that were sent" {
+  before = examples.file(70)
+  after = before.replace("1435.007", "1470")
+  expect batches_after_change(before, after, first: 1) == [examples.batch(70, 1)]
 }
 
 // The check at the start reads the file this way too.

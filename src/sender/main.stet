@@ -11,6 +11,17 @@ import ./buffer { Buffer }
 import ./link { Link }
 import ./source { BadFile, Survey }
 
+// A batch is only sent if it matches the one survey that's made of the file.
+claim before Link.stream(_, batch) {
+  any source.survey returned survey { survey.has(batch) }
+}
+
+claim before source.survey { not source.survey called }
+
+// There's no other way to send a batch, except as a repair of one that was sent.
+claim never uses Link.send except [Link.stream, Link.take_turn]
+claim never uses Buffer.push except [Link.stream]
+
 const rewrite_allowance = 1s  // how long a file that's being written again may lack the next packet
 const reread_interval = 10ms
 

@@ -1,5 +1,6 @@
 // These tests run the real sender on a simulated network and clock, and play the receiver.
 import io
+import net
 import server/scenarios {
   CommandResult, HostProcess, checkpoint, main_host, run_command, start_command, udp_listen_at,
   wait, write_bytes, write_file,
@@ -129,6 +130,19 @@ test "a sender that nobody answers gives up" {
   with_sender(examples.file(120), () => {
     outcome = run_command("in.csv --to 127.0.0.1:9001 --linger 2s")
     expect outcome.exit_code == 1 and outcome.stderr.contains("didn't confirm")
+  })
+}
+
+test "a sender that can't look up the receiver's name announces no run, and fails" {
+  with_sender(examples.file(120), () => {
+    // The simulated network knows every name, so each of the four tries is refused by hand.
+    for _ in 0..4 { Udp.connect.answer_next(:refused(:no_such_host)) }
+
+    expect run_command("in.csv --to nowhere.invalid:9000") == CommandResult {
+      exit_code: 1,
+      stdout: "",
+      stderr: "sender: couldn't find a way to the receiver\n",
+    }
   })
 }
 

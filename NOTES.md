@@ -15,6 +15,7 @@
 5. The sender never pauses for the receiver, and keeps only a limited buffer.
 6. Once the sender is told that its run is recorded, the record is on disk.
 7. Every sample in a record is the one that the file had when the sender checked it at the start.
+8. A sender that was given a run exits with 0 only if the receiver has confirmed that run's record.
 
 ## Other rules
 - The sender's file is a CSV file in UTF-8, with a header. It's read more than once, so a pipe is refused. Columns other than `chainage_m`, `gauge_mm` and `cant_mm` are ignored, and aren't sent, but have to be valid CSV too.

@@ -6,6 +6,7 @@ import file_details
 import io
 import net
 import settings
+import tasks
 import /share/track { RunName, Spacing }
 import ./buffer { Buffer }
 import ./link { Link }
@@ -84,8 +85,10 @@ fn send_batches(edit connection: Link, file: io.File, survey: Survey) {
 // The exit code is 2 for a bad option or file, when nothing has been sent, and 1 for any other
 // failure.
 fn main() -> u8 {
-  // Once it has begun to send, it only reports success if the receiver has confirmed the record.
-  claim if succeeds and result == 0 { not Link.new called or Link.linger returned some(_) }
+  // It only reports success if the receiver has confirmed the record. No failure chooses the exit
+  // code, and only `cli.read` can end the program early, which it does for --help.
+  claim succeeds and (result != 0 or Link.linger returned some(_))
+  claim never uses tasks.Exit except [cli.read]
 
   options = cli.read<Options>("sender") catch e { return cli.report(e) }
   file = file_details.open_regular_file(options.file.path()) catch e {

@@ -146,6 +146,26 @@ test "a sender that can't look up the receiver's name announces no run, and fail
   })
 }
 
+table CommandLines | arguments: Str                             | exit_code: Int {
+  help             | "--help"                                   | 0
+  short_help       | "-h"                                       | 0
+  version          | "in.csv --to 127.0.0.1:9000 --version"     | 2
+  completions      | "--completions bash"                       | 2
+  nothing          | ""                                         | 2
+  no_receiver      | "in.csv"                                   | 2
+  bad_rate         | "in.csv --to 127.0.0.1:9000 --rate 0"      | 2
+  help_as_name     | "in.csv --to 127.0.0.1:9000 --name --help" | 2
+  missing_file     | "other.csv --to 127.0.0.1:9000"            | 2
+}
+
+test "of the command lines that send nothing, only a request for help succeeds" {
+  line = each(CommandLines.all)
+  with_sender(examples.file(120), () => {
+    expect run_command(line.arguments).exit_code == line.exit_code
+    expect next_packet() is none
+  })
+}
+
 test "the samples are sent in order, at the rate that was asked for" {
   with_sender(examples.file(120), () => {
     _ = start_sender("--rate 1000")

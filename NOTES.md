@@ -1,10 +1,6 @@
 # Notes
 
 ## Open questions
-- **May a final record still improve?** The spec doesn't say what happens when a sender comes back after the receiver gave up on it, as a car does that leaves a tunnel. Throwing away the rest of its run seemed worse, so late samples are accepted and the record is written again. A sample never leaves a record.
-- **Is a hole in the sender's own file measured track?** Taken as no, since an engineer could mistake it for sound track too. Two neighboring samples that are more than `--max-spacing` apart have an uninspected stretch between them.
-- **Who may send?** The spec has no sign-in, so anyone who can reach the port may send a run. Keep the port on a trusted network. A stranger can keep every new car out by holding 1,000 runs open, at 200 datagrams a second. One datagram can also make a run that has already ended, which that limit doesn't count, so 10 s of them kept a real car's record waiting for over 30 s. A key that cars and the receiver share would stop both.
-- **How soon is a record due?** They're written one at a time, which bounds the memory. So a short run that ended beside four of the largest waited 14 s, and after `--linger` a sender exits with 1 though its record is still written. Writing short runs first would help them, and delay long ones.
 - **How long may a rewrite of the sender's file take?** A change that leaves the samples alone mustn't stop a run, but a file that's been emptied to be written again looks like one that was cut short. Taken as one second from when the sender finds its next packet missing. A slower rewrite ends the run as a change does.
 
 ## Rules that must always hold
@@ -27,7 +23,9 @@
 - Each time a file is sent is a new run, named by `--name` and a random suffix, with its own record.
 - A run of which no packet at all arrives has no record. The sender's exit code of 1 is the only sign of it.
 - A record is in the order that the car traveled. An uninspected stretch reaches from the last sample before it to the first one after it, or to the run's own start or end.
+- A hole in the sender's own file is uninspected, if its two samples are more than `--max-spacing` apart.
 - A gap that ended in silence has that as its reason, even if part of it had already left the buffer.
+- If a sender comes back after the receiver gave up on it, its late samples are accepted and the record is written again. A sample never leaves a record.
 - A record appears only when its run has ended, and is replaced whole. If it can't be written, the receiver logs that and tries again every 5 s.
 - Silence is only counted while the receiver is listening. A stall of its own counts as 250 ms at most, since what was sent meanwhile may have been dropped. If 64 datagrams or more were waiting, the socket may have been full, and the time since it was last read counts as 10 ms at most. So an overloaded receiver takes longer than `--silence` to give up.
 - A restarted receiver carries on with its open runs, and gives each sender the whole of `--silence` again.

@@ -242,11 +242,8 @@ test "whenever and wherever the file changes, its record has only the first surv
 
 data Rewrite { after: Milliseconds, empty_for: Milliseconds, note_size: NoteSize }
 
-test "a file may be emptied and written again, with any notes, if that takes up to a second" (
-  rewrites: [Rewrite; 2],
-) {
-  set_time_limit(120s)
-  sent = samples_sent(short_run, long_note, () => {
+fn samples_sent_despite(rewrites: [Rewrite]) -> Int {
+  samples_sent(short_run, long_note, () => {
     for rewrite in rewrites {
       wait(1ms * rewrite.after)
       overwrite([])
@@ -257,6 +254,19 @@ test "a file may be emptied and written again, with any notes, if that takes up 
       wait(100ms)
     }
   })
+}
 
-  expect sent == short_run
+test "a file may be emptied and written again, with any notes, if that takes up to a second" (
+  rewrites: [Rewrite; 2],
+) {
+  set_time_limit(120s)
+  expect samples_sent_despite(rewrites) == short_run
+}
+
+test "a rewrite has its whole second, even if the sender had just lost its place" {
+  rewrites = [
+    Rewrite { after: 922, empty_for: 0, note_size: 0 },
+    Rewrite { after: 0, empty_for: 998, note_size: 0 },
+  ]
+  expect samples_sent_despite(rewrites) == short_run
 }

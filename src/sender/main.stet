@@ -59,17 +59,20 @@ fn connect(receiver: settings.Peer) -> net.Socket {
 // One bad reading doesn't show that. A change to another column may have moved the rows under it,
 // or the same samples may be only partly written again. So the file is read again from its top.
 fn send_batches(edit connection: Link, file: io.File, survey: Survey) {
-  var deadline = Clock.monotonic() + rewrite_allowance
+  // This is when a reading that was begun for the next batch first failed to find it.
+  var missing_since: MonotonicTime? = none
   loop {
     first = connection.batches_sent()
-    is_last_chance = Clock.monotonic() >= deadline
+    is_last_chance = missing_since is some(since) and Clock.monotonic() - since >= rewrite_allowance
     source.each_batch(file, survey, first, batch => {
       // Sending all that fell due meanwhile at once would overrun the receiver, and lose samples.
       if batch.number == first { connection.reschedule() }
       connection.stream(batch)
     }) catch BadFile.changed {
       if connection.batches_sent() > first {
-        deadline = Clock.monotonic() + rewrite_allowance
+        missing_since = none
+      } else if missing_since is none {
+        missing_since = Clock.monotonic()
       } else if is_last_chance {
         fail BadFile.changed
       }

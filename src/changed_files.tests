@@ -59,7 +59,10 @@ fn samples_sent(sample_count: Size = 100_000, note: Str = "a", change: fn()) -> 
     // At this rate, a run of any size takes 2 s.
     car = host("car")
       .start_command("in.csv --to server:8090 --rate {sample_count / 2}", program: "sender")
-    while car.stdout().is_empty() { wait(10ms) }
+    while car.stdout().is_empty() {
+      expect car.exit_code() is none
+      wait(10ms)
+    }
 
     host("car").run_function(change)
     exit_code = car.wait_for_exit(1m)

@@ -1,17 +1,22 @@
 # Notes
 
 ## Open questions
-- **How long may a rewrite of the sender's file take?** A change that leaves the samples alone mustn't stop a run, but a file that's been emptied to be written again looks like one that was cut short. Taken as one second from when the sender finds its next packet missing. A slower rewrite ends the run as a change does.
+- **Does a run whose file changed get `; try --fill RUN` too?** Taken as yes, since it wasn't confirmed. The fill only works from a copy of the first survey.
+- **Does a change to a packet that the run already has stop a fill?** Taken as no, once the file has been checked at the start. As in an ordinary run, only a packet that's about to be sent is compared.
+- **How long does a fill wait for a receiver that answers, but gets nowhere?** Once every sample is stored, it waits `--linger` for the record, as an ordinary run does. Until then it has no limit while it's answered, so it keeps trying if the link passes only short datagrams, or the receiver's disk is full.
 
 ## Rules that must always hold
 1. Every stretch of a run, from its first chainage to its last, is shown as either measured or uninspected, even if the very end was lost.
 2. Track is never shown as measured where a sample is missing.
 3. The receiver gives up on a gap only when the sender's buffer has moved past it, or the sender has been silent for too long.
 4. A repeated or reordered packet never duplicates or misplaces a sample.
-5. The sender never pauses for the receiver, and keeps only a limited buffer.
+5. An ordinary run's sender never pauses for the receiver, and keeps only a limited buffer. A fill may wait, but never holds the whole file in memory.
 6. Once the sender is told that its run is recorded, the record is on disk.
 7. Every sample in a record is the one that the file had when the sender checked it at the start.
 8. A sender that was given a run exits with 0 only if the receiver has confirmed that run's record.
+9. A fill never puts another survey's samples in a record, and never changes or removes a sample.
+10. A fill that exits with 0 leaves the very record, byte for byte, that the run would have had with no loss.
+11. However a fill ends, rules 1 and 2 hold. A fill that's refused changes no record and no run.
 
 ## Other rules
 - The sender's file is a CSV file in UTF-8, with a header. It's read more than once, so a pipe is refused. Columns other than `chainage_m`, `gauge_mm` and `cant_mm` are ignored, and aren't sent, but have to be valid CSV too.
@@ -20,14 +25,19 @@
 - If the file can't be read as it's sent, the sender exits with 1, and the rest is uninspected. One that's cut short during the check at the start is said to have changed, and exits with 2.
 - The sender reads a little ahead. A sample that changes once it has been read is sent as it was, and doesn't stop the run. But if the file has to be read again from its top, a bad row among those already sent counts as a change.
 - Time that's spent waiting for the file, or reading it again, puts off the rest of the run, which goes on at `--rate`.
-- Each time a file is sent is a new run, named by `--name` and a random suffix, with its own record.
+- Each time a file is sent without `--fill` is a new run, named by `--name` and a random suffix, with its own record.
 - A run of which no packet at all arrives has no record. The sender's exit code of 1 is the only sign of it.
 - A record is in the order that the car traveled. An uninspected stretch reaches from the last sample before it to the first one after it, or to the run's own start or end.
 - A hole in the sender's own file is uninspected, if its two samples are more than `--max-spacing` apart.
 - A gap that ended in silence has that as its reason, even if part of it had already left the buffer.
 - If a sender comes back after the receiver gave up on it, its late samples are accepted and the record is written again. A sample never leaves a record.
-- A record appears only when its run has ended, and is replaced whole. If it can't be written, the receiver logs that and tries again every 5 s.
+- A record appears only when its run or a fill of it has ended, and is replaced whole. If it can't be written, the receiver logs that and tries again every 5 s.
 - Silence is only counted while the receiver is listening. A stall of its own counts as 250 ms at most, since what was sent meanwhile may have been dropped. If 64 datagrams or more were waiting, the socket may have been full, and the time since it was last read counts as 10 ms at most. So an overloaded receiver takes longer than `--silence` to give up.
-- A restarted receiver carries on with its open runs, and gives each sender the whole of `--silence` again.
+- A restarted receiver carries on with its open runs and fills, and gives each sender the whole of `--silence` again.
 - The receiver takes 1,000 open runs at once. It drops a packet that would open another, or that contradicts its run, and logs that at most every 5 s. Of two packets with the same number, the first is kept.
 - The receiver never deletes a run's samples from its data folder.
+- A fill's silence is timed apart from the first sender's, so neither keeps the other's wait going. A refused fill counts as neither.
+- `still being sent` is only said as a fill begins. If the first sender comes back later, both go on, and the record is written once the run is complete or that sender has ended. Its confirmation may have to wait for the fill.
+- Several fills of one run may go on at once. Fills don't count among the 1,000 open runs.
+- A fill with nothing lacking doesn't write the record again, even if someone has moved or edited it.
+- A run that began on a receiver from before `--fill` is `too old to fill`, whichever sender sent it. Such a receiver doesn't answer a fill.

@@ -20,8 +20,15 @@ pub fn batch(sample_count: SampleCount, number: PacketNumber) -> Batch {
   Batch { number, samples: List.filled_by(min(50, sample_count - first), i => sample(first + i)) }
 }
 
+// These packets have no fingerprint, like those of a sender from before --fill.
 pub fn heartbeat(sample_count: SampleCount, oldest: PacketNumber, sent: PacketNumber) -> Packet {
-  Packet { run: "east", plan: plan(sample_count), window: Window { oldest, sent }, batch: none }
+  Packet {
+    run: "east",
+    plan: plan(sample_count),
+    window: Window { oldest, sent },
+    batch: none,
+    fingerprint: none,
+  }
 }
 
 // The packet as it's first sent.

@@ -24,6 +24,9 @@ pub fn is_name_byte(byte: u8) -> Bool { byte.is_letter() or byte.is_digit() or b
 // Gauge is the spacing of the rails, and cant is how far one is above the other.
 pub data Sample { chainage: Chainage, gauge: Reading, cant: Reading }
 
+// A checksum of all of a run's samples, which tells its survey from any other.
+pub type Fingerprint = u64
+
 // The extent of a run. `start` and `end` are the chainages of its first and last samples, and
 // either may be the greater. Track between samples that are over `max_spacing` apart wasn't
 // measured.

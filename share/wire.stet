@@ -1,7 +1,9 @@
 // The layout of the datagrams, which README.md describes.
 import crc
 import cursor { Cursor }
-import ./track { Chainage, Meters, Millimeters, PacketNumber, Plan, Reading, RunName, Sample }
+import ./track {
+  Chainage, Fingerprint, Meters, Millimeters, PacketNumber, Plan, Reading, RunName, Sample,
+}
 
 pub const max_datagram_size = 1200  // This fits any IPv6 path without being fragmented.
 pub const max_buffer_size = 4096    // The most packets that a sender may keep.
@@ -28,9 +30,14 @@ pub data Window { oldest: PacketNumber, sent: PacketNumber }
 pub data Batch { number: PacketNumber, samples: List<Sample> }
 
 // What a sender sends. Each one has the whole plan, so whichever arrives tells the receiver where
-// the run ends. One with no batch is a heartbeat.
-pub data Packet { run: RunName, plan: Plan, window: Window, batch: Batch? }
-  where is_consistent(plan, window, batch)
+// the run ends. One with no batch is a heartbeat. Senders from before --fill give no fingerprint.
+pub data Packet {
+  run: RunName,
+  plan: Plan,
+  window: Window,
+  batch: Batch?,
+  fingerprint: Fingerprint?,
+} where is_consistent(plan, window, batch)
 
 fn is_consistent(plan: Plan, window: Window, batch: Batch?) -> Bool {
   if window.sent > plan.packet_count() { return false }
@@ -56,14 +63,13 @@ pub fn encode_packet(packet: Packet) -> List<u8> {
   out.put_be32(u32(packet.plan.max_spacing.units))
   out.put_be32(u32(packet.window.oldest))
   out.put_be32(u32(packet.window.sent))
-  if packet.batch is some(batch) {
-    out.put_be32(u32(batch.number))
-    out.push(u8(batch.samples.size))
-    for sample in batch.samples {
-      put_chainage(edit out, sample.chainage)
-      put_reading(edit out, sample.gauge)
-      put_reading(edit out, sample.cant)
-    }
+  if packet.batch is some(batch) { put_batch(edit out, batch) }
+
+  // This comes last, where an older sender has zeros or nothing, and an older receiver doesn't
+  // look.
+  if packet.fingerprint is some(fingerprint) {
+    out.push(1)
+    out.put_be64(fingerprint)
   }
 
   out.grow_to(min_packet_size - checksum_size, 0)
@@ -92,7 +98,9 @@ fn read_packet(edit input: Cursor) -> Packet {
   }
 
   if not is_consistent(plan, window, batch) { fail Malformed {} }
-  Packet { run, plan, window, batch }
+  has_fingerprint = not input.is_at_end() and input.u8() == 1
+  fingerprint: Fingerprint? = if has_fingerprint { input.be64() } else { none }
+  Packet { run, plan, window, batch, fingerprint }
 }
 
 fn read_plan(edit input: Cursor) -> Plan {
@@ -102,6 +110,16 @@ fn read_plan(edit input: Cursor) -> Plan {
   max_spacing = track.Spacing.of(Meters.units(input.be32())) else fail Malformed {}
   if (sample_count == 1) != (start == end) { fail Malformed {} }
   Plan { start, end, sample_count, max_spacing }
+}
+
+fn put_batch(edit out: List<u8>, batch: Batch) {
+  out.put_be32(u32(batch.number))
+  out.push(u8(batch.samples.size))
+  for sample in batch.samples {
+    put_chainage(edit out, sample.chainage)
+    put_reading(edit out, sample.gauge)
+    put_reading(edit out, sample.cant)
+  }
 }
 
 fn read_batch(edit input: Cursor) -> Batch {

@@ -2,15 +2,16 @@ import codec
 import ./examples
 
 test "a packet reads back as it was written" {
-  packet =
+  example =
     each(examples.packet(120, 0), examples.packet(120, 2, oldest: 1), examples.heartbeat(120, 1, 3))
+  packet = Packet { ..example, fingerprint: each<Fingerprint?>(none, 0, 7) }
   expect decode_packet(encode_packet(packet)) == packet
 }
 
-test "any sample reads back as it was written" (sample: Sample) {
+test "any sample reads back as it was written" (sample: Sample, fingerprint: Fingerprint?) {
   plan = Plan { start: sample.chainage, end: sample.chainage, sample_count: 1, max_spacing: 1 }
   batch = Batch { number: 0, samples: [sample] }
-  packet = Packet { run: "a", plan, window: Window { oldest: 0, sent: 1 }, batch }
+  packet = Packet { run: "a", plan, window: Window { oldest: 0, sent: 1 }, batch, fingerprint }
   expect decode_packet(encode_packet(packet)) == packet
 }
 
@@ -22,7 +23,14 @@ test "the datagrams are laid out as README.md says" {
     Sample { chainage: -1.5, gauge: 1436, cant: 0.003 },
   ]
   plan = Plan { start: 2, end: -1.5, sample_count: 52, max_spacing: 0.75 }
-  heartbeat = Packet { run: "east", plan, window: Window { oldest: 1, sent: 2 }, batch: none }
+  heartbeat = Packet {
+    run: "east",
+    plan,
+    window: Window { oldest: 1, sent: 2 },
+    batch: none,
+    fingerprint: none,
+  }
+
   packet = Packet { ..heartbeat, batch: Batch { number: 1, samples } }
 
   start = "04 65617374 00000000000007d0 fffffffffffffa24 00000034 000002ee 00000001 00000002"
@@ -30,6 +38,9 @@ test "the datagrams are laid out as README.md says" {
   expect encode_packet(packet) == padded("52444731 01 {start} {batch}") + from_hex("0afefc97")
   expect encode_packet(heartbeat) == padded("52444731 02 {start}") + from_hex("e29fdca2")
   expect decode_packet(encode_packet(packet)) == packet
+
+  expect encode_packet(Packet { ..packet, fingerprint: 0x0123456789abcdef })
+    == padded("52444731 01 {start} {batch} 01 0123456789abcdef") + from_hex("bc657cab")
 
   expect encode_reply("east", :nack([7, 70_000]))
     == from_hex("52444731 03 04 65617374 02 00000007 00011170 cd2703c2")
@@ -55,7 +66,12 @@ test "the last packet of the largest run reads back as it was written" {
 }
 
 test "the largest packet fits in a datagram" {
-  packet = Packet { ..examples.packet(120, 0), run: "a".repeat(track.max_name_size) }
+  packet = Packet {
+    ..examples.packet(120, 0),
+    run: "a".repeat(track.max_name_size),
+    fingerprint: 7,
+  }
+
   expect encode_packet(packet).size <= max_datagram_size
 }
 

@@ -1,6 +1,6 @@
 // What's stored about one run, apart from its samples.
 import bytes { Bytes }
-import /share/track { PacketNumber, Plan }
+import /share/track { Fingerprint, PacketNumber, Plan }
 import /share/wire { Batch, Window }
 import ./progress { Progress }
 
@@ -12,6 +12,7 @@ pub type Run {
   pub readonly progress: Progress,
   pub readonly phase: Phase = :receiving,
   pub readonly samples_received: Size = 0,
+  pub readonly fingerprint: Fingerprint? = none,  // A run from before --fill has none.
 }
   // Unless its sender is given up on, a run goes on receiving until it's settled.
   claim every method except [give_up] {
@@ -27,7 +28,9 @@ pub type Run {
 
 pub Run is Bytes
 
-pub fn Run.new(plan: Plan) -> Run { Run { plan, progress: Progress.new() } }
+pub fn Run.new(plan: Plan, fingerprint: Fingerprint? = none) -> Run {
+  Run { plan, progress: Progress.new(), fingerprint }
+}
 
 // Whether every packet has either arrived or left the sender's buffer.
 pub fn Run.is_settled(self) -> Bool {
@@ -59,7 +62,7 @@ pub fn Run.hear(edit self, window: Window, new_batch: Batch?) {
   // Nor does one that blames a silence, once the sender has been heard again.
   claim if @phase is :recorded { (old self).is_settled() }
 
-  claim @plan == old @plan
+  claim @plan == old @plan and @fingerprint == old @fingerprint
   claim @samples_received == old @samples_received + (new_batch?.samples.size else 0)
   claim @progress.window.oldest == max(old @progress.window.oldest, window.oldest)
   claim @progress.window.sent == max(old @progress.window.sent, window.sent)

@@ -39,6 +39,13 @@ pub State is saved_state.Stored {
     kept_runs = tx.keeps_rule("a run is never removed, and keeps its plan", runs_stay)
     proved require kept_runs
 
+    surveys_stay = after.runs.all_changes(
+      before.runs,
+      (_, was, now) => was is none or now?.fingerprint == was?.fingerprint,
+    )
+    kept_surveys = tx.keeps_rule("a run keeps the fingerprint that it began with", surveys_stay)
+    proved require kept_surveys
+
     ends_in_time = after.runs.all_changes(before.runs, (_, was, now) => may_have_ended(was, now))
     kept_ends = tx.keeps_rule("a run receives until it's settled or given up on", ends_in_time)
     proved require kept_ends
@@ -107,13 +114,18 @@ pub fn State.receive(edit self, packet: Packet) -> Refusal? {
     if name != packet.run { @stored_run(name) == (old self).stored_run(name) }
   }
 
+  // A run's first packet says which survey it is.
+  claim if result is none and (old self).stored_run(packet.run) is none {
+    @stored_run(packet.run)?.fingerprint == packet.fingerprint
+  }
+
   // All that's known of a sender's buffer is what its packets have said.
   claim if result is none {
     earlier = (old self).stored_run(packet.run)?.progress.window.oldest else 0
     @stored_run(packet.run)?.progress.window.oldest == max(earlier, packet.window.oldest)
   }
 
-  var run = @runs.get(packet.run) else Run.new(packet.plan)
+  var run = @runs.get(packet.run) else Run.new(packet.plan, packet.fingerprint)
   if run.plan != packet.plan { return :other_plan }
   is_open = @runs.has(packet.run) and run.phase is :receiving
   if not is_open and not run.is_settled() and @open_run_count() >= max_open_runs {
@@ -307,7 +319,7 @@ pub spec fn State.has_only_heard_since(self, before: State) -> Bool {
     was = before.runs.row(name)
     identical(@runs.row(name), was)
       or (@runs.row(name) is some(run)
-        and (was is none or was?.plan == run.plan)
+        and (was is none or (was?.plan == run.plan and was?.fingerprint == run.fingerprint))
         and (run.phase is :receiving or run.is_settled())
         and if run.phase is :recorded {
           was?.phase == :recorded and was?.samples_received == run.samples_received
@@ -324,6 +336,7 @@ pub spec fn State.has_only_ended_runs_since(self, before: State) -> Bool {
         and was.phase is :receiving
         and run.phase is :ended
         and run.plan == was.plan
+        and run.fingerprint == was.fingerprint
         and run.progress == was.progress
         and run.samples_received == was.samples_received)
   }

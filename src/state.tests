@@ -20,6 +20,14 @@ test "a packet that contradicts what's stored is refused, and changes nothing" {
   expect state.run("east") == before and state.batches.size() == 1
 }
 
+test "a run has the fingerprint of its first packet, even if that's a heartbeat" {
+  var state = State {}
+  fingerprint = each<u64?>(none, 7)
+  expect state.receive(Packet { ..examples.heartbeat(120, 0, 0), fingerprint }) is none
+  expect state.receive(Packet { ..examples.packet(120, 0), fingerprint: 8 }) is none
+  expect state.run("east")?.fingerprint == fingerprint
+}
+
 test "only so many runs are received at once" {
   var state = State {}
   first = examples.packet(120, 0)
@@ -119,6 +127,11 @@ test "the rules refuse a change to a stored sample or plan" {
   fixed_runs = "a run is never removed, and keeps its plan"
   expect rule_broken_by(state => state.runs.remove("east")) == fixed_runs
   expect rule_broken_by(state => state.runs.put("east", Run.new(examples.plan(50)))) == fixed_runs
+}
+
+test "the rules refuse to give a run another fingerprint" {
+  expect rule_broken_by(state => state.runs.put("east", Run.new(examples.plan(120), 7)))
+    == "a run keeps the fingerprint that it began with"
 }
 
 test "the rules refuse to end a run that has just been heard from, and still has a gap" {

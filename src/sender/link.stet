@@ -1,7 +1,7 @@
 // Sends a run's packets on time, and uses the time between them for repairs and heartbeats.
 import net
 import tasks
-import /share/track { PacketNumber, Plan, RunName }
+import /share/track { Fingerprint, PacketNumber, Plan, RunName }
 import /share/wire { Batch, Packet, Reply }
 import ./buffer { Buffer }
 
@@ -13,6 +13,7 @@ pub type Link {
   socket: net.Socket,
   run: RunName,
   plan: Plan,
+  fingerprint: Fingerprint,
   rate: Rate,
   buffer: Buffer,
   started_at: MonotonicTime,
@@ -23,11 +24,12 @@ pub fn Link.new(
   take socket: net.Socket,
   run: RunName,
   plan: Plan,
+  fingerprint: Fingerprint,
   rate: Rate,
   take buffer: Buffer,
 ) -> Link {
   now = Clock.monotonic()
-  Link { socket, run, plan, rate, buffer, started_at: now, sent_at: now }
+  Link { socket, run, plan, fingerprint, rate, buffer, started_at: now, sent_at: now }
 }
 
 // Sends the run's next batch when it's due. The receiver has no say in that, as the car never
@@ -126,7 +128,14 @@ fn Link.send(edit self, batch: Batch?) {
   }
 
   // allow(slow-guard): it checks only the 50 samples that are about to be encoded.
-  packet = Packet { run: @run, plan: @plan, window: @buffer.window(), batch }
+  packet = Packet {
+    run: @run,
+    plan: @plan,
+    window: @buffer.window(),
+    batch,
+    fingerprint: @fingerprint,
+  }
+
   _ = Udp.write(@socket, wire.encode_packet(packet))
   @sent_at = Clock.monotonic()
 }

@@ -106,7 +106,8 @@ fn main() -> u8 {
 
   run: RunName = "{options.name}-{codec.hex(Random.bytes(8))}"
   Console.print("{run}: sending {plan.sample_count} samples, from {plan.start} m to {plan.end} m")
-  var connection = Link.new(socket, run, plan, options.rate, Buffer.new(options.buffer))
+  var connection =
+    Link.new(socket, run, plan, survey.fingerprint(), options.rate, Buffer.new(options.buffer))
   send_batches(edit connection, file, survey) catch e { return io.report(1, "sender: {e}") }
 
   recorded = connection.linger(options.linger)

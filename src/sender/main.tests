@@ -85,6 +85,13 @@ test "a slow run has heartbeats between its packets" {
   })
 }
 
+test "every packet has the survey's fingerprint, even a heartbeat" {
+  with_sender(examples.file(120), () => {
+    _ = start_sender("--rate 100")
+    for _ in 0..15 { expect next_packet()?.fingerprint == 0x5d13aa91145bcf75 }
+  })
+}
+
 test "a sender that's waiting for its file still makes repairs, and gives up after a second" {
   with_sender(examples.file(10_000), () => {
     sender = start_sender()

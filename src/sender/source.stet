@@ -4,7 +4,7 @@ import csv
 import io
 import system
 import xxh
-import /share/track { Chainage, PacketNumber, Plan, Reading, Sample, Spacing }
+import /share/track { Chainage, Fingerprint, PacketNumber, Plan, Reading, Sample, Spacing }
 import /share/wire { Batch }
 
 data Row is csv.Csv { chainage_m: Chainage, gauge_mm: Reading, cant_mm: Reading }
@@ -34,6 +34,14 @@ pub type Survey { pub readonly plan: Plan, checksums: List<u64> }
 // Whether the file had these samples for this packet.
 pub fn Survey.has(self, batch: Batch) -> Bool {
   @checksums.get(batch.number) == checksum(batch.samples)
+}
+
+// Receivers keep this with each run, so any change to how it's made stops those runs being filled.
+pub fn Survey.fingerprint(self) -> Fingerprint {
+  var hash = xxh.Xxh64.new()
+  for of_packet in @checksums { hash.add(of_packet.le_bytes()) }
+
+  hash.digest()
 }
 
 // This is of the values and not their text, since the same samples can be written in many ways.

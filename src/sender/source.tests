@@ -20,6 +20,32 @@ fn batches_after_change(before: Str, after: Str, first: PacketNumber = 0) -> Lis
   batches
 }
 
+fn fingerprint_of(text: Str, max_spacing: Spacing = 1) -> Fingerprint {
+  Fs.files["in.csv"] = copy text.bytes
+  survey(io.open("in.csv"), max_spacing).fingerprint()
+}
+
+// This number was worked out from README.md, and not by this code.
+test "a fingerprint is made as README.md says, whatever the spacing" {
+  expect fingerprint_of(examples.file(120), each(1, 6)) == 0x5d13aa91145bcf75
+}
+
+type AnySample = Int where 0 <= it < 120
+
+test "a survey with any other reading, or any other length, has another fingerprint" (
+  index: AnySample,
+) {
+  text = examples.file(120)
+  Sample { gauge, cant, .. } = examples.sample(index)
+  for other in [
+    text.replace(",{gauge},", ",1470,"),
+    text.replace(",{cant}\n", ",9\n"),
+    examples.file(121 + index),
+  ] {
+    expect fingerprint_of(other) != fingerprint_of(text)
+  }
+}
+
 test "samples that were added after the survey aren't sent" {
   expect batches_after_change(examples.file(70), examples.file(120))
     == [examples.batch(70, 0), examples.batch(70, 1)]

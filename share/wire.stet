@@ -1,4 +1,6 @@
 // The layout of the datagrams, which README.md describes.
+part wire_fill
+
 import crc
 import cursor { Cursor }
 import ./track {
@@ -16,11 +18,18 @@ const min_packet_size = 340
 const checksum_size = 4
 const magic = "RDG1"
 
-table Kind  | code: u8 {
-  samples   | 1
-  heartbeat | 2
-  nack      | 3
-  recorded  | 4
+table Kind       | code: u8 {
+  samples        | 1
+  heartbeat      | 2
+  nack           | 3
+  recorded       | 4
+  fill_begin     | 5
+  fill_question  | 6
+  fill_samples   | 7
+  fill_heartbeat | 8
+  accepted       | 9
+  page           | 10
+  refused        | 11
 }
 
 // The sender has sent every packet before `sent`, and its buffer has those from `oldest` on.
@@ -94,7 +103,7 @@ fn read_packet(edit input: Cursor) -> Packet {
   batch: Batch? = match kind {
     :samples => read_batch(edit input)
     :heartbeat => none
-    :nack | :recorded => fail Malformed {}
+    else => fail Malformed {}
   }
 
   if not is_consistent(plan, window, batch) { fail Malformed {} }
@@ -170,7 +179,7 @@ fn read_reply(run: RunName, edit input: Cursor) -> Reply {
       :nack(Wanted.of(wanted) else fail Malformed {})
     }
     :recorded => :recorded(input.be32())
-    :samples | :heartbeat => fail Malformed {}
+    else => fail Malformed {}
   }
 }
 

@@ -115,3 +115,75 @@ test "the largest reply is no larger than the smallest packet" {
   heartbeat = encode_packet(examples.heartbeat(3, 0, 0))
   expect decode_packet(with_checksum(copy heartbeat[..100])) is none
 }
+
+// ## Fills
+
+// As above, these bytes were worked out from README.md.
+test "a fill's datagrams are laid out as README.md says" {
+  fill = Fill { run: "east", fingerprint: 0x0123456789abcdef, request: :begin }
+  batch = Batch { number: 1, samples: [Sample { chainage: -1, gauge: 1435.1, cant: -2.5 }] }
+  expect encode_fill(Fill { ..fill, request: :begin })
+    == padded("52444731 05 04 65617374 0123456789abcdef") + from_hex("106f6683")
+  expect encode_fill(Fill { ..fill, request: :question(70_000) })
+    == padded("52444731 06 04 65617374 0123456789abcdef 00011170") + from_hex("7b8746d5")
+  expect encode_fill(Fill { ..fill, request: :samples(batch) })
+    == padded(
+      "52444731 07 04 65617374 0123456789abcdef 00000001 01 fffffffffffffc18 0015e5dc fffff63c"
+    ) + from_hex("04e694c5")
+  expect encode_fill(Fill { ..fill, request: :heartbeat })
+    == padded("52444731 08 04 65617374 0123456789abcdef") + from_hex("73d12410")
+
+  expect encode_answer("east", :recorded(100_000))
+    == from_hex("52444731 04 04 65617374 000186a0 1d1190e3")
+  expect encode_answer("east", :accepted(100_000))
+    == from_hex("52444731 09 04 65617374 000186a0 e8ef1b53")
+  expect encode_answer("east", :refused(:too_old))
+    == from_hex("52444731 0b 04 65617374 02 97a43a9e")
+  expect FillRefusal.all.map(refusal => refusal.code) == [1, 2, 3, 4]
+
+  page = Page { first: 70_000, is_stored: List.filled_by(2048, at => at is 0 | 9) }
+  expect encode_answer("east", :page(page))
+    == from_hex("52444731 0a 04 65617374 00011170 8040 {"00".repeat(254)} eade54b8")
+}
+
+test "a fill reads back as it was written, and is never taken for a run's packet" (
+  fingerprint: Fingerprint,
+  first: PacketNumber,
+) {
+  requests: List<Request> = [:begin, :question(first), :samples(examples.batch(120, 1)), :heartbeat]
+  for request in requests {
+    fill = Fill { run: "a".repeat(track.max_name_size), fingerprint, request }
+    datagram = encode_fill(fill)
+    expect decode_fill(datagram) == fill
+    expect decode_packet(datagram) is none and decode_answer(fill.run, datagram) is none
+    expect min_packet_size <= datagram.size <= max_datagram_size
+  }
+
+  expect decode_fill(encode_packet(examples.packet(120, 1))) is none
+}
+
+test "an answer reads back as it was written, and only for its own run" (
+  count: u32,
+  refusal: FillRefusal,
+  first: PacketNumber,
+  stored: List<u16>,
+) {
+  name = "a".repeat(track.max_name_size)
+  page = Page {
+    first,
+    is_stored: List.filled_by(page_size, at => stored.any(one => one % 2048 == at)),
+  }
+
+  answers: List<Answer> = [:accepted(count), :page(page), :recorded(count), :refused(refusal)]
+  for answer in answers {
+    datagram = encode_answer(name, answer)
+    expect decode_answer(name, datagram) == answer
+    expect decode_answer("west", datagram) is none
+    expect datagram.size <= min_packet_size
+  }
+}
+
+test "a fill that's smaller than its answer could be is refused" {
+  datagram = encode_fill(Fill { run: "east", fingerprint: 7, request: :question(0) })
+  expect decode_fill(with_checksum(copy datagram[..335])) is none
+}

@@ -1,0 +1,130 @@
+// The datagrams of a fill, which sends the packets that a run lacks after its first sender has
+// ended.
+part of wire
+
+// How many packets one reply describes. Any more would make it larger than the question.
+pub const page_size = 2048
+
+// Each one has the fingerprint, so the receiver needs to remember nothing about a fill.
+pub data Fill { run: RunName, fingerprint: Fingerprint, request: Request }
+
+// A `question` asks which packets are stored, from this one on.
+pub type Request = begin | question(PacketNumber) | samples(Batch) | heartbeat
+
+// Which of a run's packets are stored, from number `first` on.
+pub data Page { first: PacketNumber, is_stored: List<Bool> } where is_stored.size == page_size
+
+pub table FillRefusal | code: u8 {
+  no_such_run         | 1
+  too_old             | 2
+  other_survey        | 3
+  still_being_sent    | 4
+}
+
+// What the receiver sends to a fill. `accepted` has how many samples are stored for the run, and
+// `recorded` says that its record is on disk with that many.
+pub type Answer = accepted(u32) | page(Page) | recorded(u32) | refused(FillRefusal)
+
+// ## From the sender
+
+pub fn encode_fill(fill: Fill) -> List<u8> {
+  kind: Kind = match fill.request {
+    :begin => :fill_begin
+    :question(_) => :fill_question
+    :samples(_) => :fill_samples
+    :heartbeat => :fill_heartbeat
+  }
+
+  var out = begin(kind, fill.run)
+  out.put_be64(fill.fingerprint)
+  match fill.request {
+    :question(first) => out.put_be32(u32(first))
+    :samples(batch) => put_batch(edit out, batch)
+    :begin | :heartbeat => {}
+  }
+
+  out.grow_to(min_packet_size - checksum_size, 0)
+  with_checksum(out)
+}
+
+// Returns none for a datagram that's damaged, or isn't a fill's. Only the receiver has the plan
+// that its samples have to fit.
+pub fn decode_fill(datagram: [u8]) -> Fill? {
+  if datagram.size < min_packet_size { return none }
+  var input = cursor.new(try checked_body(datagram))
+  read_fill(edit input) catch _ { none }
+}
+
+fn read_fill(edit input: Cursor) -> Fill {
+  kind = read_kind(edit input)
+  run = read_name(edit input)
+  fingerprint = input.be64()
+  request: Request = match kind {
+    :fill_begin => :begin
+    :fill_question => :question(read_number(edit input))
+    :fill_samples => :samples(read_batch(edit input))
+    :fill_heartbeat => :heartbeat
+    else => fail Malformed {}
+  }
+
+  Fill { run, fingerprint, request }
+}
+
+// ## From the receiver
+
+pub fn encode_answer(run: RunName, answer: Answer) -> List<u8> {
+  kind: Kind = match answer {
+    :accepted(_) => :accepted
+    :page(_) => :page
+    :recorded(_) => :recorded
+    :refused(_) => :refused
+  }
+
+  var out = begin(kind, run)
+  match answer {
+    :accepted(sample_count) | :recorded(sample_count) => out.put_be32(sample_count)
+    :page(page) => put_page(edit out, page)
+    :refused(refusal) => out.push(refusal.code)
+  }
+
+  with_checksum(out)
+}
+
+// Returns none for a datagram that's damaged, or isn't an answer about this run.
+pub fn decode_answer(run: RunName, datagram: [u8]) -> Answer? {
+  var input = cursor.new(try checked_body(datagram))
+  read_answer(run, edit input) catch _ { none }
+}
+
+fn read_answer(run: RunName, edit input: Cursor) -> Answer {
+  kind = read_kind(edit input)
+  if read_name(edit input) != run { fail Malformed {} }
+  match kind {
+    :accepted => :accepted(input.be32())
+    :page => :page(read_page(edit input))
+    :recorded => :recorded(input.be32())
+    :refused => {
+      code = input.u8()
+      :refused(FillRefusal.all.first_where(refusal => refusal.code == code) else fail Malformed {})
+    }
+    else => fail Malformed {}
+  }
+}
+
+fn put_page(edit out: List<u8>, page: Page) {
+  out.put_be32(u32(page.first))
+  var bits = List.filled(page_size / 8, u8(0))
+  for at, is_stored in page.is_stored {
+    if is_stored { bits[at / 8] |= bit_for(at) }
+  }
+
+  out.extend(bits)
+}
+
+fn read_page(edit input: Cursor) -> Page {
+  first = read_number(edit input)
+  bits = input.bytes(page_size / 8)
+  Page { first, is_stored: List.filled_by(page_size, at => (bits[at / 8] & bit_for(at)) != 0) }
+}
+
+fn bit_for(at: Size) -> u8 { u8(0x80) >> (at % 8) }

@@ -1,6 +1,6 @@
 // Runs and packets that the tests share.
 import ./track { Meters, Millimeters, PacketNumber, Plan, Sample, SampleCount }
-import ./wire { Batch, Packet, Window }
+import ./wire { Batch, Fill, Packet, Request, Window }
 
 // An example run has a sample every meter from chainage 1000 on, and no two have the same readings.
 pub fn sample(index: Int) -> Sample {
@@ -34,6 +34,15 @@ pub fn heartbeat(sample_count: SampleCount, oldest: PacketNumber, sent: PacketNu
 // The packet as it's first sent.
 pub fn packet(sample_count: SampleCount, number: PacketNumber, oldest: PacketNumber = 0) -> Packet {
   Packet { ..heartbeat(sample_count, oldest, number + 1), batch: batch(sample_count, number) }
+}
+
+// The packet as it's sent by a sender whose run can be filled.
+pub fn fillable(take example: Packet) -> Packet { Packet { ..example, fingerprint: 7 } }
+
+pub fn fill(take request: Request) -> Fill { Fill { run: "east", fingerprint: 7, request } }
+
+pub fn fill_with(sample_count: SampleCount, number: PacketNumber) -> Fill {
+  fill(:samples(batch(sample_count, number)))
 }
 
 // The run as the sender reads it.

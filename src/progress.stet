@@ -21,10 +21,14 @@ pub spec fn Progress.awaits(self, number: Int) -> Bool {
 }
 
 // Takes in what a packet says about the sender's buffer. One that was overtaken says nothing new.
-pub fn Progress.see_window(edit self, seen: Window) {
+// `filled` has those of the newly sent packets that a fill had already brought.
+pub fn Progress.see_window(edit self, seen: Window, filled: Set<Int> = Set()) {
   // A packet is given up on exactly when the sender's buffer has moved past it.
   claim every number: PacketNumber {
-    @awaits(number) == ((old self).awaits(number) and number >= seen.oldest)
+    @awaits(number)
+      == ((old self).awaits(number)
+        and number >= seen.oldest
+        and not (old @window.sent <= number < seen.sent and filled.has(number)))
   }
 
   claim @window.oldest == max(old @window.oldest, seen.oldest)
@@ -32,7 +36,9 @@ pub fn Progress.see_window(edit self, seen: Window) {
 
   oldest = max(@window.oldest, seen.oldest)
   @missing.retain(number => number >= oldest)
-  for number in max(@window.sent, oldest)..seen.sent { @missing.push(number) }
+  for number in max(@window.sent, oldest)..seen.sent {
+    if not filled.has(number) { @missing.push(number) }
+  }
 
   @window = Window { oldest, sent: max(@window.sent, seen.sent) }
 }

@@ -1,10 +1,10 @@
 // The stored data, and the rules that every change to it has to follow.
-part state_validity
+part state_fill, state_validity
 
 import server/saved_state
 import server/store
 import /share/track { PacketNumber, Plan, RunName, Sample }
-import /share/wire { Batch, Packet }
+import /share/wire { Answer, Batch, Fill, FillRefusal, Packet, Page }
 import ./run { Phase, Run }
 import ./stretches { Received }
 
@@ -61,10 +61,12 @@ pub State is saved_state.Stored {
 }
 
 // A run that still awaits a packet only stops receiving in a change that brings no news of it.
-// That's giving up, which main.stet leaves to the check for silence.
+// That's giving up, which main.stet leaves to the check for silence. A fill may add to it after
+// that.
 fn may_have_ended(was: Run?, now: Run?) -> Bool {
   run = now else return true
   if run.phase is :receiving or run.is_settled() { return true }
+  if run.phase is :filling { return was?.phase is some(:filling | :ended | :recorded) }
   was?.progress == run.progress and was?.samples_received == run.samples_received
 }
 
@@ -132,6 +134,13 @@ pub fn State.receive(edit self, packet: Packet) -> Refusal? {
     return :too_many_runs
   }
 
+  // A fill may have got ahead of the first sender.
+  filled = @stored_between(
+    packet.run,
+    max(run.progress.window.sent, packet.window.oldest),
+    packet.window.sent,
+  )
+
   is_new = packet.batch is some(batch) and not @batches.has((packet.run, batch.number))
   new_batch = if is_new { packet.batch } else { none }
   if new_batch is some(batch) {
@@ -139,13 +148,23 @@ pub fn State.receive(edit self, packet: Packet) -> Refusal? {
     @batches.insert((packet.run, batch.number), StoredBatch { samples: batch.samples })
   }
 
-  run.hear(packet.window, new_batch)
+  run.hear(packet.window, new_batch, filled)
   @runs.put(packet.run, run)
   proof counts_follow(old self, self, new_batch?.number else 0)
   none
 }
 
 fn State.open_run_count(self) -> Int { @runs.count_by(it => it.phase, Phase.receiving.name) }
+
+// The numbers of the run's stored packets, from `first` up to but not including `end`.
+fn State.stored_between(self, name: RunName, first: PacketNumber, end: PacketNumber) -> Set<Int> {
+  claim every number: PacketNumber {
+    result.has(number) == (first <= number < end and @stored_batch(name, number) is not none)
+  }
+
+  if first >= end { return Set() }
+  Set.of(@batches.keys_in(:between((name, first), (name, end))).map(key => Int(key.1)))
+}
 
 // Whether a new batch lies between the nearest ones that are stored on each side of it.
 fn State.is_in_order(self, name: RunName, plan: Plan, batch: Batch) -> Bool {
@@ -327,13 +346,13 @@ pub spec fn State.has_only_heard_since(self, before: State) -> Bool {
   }
 }
 
-// What giving up on any number of runs can do.
+// What giving up on any number of runs or fills can do.
 pub spec fn State.has_only_ended_runs_since(self, before: State) -> Bool {
   identical(@batches, before.batches) and every name: RunName {
     identical(@runs.row(name), before.runs.row(name))
       or (before.runs.row(name) is some(was)
         and @runs.row(name) is some(run)
-        and was.phase is :receiving
+        and was.phase is :receiving | :filling
         and run.phase is :ended
         and run.plan == was.plan
         and run.fingerprint == was.fingerprint

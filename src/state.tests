@@ -151,3 +151,100 @@ test "the rules refuse to mark a run as recorded before its record could have be
 
   expect broken == "a run is recorded only as it had ended"
 }
+
+// ## Fills
+
+// "east" has the first of its five packets, and its sender has been given up on.
+fn state_with_dead_run() -> State {
+  var state = State {}
+  _ = state.receive(examples.fillable(examples.packet(220, 0)))
+  state.give_up("east")
+  state
+}
+
+fn State.east(self) -> Run { @run("east") else panic("it's stored") }
+
+test "a fill gets the first refusal that applies, and changes nothing" {
+  var state = State {}
+  _ = state.receive(examples.fillable(examples.packet(220, 0)))
+  _ = state.receive(Packet { ..examples.packet(220, 0), run: "old" })
+  before = state.east()
+
+  for fill in [examples.fill(:begin), examples.fill_with(220, 1)] {
+    expect state.fill(Fill { ..fill, run: "west" }) == :no_such_run
+    expect state.fill(Fill { ..fill, run: "old" }) == :too_old
+    expect state.fill(Fill { ..fill, fingerprint: 8 }) == :other_survey
+  }
+
+  expect state.fill(examples.fill(:begin)) == :still_being_sent
+  expect state.east() == before and state.runs.size() == 2 and state.batches.size() == 2
+}
+
+test "samples that can't be the run's are refused, even with its fingerprint" {
+  var state = state_with_dead_run()
+  expect state.fill(examples.fill_with(220, 2)) is none
+  samples = examples.batch(220, 3).samples
+  batches = [
+    Batch { number: 1, samples },
+    Batch { number: 3, samples: [] },
+    Batch { number: 4, samples },
+    Batch { number: track.max_packets, samples },
+  ]
+
+  for batch in batches {
+    expect state.fill(examples.fill(:samples(batch))) == :other_survey
+  }
+
+  expect state.batches.size() == 2
+}
+
+test "a fill's run ends when it's complete, and is only confirmed once it's recorded" {
+  var state = state_with_dead_run()
+  heartbeat = examples.fill(:heartbeat)
+  state.mark_recorded("east", state.east())
+  expect state.answer(heartbeat) == :accepted(50)
+
+  for number in [4, 1, 4, 2] { expect state.fill(examples.fill_with(220, number)) is none }
+
+  expect state.east().phase == :filling and state.fill(examples.fill(:begin)) is none
+  expect state.fill(examples.fill_with(220, 3)) is none
+  expect state.east().phase == :ended and state.answer(heartbeat) == :accepted(220)
+  state.mark_recorded("east", state.east())
+  expect state.answer(heartbeat) == :recorded(220)
+
+  // The first sender has nothing to add.
+  expect state.receive(examples.packet(220, 2)) is none
+  expect state.east().phase == :recorded
+}
+
+test "a page shows the run's own packets, from the one that was asked about" {
+  var state = State {}
+  for number in [4, 5, 7, 2052, 2053, 199_999] {
+    _ = state.receive(examples.fillable(examples.packet(10_000_000, number, oldest: number)))
+  }
+
+  _ = state.receive(Packet { ..examples.packet(500, 6), run: "east2" })
+  (first, stored) =
+    each<(PacketNumber, List<Int>)>((5, [0, 2, 2047]), (199_990, [9]), (200_000, []))
+  expect state.answer(examples.fill(:question(first)))
+    == :page(Page { first, is_stored: List.filled_by(2048, at => stored.has(at)) })
+}
+
+test "a first sender that comes back isn't asked for what a fill has brought" {
+  var state = state_with_dead_run()
+  expect state.fill(examples.fill_with(220, 2)) is none
+  expect state.receive(examples.packet(220, 4)) is none
+  expect state.east().phase == :receiving and state.east().progress.missing == [1, 3]
+
+  expect state.fill(examples.fill_with(220, 1)) is none
+  expect state.east().phase == :receiving and state.east().progress.missing == [3]
+}
+
+test "the rules refuse to let a fill take over a run that's waiting for its first sender" {
+  broken = rule_broken_by(state => {
+    state.give_up("east")
+    _ = state.runs.update("east", run => run.fill(examples.batch(120, 1)))
+  })
+
+  expect broken == "a run receives until it's settled or given up on"
+}

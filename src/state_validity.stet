@@ -23,12 +23,14 @@ pub spec fn State.is_in_order_for(self, name: RunName, plan: Plan) -> Bool {
   }
 }
 
-// A run awaits exactly the packets that aren't stored, and that the sender's buffer hasn't moved
-// past.
+// Of the packets that its first sender has sent, a run awaits exactly those that aren't stored, and
+// that the buffer hasn't moved past. It awaits all the later ones, though a fill may have stored
+// some.
 pub spec fn State.knows_its_gaps(self, name: RunName, run: Run) -> Bool {
   every number: PacketNumber {
     run.progress.awaits(number)
-      == (@stored_batch(name, number) is none and number >= run.progress.window.oldest)
+      == (number >= run.progress.window.sent
+        or (@stored_batch(name, number) is none and number >= run.progress.window.oldest))
   }
 }
 

@@ -15,12 +15,18 @@ import ./state { State, database }
 claim never uses Run.give_up except [State.give_up]
 claim never uses State.give_up except [receiver.Receiver.end_silent_runs]
 
+// The same goes for a fill. There's also one way to take in its samples, which checks their survey.
+claim never uses Run.end_fill except [State.end_fill]
+claim never uses State.end_fill except [receiver.Receiver.end_silent_fills]
+claim never uses Run.fill except [State.fill]
+
 // There's one way to mark a run as recorded, and it claims that the record has been saved.
 claim never uses Run.mark_recorded except [State.mark_recorded]
 claim never uses State.mark_recorded except [recorder.write_record]
 
-// There's one way to reply, and it claims when a run may be confirmed.
-claim never uses Udp.reply except [receiver.Receiver.handle]
+// There's one way to reply to a run and one to a fill, and each claims when it may be confirmed.
+claim never uses Udp.reply except [receiver.Receiver.handle, receiver.Receiver.send_answer]
+claim never uses receiver.Receiver.send_answer except [receiver.Receiver.handle_fills]
 
 // A sender is heard from every 100 ms, so with less than this a few losses would pass for silence.
 type SilenceLimit = Duration where it >= 1s, "must be at least 1s"

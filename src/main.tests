@@ -4,7 +4,7 @@ import server/scenarios {
   set_disk_fault, start, start_command, udp_connect_to, wait, write_bytes, write_file,
 }
 import /share/examples
-import /share/wire { Packet, Reply }
+import /share/wire { Answer, Fill, Packet, Reply }
 
 with scenarios
 
@@ -341,5 +341,115 @@ test "the receiver outlasts a failing disk, and then asks for what it couldn't s
 
     expect recorded_stretches() == ["measured,1000.000,1119.000,,,"]
     expect since.exit_codes().is_empty()
+  })
+}
+
+// ## Fills
+
+fn ask(fill: Fill, from: Str = "car") -> Answer? {
+  wire.decode_answer(fill.run, write_bytes(from, wire.encode_fill(fill), 50ms).bytes())
+}
+
+// Sends the first and the last of five packets, so that those between have left the buffer.
+fn send_tunnel_run() {
+  _ = send(examples.fillable(examples.packet(220, 0)))
+  _ = send(examples.fillable(examples.packet(220, 4, oldest: 4)))
+  expect recorded_stretches() == tunnel_from(1049)
+}
+
+fn tunnel_from(chainage: Int) -> List<Text> {
+  [
+    "measured,1000.000,{chainage}.000,,,",
+    "uninspected,{chainage}.000,1200.000,,,lost: left the sender's buffer",
+    "measured,1200.000,1219.000,,,",
+  ]
+}
+
+test "a fill is confirmed once the record has been written with every sample" {
+  with_receiver(() => {
+    send_tunnel_run()
+    expect ask(examples.fill(:begin)) == :accepted(70)
+    expect ask(examples.fill_with(220, 3)) == :accepted(120)
+    expect ask(examples.fill_with(220, 1)) == :accepted(170)
+    expect recorded_stretches() == tunnel_from(1049)
+
+    expect ask(examples.fill_with(220, 2)) == :accepted(220)
+
+    // That answer didn't wait for the record.
+    wait(50ms)
+    expect ask(examples.fill(:heartbeat)) == :recorded(220)
+    expect recorded_stretches() == ["measured,1000.000,1219.000,,,"]
+  })
+}
+
+test "a fill isn't confirmed while the record can't be written" {
+  with_receiver(() => {
+    write_file("records/east.csv/in-the-way", "")
+    _ = send(examples.fillable(examples.heartbeat(3, 1, 1)))
+    _ = ask(examples.fill_with(3, 0))
+    wait(6s)
+    expect ask(examples.fill(:heartbeat)) == :accepted(3)
+  })
+}
+
+test "what a fill sent is recorded once it has been silent, whatever is refused meanwhile" {
+  with_receiver(() => {
+    send_tunnel_run()
+    _ = ask(examples.fill_with(220, 1))
+    wait(9s)
+    _ = ask(examples.fill(:heartbeat))
+    wait(9s)
+    expect ask(Fill { ..examples.fill(:begin), fingerprint: 8 }) == :refused(:other_survey)
+    expect recorded_stretches() == tunnel_from(1049)
+    wait(2s)
+    expect recorded_stretches() == tunnel_from(1099)
+  })
+}
+
+test "what a fill sent before a power cut still gets into the record" {
+  with_receiver(() => {
+    send_tunnel_run()
+    _ = ask(examples.fill_with(220, 1))
+    power_loss()
+    start([])
+    wait(11s)
+    expect recorded_stretches() == tunnel_from(1099)
+  })
+}
+
+test "no fill makes the receiver wait longer for a run's first sender" {
+  with_receiver(() => {
+    _ = send(examples.fillable(examples.packet(220, 0)))
+    wait(9s)
+    expect ask(examples.fill(:begin)) == :refused(:still_being_sent)
+    expect ask(examples.fill(:heartbeat)) == :accepted(50)
+    wait(2s)
+    expect recorded_stretches().size == 2
+    expect ask(examples.fill(:begin)) == :accepted(50)
+  })
+}
+
+test "a first sender that's still waiting is confirmed with what a fill has added" {
+  with_receiver(() => {
+    send_tunnel_run()
+    _ = ask(examples.fill_with(220, 1))
+    expect send(examples.heartbeat(220, 4, 5)) is none
+    expect send(examples.heartbeat(220, 4, 5)) == :recorded(120)
+    expect recorded_stretches() == tunnel_from(1099)
+  })
+}
+
+test "fills of one run that are saved together each get their own answer" {
+  with_receiver(() => {
+    send_tunnel_run()
+    for address in ["right", "wrong"] { udp_connect_to(address, 8090) }
+
+    main_host().pause(1s)
+    _ = ask(examples.fill_with(220, 1), from: "right")
+    _ = ask(Fill { ..examples.fill_with(220, 2), fingerprint: 8 }, from: "wrong")
+    wait(1s)
+    expect wire.decode_answer("east", write_bytes("right", [], 50ms).bytes()) == :accepted(120)
+    expect wire.decode_answer("east", write_bytes("wrong", [], 50ms).bytes())
+      == :refused(:other_survey)
   })
 }

@@ -1,11 +1,13 @@
 // The loop that reads the socket, saves what arrives and replies.
+part receiver_fill
+
 import net
 import tasks
 import server/rules
 import server/saved_state
 import server/store
 import /share/track { RunName }
-import /share/wire { Packet, Reply }
+import /share/wire { Answer, Fill, Packet, Reply }
 import ./contact { Contacts }
 import ./run { Run }
 import ./state { Refusal, State, database }
@@ -27,13 +29,22 @@ SocketFailed is Shown {
 data Arrival { from: net.Peer, packet: Packet }
 
 // What one reading of the socket found. The count includes the datagrams that weren't packets.
-data Intake { arrivals: List<Arrival> = [], datagram_count: Size = 0 }
+data Intake {
+  arrivals: List<Arrival> = [],
+  fills: List<FillArrival> = [],
+  datagram_count: Size = 0,
+}
 
 // What became of some arrivals. `runs` has those that any were accepted for, as they now are, each
 // with the address of its latest packet, since a car's can change on the way.
 data Saved { runs: Map<RunName, (Run, net.Peer)> = Map(), last_refusal: (RunName, Refusal)? = none }
 
-type Receiver { socket: read net.Socket, contacts: Contacts, complained_at: MonotonicTime? = none }
+type Receiver {
+  socket: read net.Socket,
+  contacts: Contacts,
+  fill_contacts: Contacts,
+  complained_at: MonotonicTime? = none,
+}
 
 // Returns when it's canceled.
 pub fn serve(socket: net.Socket, silence_limit: Duration) {
@@ -45,6 +56,8 @@ pub fn serve(socket: net.Socket, silence_limit: Duration) {
       and handled == intake.arrivals
   }
 
+  claim before Receiver.end_silent_fills(_, limit) { limit == silence_limit }
+
   claim before Contacts.pass_time(_, now, datagram_count) {
     (any Clock.monotonic returned time { time == now })
       and last Receiver.read_socket returned some(intake)
@@ -52,16 +65,27 @@ pub fn serve(socket: net.Socket, silence_limit: Duration) {
   }
 
   var checked_at = Clock.monotonic()
-  var receiver = Receiver { socket, contacts: Contacts.new(checked_at) }
+  var receiver = Receiver {
+    socket,
+    contacts: Contacts.new(checked_at),
+    fill_contacts: Contacts.new(checked_at),
+  }
+
   loop {
     intake = receiver.read_socket() else return
     now = Clock.monotonic()
     receiver.contacts.pass_time(now, intake.datagram_count)
+    receiver.fill_contacts.pass_time(now, intake.datagram_count)
     receiver.handle(intake.arrivals)
+    receiver.handle_fills(intake.fills)
     if now - checked_at < silence_check_interval { continue }
     checked_at = now
     receiver.end_silent_runs(silence_limit) catch e {
       receiver.complain("couldn't end the runs whose senders are silent: {e}")
+    }
+
+    receiver.end_silent_fills(silence_limit) catch e {
+      receiver.complain("couldn't end the fills that are silent: {e}")
     }
   }
 }
@@ -92,7 +116,11 @@ fn Receiver.read_socket(self) -> Intake? {
 
 fn Intake.add(edit self, from: net.Peer, datagram: [u8]) {
   @datagram_count += 1
-  if wire.decode_packet(datagram) is some(packet) { @arrivals.push(Arrival { from, packet }) }
+  if wire.decode_packet(datagram) is some(packet) {
+    @arrivals.push(Arrival { from, packet })
+  } else if wire.decode_fill(datagram) is some(fill) {
+    @fills.push(FillArrival { from, fill })
+  }
 }
 
 // If they can't be saved, they're as good as lost, and later packets will show the gap.

@@ -1,0 +1,105 @@
+// Saves and answers what fills send. A fill is timed apart from the run's first sender, so neither
+// makes the receiver wait longer for the other.
+part of receiver
+
+data FillArrival { from: net.Peer, fill: Fill }
+
+// Each datagram has its own answer, since several senders may be trying to fill one run.
+data Answered { to: net.Peer, run: RunName, answer: Answer }
+
+// If they can't be saved, they're as good as lost, and the fill will find that the run lacks them.
+fn Receiver.handle_fills(edit self, arrivals: [FillArrival]) {
+  claim identical(@contacts, old @contacts)
+
+  // Every answer comes from a change that has been synced, and is sent as it was made.
+  claim before Receiver.send_answer(_, answered) {
+    any saved_state.Database<State>.change<List<Answered>>(_, _) returned answers {
+      (any save_fills(_, _) returned made { identical(made, answers) }) and answers.has(answered)
+    }
+  }
+
+  if arrivals.is_empty() { return }
+  answers = database.change(
+    rules.no_caller(),
+    (state, _) => save_fills(edit state, arrivals),
+  ) catch e {
+    // The receiver's own trouble isn't a fill's silence.
+    for arrival in arrivals { @fill_contacts.hear(arrival.fill.run) }
+
+    return @complain("couldn't save what a fill sent: {e}")
+  }
+
+  for answered in answers {
+    if answered.answer is not :refused(_) { @fill_contacts.hear(answered.run) }
+    @send_answer(answered)
+  }
+}
+
+fn save_fills(edit state: State, arrivals: [FillArrival]) -> List<Answered> {
+  claim state.has_only_filled_since(old state)
+  claim if (old state).is_valid() { state.is_valid() }
+
+  // A fill is only confirmed if the run has its fingerprint, and is recorded with every sample.
+  claim result.size == arrivals.size
+    and every at in 0..result.size { is_truthful(state, arrivals[at].fill, result[at]) }
+
+  var answers = List<Answered>()
+  for done, FillArrival { from, fill } in arrivals {
+    invariant state.has_only_filled_since(old state)
+    invariant if (old state).is_valid() { state.is_valid() }
+    invariant answers.size == done
+      and every at in 0..done { is_truthful(state, arrivals[at].fill, answers[at]) }
+
+    answer: Answer = if state.fill(fill) is some(refusal) {
+      :refused(refusal)
+    } else {
+      state.answer(fill)
+    }
+
+    answers.push(Answered { to: from, run: fill.run, answer })
+  }
+
+  answers
+}
+
+// If this is lost, the fill asks again.
+fn Receiver.send_answer(self, answered: Answered) {
+  claim before Udp.reply(_, _, datagram) {
+    last wire.encode_answer(name, answer) returned encoded
+      and datagram == encoded
+      and name == answered.run
+      and answer == answered.answer
+  }
+
+  _ = Udp.reply(@socket, answered.to, wire.encode_answer(answered.run, answered.answer))
+}
+
+fn Receiver.end_silent_fills(edit self, limit: Duration) {
+  claim before State.end_fill(_, name) { (old @fill_contacts).silence(name) >= limit }
+  claim identical(@contacts, old @contacts)
+
+  open = Set.of(store.read_state(database.state(), state => state.runs_in(:filling)))
+  silent = @fill_contacts.find_silent(open, limit)
+  if silent.is_empty() { return }
+  database.change(rules.no_caller(), (state, _) => {
+    spec before = state
+    for name in silent {
+      invariant state.has_only_ended_runs_since(before)
+      invariant if before.is_valid() { state.is_valid() }
+
+      state.end_fill(name)
+    }
+  })
+}
+
+// ## Terms for the claims
+
+spec fn is_truthful(state: State, fill: Fill, answered: Answered) -> Bool {
+  answered.run == fill.run
+    and if answered.answer is :recorded(count) {
+      state.stored_run(fill.run) is some(run)
+        and run.fingerprint == fill.fingerprint
+        and run.phase is :recorded
+        and count == run.samples_received == run.plan.sample_count
+    }
+}

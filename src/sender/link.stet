@@ -5,7 +5,7 @@ import /share/track { Fingerprint, PacketNumber, Plan, RunName }
 import /share/wire { Batch, Packet, Reply }
 import ./buffer { Buffer }
 
-const heartbeat_interval = 100ms
+pub const heartbeat_interval = 100ms
 
 pub type Rate = Int where 1 <= it <= 10_000_000  // samples a second
 
@@ -141,13 +141,17 @@ fn Link.send(edit self, batch: Batch?) {
 }
 
 fn Link.receive(self, limit: Duration) -> Reply? {
+  wire.decode_reply(@run, try receive_within(@socket, limit))
+}
+
+pub fn receive_within(socket: net.Socket, limit: Duration) -> List<u8>? {
   var datagram = List<u8>()
   has_arrived = if limit > 0s {
-    tasks.limit_waits(limit, () => Udp.receive(@socket, edit datagram, wire.max_datagram_size))
+    tasks.limit_waits(limit, () => Udp.receive(socket, edit datagram, wire.max_datagram_size))
       is :ok(_, _)
   } else {
-    Udp.receive_now(@socket, edit datagram, wire.max_datagram_size) is :ok(_, _)
+    Udp.receive_now(socket, edit datagram, wire.max_datagram_size) is :ok(_, _)
   }
 
-  if has_arrived { wire.decode_reply(@run, datagram) } else { none }
+  if has_arrived { datagram } else { none }
 }

@@ -10,6 +10,7 @@ import tasks
 import /share/track { RunName, Spacing }
 import ./buffer { Buffer }
 import ./link { Link }
+import ./rewrite
 import ./source { BadFile, Survey }
 
 // A batch is only sent if it matches the one survey that's made of the file.
@@ -22,9 +23,6 @@ claim before source.survey { not source.survey called }
 // There's no other way to send a batch, except as a repair of one that was sent.
 claim never uses Link.send except [Link.stream, Link.take_turn]
 claim never uses Buffer.push except [Link.stream]
-
-const rewrite_allowance = 1s  // how long a file that's being written again may lack the next packet
-const reread_interval = 10ms
 
 // A run's name is this, and a random suffix. So a second run can't be mixed into the first.
 type Label = Text
@@ -55,29 +53,18 @@ fn connect(receiver: settings.Peer) -> net.Socket {
 }
 
 // Sends each batch in turn, or fails with `changed` at the first that the file no longer has.
-//
-// One bad reading doesn't show that. A change to another column may have moved the rows under it,
-// or the same samples may be only partly written again. So the file is read again from its top.
 fn send_batches(edit connection: Link, file: io.File, survey: Survey) {
-  // This is when a reading that was begun for the next batch first failed to find it.
-  var missing_since: MonotonicTime? = none
+  var allowance = rewrite.Allowance.new()
   loop {
     first = connection.batches_sent()
-    is_last_chance = missing_since is some(since) and Clock.monotonic() - since >= rewrite_allowance
+    allowance.begin_reading()
     source.each_batch(file, survey, first, batch => {
       // Sending all that fell due meanwhile at once would overrun the receiver, and lose samples.
       if batch.number == first { connection.reschedule() }
       connection.stream(batch)
     }) catch BadFile.changed {
-      if connection.batches_sent() > first {
-        missing_since = none
-      } else if missing_since is none {
-        missing_since = Clock.monotonic()
-      } else if is_last_chance {
-        fail BadFile.changed
-      }
-
-      connection.idle(reread_interval)
+      allowance.see_change(has_sent_more: connection.batches_sent() > first)
+      connection.idle(rewrite.reread_interval)
       continue
     }
 

@@ -93,6 +93,22 @@ fn goes_on(start: Chainage, end: Chainage, next: Chainage) -> Bool {
 // Fails with `changed` at the first that isn't as it was surveyed. Samples that have been added
 // since aren't part of the run.
 pub fn each_batch(file: io.File, surveyed: Survey, first: PacketNumber, f: fn(Batch)) {
+  read_batches(file, surveyed, first, batch => {
+    if not surveyed.has(batch) { fail BadFile.changed }
+    f(batch)
+    true
+  })
+}
+
+// Reads the file from its top, and calls `f` with each of the run's batches from number `first` on,
+// while that returns true. They're as the file has them now, so check any that's to be sent. Fails
+// with `changed` if the file has a bad row, or ends, before then.
+pub fn read_batches<E>(
+  file: io.File,
+  surveyed: Survey,
+  first: PacketNumber,
+  f: fn(Batch) -> Bool fails E | BadFile,
+) {
   sample_count = surveyed.plan.sample_count
   var samples = List<Sample>(), count = 0
   each_sample(file, (sample, _) => {
@@ -101,10 +117,8 @@ pub fn each_batch(file: io.File, surveyed: Survey, first: PacketNumber, f: fn(Ba
     if number < first { return }
     samples.push(sample)
     if samples.size < track.samples_per_packet and count < sample_count { return }
-    batch = Batch { number, samples: replace(edit samples, []) }
-    if not surveyed.has(batch) { fail BadFile.changed }
-    f(batch)
-    if count == sample_count { fail Finished {} }
+    wants_more = f(Batch { number, samples: replace(edit samples, []) })
+    if not wants_more or count == sample_count { fail Finished {} }
   }) catch e {
     match e {
       Finished(_) => return

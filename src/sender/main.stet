@@ -8,7 +8,10 @@ import net
 import settings
 import tasks
 import /share/track { RunName, Spacing }
+import /share/wire
 import ./buffer { Buffer }
+import ./fill
+import ./fill_link { FillLink, Stop }
 import ./link { Link }
 import ./rewrite
 import ./source { BadFile, Survey }
@@ -24,6 +27,15 @@ claim before source.survey { not source.survey called }
 claim never uses Link.send except [Link.stream, Link.take_turn]
 claim never uses Buffer.push except [Link.stream]
 
+// A fill's batch has to match the survey too, and goes with that survey's fingerprint.
+claim before wire.encode_fill(sent) {
+  any source.survey returned survey {
+    (any Survey.fingerprint(of) returned fingerprint {
+      identical(of, survey) and sent.fingerprint == fingerprint
+    }) and if sent.request is :samples(batch) { survey.has(batch) }
+  }
+}
+
 // A run's name is this, and a random suffix. So a second run can't be mixed into the first.
 type Label = Text
   where 1 <= it.size <= 40 and it.bytes.all(track.is_name_byte),
@@ -33,14 +45,19 @@ type Label = Text
 data Options {
   file: cli.File,                 // a CSV file with the columns chainage_m, gauge_mm and cant_mm
   to: settings.Peer,              // the receiver
-  name: Label = "run",            // what the record's name begins with
+  name: Label?,                   // what the record's name begins with (run by default)
   rate: link.Rate = 1000,         // samples a second
   buffer: buffer.Capacity = 256,  // how many packets to keep for repairs, of 50 samples each
-  linger: Duration = 30s,         // how long to wait at the end for the record to be confirmed
-  max_spacing: Spacing = 1,       // track between samples that are more meters apart is uninspected
+  linger: Duration = 30s,         // how long to wait for confirmation, or a fill for any answer
+  max_spacing: Spacing?,          // a step of more meters than this is uninspected (1 by default)
+  fill: cli.AnyText?,             // send only what this earlier run lacks, and complete its record
 }
+  where fill is none or name is none,
+    "--name can't be given with --fill, since the run keeps its own",
+    fill is none or max_spacing is none,
+    "--max-spacing can't be given with --fill, since the run keeps its own"
 
-Options is cli.Cli { file as "FILE" }
+Options is cli.Cli { file as "FILE", fill as "--fill RUN" }
 
 data Unreachable {}
 
@@ -72,26 +89,9 @@ fn send_batches(edit connection: Link, file: io.File, survey: Survey) {
   }
 }
 
-// The exit code is 2 for a bad option or file, when nothing has been sent, and 1 for any other
-// failure.
-fn main() -> u8 {
-  // It only reports success if the receiver has confirmed the record. No failure chooses the exit
-  // code, and only `cli.read` can end the program early, which it does for --help.
-  claim succeeds and (result != 0 or Link.linger returned some(_))
-  claim never uses tasks.Exit except [cli.read]
-
-  options = cli.read<Options>("sender") catch e { return cli.report(e) }
-  file = file_details.open_regular_file(options.file.path()) catch e {
-    return io.report(2, "sender: {e}")
-  }
-
-  survey = source.survey(file, options.max_spacing) catch e { return io.report(2, "sender: {e}") }
+fn send_run(take socket: net.Socket, file: io.File, survey: Survey, options: Options) -> u8 {
   plan = survey.plan
-  socket = connect(options.to) catch _ {
-    return io.report(1, "sender: couldn't find a way to the receiver")
-  }
-
-  run: RunName = "{options.name}-{codec.hex(Random.bytes(8))}"
+  run: RunName = "{options.name else "run"}-{codec.hex(Random.bytes(8))}"
   Console.print("{run}: sending {plan.sample_count} samples, from {plan.start} m to {plan.end} m")
   var connection =
     Link.new(socket, run, plan, survey.fingerprint(), options.rate, Buffer.new(options.buffer))
@@ -101,4 +101,67 @@ fn main() -> u8 {
     else return io.report(1, "sender: the receiver didn't confirm the run's record")
   Console.print("{run}: {recorded} of {plan.sample_count} samples were recorded")
   0
+}
+
+fn fill_run(
+  run: RunName,
+  take socket: net.Socket,
+  file: io.File,
+  survey: Survey,
+  options: Options,
+) -> u8 {
+  var connection = FillLink.new(socket, run, survey.fingerprint(), options.rate, options.linger)
+  fill.complete_run(edit connection, file, survey) catch e {
+    return match e {
+      Stop.refused(:no_such_run | :too_old | :other_survey) => io.report(2, "sender: {e}")
+      else => io.report(1, "sender: {e}")
+    }
+  }
+
+  sample_count = survey.plan.sample_count
+  Console.print("{run}: {sample_count} of {sample_count} samples were recorded")
+  0
+}
+
+// The exit code is 2 for a bad option or file, or a run that it can never fill, and 1 for any other
+// failure.
+fn main() -> u8 {
+  // It only reports success if the receiver has confirmed the record, with the whole survey if this
+  // is a fill. No failure chooses the exit code, and only `cli.read` can end the program early,
+  // which it does for --help.
+  claim succeeds
+    and (result != 0 or any cli.read<Options>(_, _, _, _, _) returned given {
+      if given.fill is none {
+        Link.linger returned some(_)
+      } else {
+        any source.survey returned surveyed {
+          any FillLink.confirm(_, confirmed) returned _ { confirmed == surveyed.plan.sample_count }
+        }
+      }
+    })
+
+  claim never uses tasks.Exit except [cli.read]
+
+  options = cli.read<Options>("sender") catch e { return cli.report(e) }
+  to_fill = options.fill.map(given => RunName.of(given.text()))
+  if to_fill is some(none) {
+    return cli.report(
+      cli.invalid("sender", "--fill must be a run's name, of 1 to 64 letters, digits, - or _")
+    )
+  }
+
+  file = file_details.open_regular_file(options.file.path()) catch e {
+    return io.report(2, "sender: {e}")
+  }
+
+  survey = source.survey(file, options.max_spacing else 1) catch e {
+    return io.report(2, "sender: {e}")
+  }
+
+  socket = connect(options.to) catch _ {
+    return io.report(1, "sender: couldn't find a way to the receiver")
+  }
+
+  if to_fill is some(some(run)) { return fill_run(run, socket, file, survey, options) }
+  send_run(socket, file, survey, options)
 }

@@ -1,0 +1,143 @@
+// A fill's side of its talk with the receiver. Unlike a run, it waits for answers and keeps no
+// buffer, since whatever is lost can be read from the file again.
+import net
+import /share/track { Fingerprint, PacketNumber, RunName, SampleCount }
+import /share/wire { Answer, Batch, Fill, FillRefusal, Page, Request }
+import ./link { Rate, heartbeat_interval }
+
+// A batch that's later than this puts off the rest, or they'd be sent in a burst.
+const max_lateness = 10ms
+
+pub type Stop = refused(FillRefusal) | unanswered | unconfirmed
+
+Stop is Shown {
+  fn text(self) -> LogLine {
+    match self {
+      :refused(:no_such_run) => "no such run"
+      :refused(:too_old) => "too old to fill"
+      :refused(:other_survey) => "not the survey that this run was sent from"
+      :refused(:still_being_sent) => "still being sent"
+      :unanswered => "the receiver didn't answer"
+      :unconfirmed => "the receiver didn't confirm the run's record"
+    }
+  }
+}
+
+// `asked_at` is when the first datagram since the last answer was sent.
+pub type FillLink {
+  socket: net.Socket,
+  pub readonly run: RunName,
+  pub readonly fingerprint: Fingerprint,
+  rate: Rate,
+  linger: Duration,
+  sent_at: MonotonicTime,
+  next_due: MonotonicTime? = none,
+  asked_at: MonotonicTime? = none,
+}
+
+pub fn FillLink.new(
+  take socket: net.Socket,
+  run: RunName,
+  fingerprint: Fingerprint,
+  rate: Rate,
+  linger: Duration,
+) -> FillLink {
+  FillLink { socket, run, fingerprint, rate, linger, sent_at: Clock.monotonic() }
+}
+
+// Returns how many samples the run has.
+pub fn FillLink.begin(edit self) -> u32 {
+  @send(:begin)
+  loop {
+    if @take_turn(:begin) is some(:accepted(sample_count) | :recorded(sample_count)) {
+      return sample_count
+    }
+  }
+}
+
+// Returns those of these packets that the receiver says it lacks.
+pub fn FillLink.find_lacking(edit self, numbers: [PacketNumber]) -> List<PacketNumber> {
+  var lacking = List<PacketNumber>(), at = 0
+  while at < numbers.size {
+    page = @ask_about(numbers[at])
+    while at < numbers.size and page.is_stored.get(numbers[at] - page.first) is some(is_stored) {
+      if not is_stored { lacking.push(numbers[at]) }
+      at += 1
+    }
+  }
+
+  lacking
+}
+
+fn FillLink.ask_about(edit self, first: PacketNumber) -> Page {
+  @send(:question(first))
+  loop {
+    if @take_turn(:question(first)) is some(:page(page)) and page.first == first { return page }
+  }
+}
+
+// Sends a batch when it's due.
+pub fn FillLink.stream(edit self, batch: Batch) {
+  now = Clock.monotonic()
+  due = if @next_due is some(planned) and now - planned <= max_lateness { planned } else { now }
+  @idle(due - now)
+  @send(:samples(batch))
+  @next_due = due + 1s * track.samples_per_packet / @rate
+}
+
+// Sends only heartbeats for this long. With no time at all, it still takes one turn.
+pub fn FillLink.idle(edit self, time: Duration) {
+  deadline = Clock.monotonic() + time
+  loop {
+    _ = @take_turn(:heartbeat, deadline)
+    if Clock.monotonic() >= deadline { return }
+  }
+}
+
+// Returns once the receiver has said that the record is on disk with this many samples.
+pub fn FillLink.confirm(edit self, sample_count: SampleCount) {
+  claim if succeeds {
+    any wire.decode_answer(run, _) returned some(:recorded(confirmed)) {
+      run == old @run and confirmed == sample_count
+    }
+  }
+
+  deadline = Clock.monotonic() + @linger
+  while Clock.monotonic() < deadline {
+    if @take_turn(:heartbeat, deadline) is some(:recorded(count)) and count == sample_count {
+      return
+    }
+  }
+
+  fail Stop.unconfirmed
+}
+
+// Sends `request` if a heartbeat is due, and takes in at most one answer, which it returns. It
+// waits no later than `deadline`, or the next heartbeat.
+fn FillLink.take_turn(edit self, request: Request, deadline: MonotonicTime? = none) -> Answer? {
+  if Clock.monotonic() - @sent_at >= heartbeat_interval { @send(request) }
+
+  next_heartbeat = @sent_at + heartbeat_interval
+  answer = @receive(min(deadline else next_heartbeat, next_heartbeat) - Clock.monotonic())
+  if answer is not none { @asked_at = none }
+  if @asked_at is some(then) and Clock.monotonic() - then >= @linger { fail Stop.unanswered }
+
+  if answer is some(:refused(refusal)) {
+    // Once the fill has begun, this one can only be the answer to a `begin` that was delayed.
+    is_stale = refusal is :still_being_sent and request is not :begin
+    if not is_stale { fail Stop.refused(refusal) }
+  }
+
+  answer
+}
+
+// A datagram that can't be sent is just one more that's lost.
+fn FillLink.send(edit self, request: Request) {
+  _ = Udp.write(@socket, wire.encode_fill(Fill { run: @run, fingerprint: @fingerprint, request }))
+  @sent_at = Clock.monotonic()
+  if @asked_at is none { @asked_at = @sent_at }
+}
+
+fn FillLink.receive(self, limit: Duration) -> Answer? {
+  wire.decode_answer(@run, try link.receive_within(@socket, limit))
+}

@@ -68,14 +68,15 @@ fn samples_sent(sample_count: Size = 100_000, note: Str = "a", change: fn()) -> 
     exit_code = car.wait_for_exit(1m)
     if exit_code != 0 { wait(11s) }
 
-    record = read_file("records/{car.stdout().cut(':').0}.csv") else panic("there's no record")
+    run = "{car.stdout().cut(':').0}"
+    record = read_file("records/{run}.csv") else panic("there's no record")
     sent = record.count("\nsample,")
     expect record == record_with(sent, sample_count)
     if sent == sample_count {
       expect exit_code == 0 and car.stderr() == ""
     } else {
       expect exit_code == 1
-      expect car.stderr() == "sender: the file changed while it was being sent\n"
+      expect car.stderr() == "sender: the file changed while it was being sent; try --fill {run}\n"
     }
   })
 

@@ -6,6 +6,7 @@ import file_details
 import io
 import net
 import settings
+import system
 import tasks
 import /share/track { RunName, Spacing }
 import /share/wire
@@ -95,12 +96,21 @@ fn send_run(take socket: net.Socket, file: io.File, survey: Survey, options: Opt
   Console.print("{run}: sending {plan.sample_count} samples, from {plan.start} m to {plan.end} m")
   var connection =
     Link.new(socket, run, plan, survey.fingerprint(), options.rate, Buffer.new(options.buffer))
-  send_batches(edit connection, file, survey) catch e { return io.report(1, "sender: {e}") }
+  send_batches(edit connection, file, survey) catch e { return report_unconfirmed(run, "{e}") }
 
   recorded = connection.linger(options.linger)
-    else return io.report(1, "sender: the receiver didn't confirm the run's record")
+    else return report_unconfirmed(run, "the receiver didn't confirm the run's record")
   Console.print("{run}: {recorded} of {plan.sample_count} samples were recorded")
+  lost = plan.sample_count - recorded
+  if lost > 0 {
+    Console.print("{run}: {lost} samples were lost; send them with --fill {run}")
+  }
+
   0
+}
+
+fn report_unconfirmed(run: RunName, reason: LogLine) -> u8 {
+  io.report(1, "sender: {reason}; try --fill {system.unquoted_line(run)}")
 }
 
 fn fill_run(

@@ -129,7 +129,20 @@ test "the sender succeeds only when its record is confirmed" {
     expect sender.wait_for_exit(20s) is none
     _ = answer(last, :recorded(70))
     expect sender.wait_for_exit(1s) == 0
-    expect sender.stdout().ends_with("{last.run}: 70 of 120 samples were recorded\n")
+    expect sender.stdout().lines()[1..] == [
+      "{last.run}: 70 of 120 samples were recorded",
+      "{last.run}: 50 samples were lost; send them with --fill {last.run}",
+    ]
+  })
+}
+
+test "a run that lost nothing doesn't suggest a fill" {
+  with_sender(examples.file(120), () => {
+    sender = start_sender()
+    last = packet_after(3)
+    _ = answer(last, :recorded(120))
+    expect sender.wait_for_exit(1s) == 0
+    expect sender.stdout().lines()[1..] == ["{last.run}: 120 of 120 samples were recorded"]
   })
 }
 
@@ -137,6 +150,7 @@ test "a sender that nobody answers gives up" {
   with_sender(examples.file(120), () => {
     outcome = run_command("in.csv --to 127.0.0.1:9001 --linger 2s")
     expect outcome.exit_code == 1 and outcome.stderr.contains("didn't confirm")
+    expect outcome.stderr.ends_with("; try --fill {outcome.stdout.cut(':').0}\n")
   })
 }
 

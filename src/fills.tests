@@ -1,0 +1,329 @@
+// These tests lose parts of real runs, fill them with the real sender, and read the record.
+import io
+import net
+import random
+import server/scenarios { HostProcess, host, kill, read_file, start, wait, wait_for }
+import /share/track { Meters, Sample }
+import /share/wire { Packet }
+import ./main
+import ./sender/main as sender
+
+with scenarios
+
+// ## The network
+
+// What a relay does to the datagrams that it passes on. Each kind listens on a port of its own.
+type Route =
+  | clear
+  | tunnel         // packets 100 to 150 never arrive
+  | old_tunnel     // the same, from a sender that gives no fingerprint
+  | dead           // nothing arrives after packet 99
+  | one_heartbeat  // nothing else arrives
+  | short_tunnel   // packets 1 and 2 never arrive
+  | cut_off        // none of a fill's packets after 119 arrives
+  | lossy          // a third are lost each way, and others are repeated or reordered
+
+fn Route.port(self) -> net.Port {
+  net.Port.of(9000 + Int(self)) else panic("there are few routes")
+}
+
+fn Route.passes(self, datagram: [u8], passed: Int) -> Bool {
+  packet = wire.decode_packet(datagram)
+  match self {
+    :clear | :lossy => true
+    :tunnel | :old_tunnel => packet?.batch?.number is not some(100..=150)
+    :dead => packet is some(sent) and sent.window.sent <= 100
+    :one_heartbeat => passed == 0 and packet?.batch is none
+    :short_tunnel => packet?.batch?.number is not some(1 | 2)
+    :cut_off => (filled_number(datagram) else 0) < 120
+  }
+}
+
+fn filled_number(datagram: [u8]) -> Int? {
+  if wire.decode_fill(datagram)?.request is some(:samples(batch)) { batch.number } else { none }
+}
+
+// It prints the number of each of a fill's batches that it delivers.
+fn relay() -> u8 {
+  [name, seed] = Env.args() else panic("the relay needs a route and a seed")
+  route = Route.from_name(name) else panic("there's no such route")
+  var rng = random.new(seed.to_int() else panic("a seed is a number"))
+  :ok(socket) = Udp.listen("0.0.0.0", route.port()) else panic("the relay's port is free")
+  var car: net.Peer? = none, held = List<List<u8>>(), passed = 0
+  loop {
+    var datagram = List<u8>()
+    :ok(_, from) = Udp.receive(socket, edit datagram, wire.max_datagram_size) else return 0
+    if is_from_car(datagram) { car = from }
+    if route is :old_tunnel and wire.decode_packet(datagram) is some(packet) {
+      datagram = wire.encode_packet(Packet { ..packet, fingerprint: none })
+    }
+
+    if not route.passes(datagram, passed) { continue }
+    passed += 1
+    for _ in 0..if route is :lossy { [0, 0, 1, 1, 1, 2][rng.below(6)] } else { 1 } {
+      held.push(datagram)
+    }
+
+    while not held.is_empty() and (route is not :lossy or rng.below(4) > 0) {
+      next = held.remove(rng.below(held.size))
+      if filled_number(next) is some(number) { Console.print("{number}") }
+      if is_from_car(next) {
+        _ = Udp.send(socket, "server", 8090, next)
+      } else if car is some(address) {
+        _ = Udp.reply(socket, address, next)
+      }
+    }
+  }
+}
+
+fn is_from_car(datagram: [u8]) -> Bool {
+  wire.decode_packet(datagram) is not none or wire.decode_fill(datagram) is not none
+}
+
+fn with_receiver(scene: fn()) {
+  settings: [Str] = ["--listen", "0.0.0.0:8090", "--data", "data", "--records", "records"]
+  scenarios.run(
+    main.main,
+    settings: settings,
+    other_programs: name => if name == "relay" { relay() } else { sender.main() },
+    scene,
+  )
+}
+
+fn start_relay(route: Route, seed: Int = 0) -> HostProcess {
+  host("relay").start_command("{route.name} {seed}", program: "relay")
+}
+
+fn delivered_by(network: HostProcess) -> List<Int> {
+  network.stdout().lines().map(line => line.to_int() else panic("a number"))
+}
+
+// With no route, it sends straight to the receiver.
+fn start_sender(machine: Str, file: Str, options: Str, route: Route? = none) -> HostProcess {
+  address = if route is some(taken) { "relay:{taken.port()}" } else { "server:8090" }
+  host(machine).write_file("in.csv", file)
+  host(machine).start_command("in.csv --to {address} {options}", program: "sender")
+}
+
+fn run_of(car: HostProcess) -> Text {
+  wait_for(1m, () => not car.stdout().is_empty())
+  "{car.stdout().cut(':').0}"
+}
+
+// Sends a run, and waits for its record.
+fn send_run(route: Route, file: Str = survey(), options: Str = "") -> HostProcess {
+  _ = start_relay(route)
+  car = start_sender("car", file, options, route)
+  expect car.wait_for_exit(2m) == if route is :dead | :one_heartbeat { 1 } else { 0 }
+  expect record_of(run_of(car)) is not none
+  car
+}
+
+// A fill is sent from another machine than its run.
+fn start_fill(
+  run: Str,
+  file: Str = survey(),
+  options: Str = "",
+  route: Route? = none,
+) -> HostProcess {
+  start_sender("depot", file, "--fill {run} {options}", route)
+}
+
+// ## The survey and its records
+
+// It has 30,000 samples, one every 0.25 m, and a wide gauge at 1,500 m.
+fn sample(index: Int) -> Sample {
+  Sample {
+    chainage: Meters.units(250 * index),
+    gauge: if index == 6000 { 1470 } else { 1435 },
+    cant: 2,
+  }
+}
+
+fn file_of(samples: [Sample]) -> Text {
+  "chainage_m,gauge_mm,cant_mm\n"
+    + samples.map(one => "{one.chainage},{one.gauge},{one.cant}\n").join("")
+}
+
+fn survey(sample_count: Size = 30_000) -> Text { file_of(List.filled_by(sample_count, sample)) }
+
+fn record_of(run: Str) -> Text? { read_file("records/{run}.csv") }
+
+fn stretches_of(run: Str) -> List<Text> {
+  record = record_of(run) else return []
+  record.lines()[1..].filter(line => not line.starts_with("sample,")).map(line => "{line}")
+}
+
+const header = "kind,chainage_m,to_chainage_m,gauge_mm,cant_mm,reason\n"
+
+fn measured(first: Int, end: Int) -> Text {
+  var text = "measured,{sample(first).chainage},{sample(end - 1).chainage},,,\n"
+  for index in first..end {
+    Sample { chainage, gauge, cant } = sample(index)
+    text.add("sample,{chainage},,{gauge},{cant},\n")
+  }
+
+  text
+}
+
+fn whole_record() -> Text { header + measured(0, 30_000) }
+
+// The record of a tunnel run that has this many samples before its gap.
+fn tunnel_record(before_gap: Int = 5000) -> Text {
+  gap = "uninspected,{sample(before_gap - 1).chainage},1887.500,,,lost: left the sender's buffer\n"
+  header + measured(0, before_gap) + gap + measured(7550, 30_000)
+}
+
+fn dead_record(before_gap: Int = 5000) -> Text {
+  gap = "uninspected,{sample(before_gap - 1).chainage},7499.750,,,lost: the sender went silent\n"
+  header + measured(0, before_gap) + gap
+}
+
+fn expect_filled(filler: HostProcess, run: Str, lacking: Int) {
+  expect filler.wait_for_exit(5m) == 0 and filler.stderr() == ""
+  expect filler.stdout()
+    == "{run}: filling {lacking} of 30000 samples\n{run}: 30000 of 30000 samples were recorded\n"
+  expect record_of(run) == whole_record()
+}
+
+// Long after a refusal, the record is still as it was.
+fn expect_refused(run: Str, file: Str, exit_code: Int, reason: Str) {
+  before = record_of(run)
+  filler = start_fill(run, file)
+  expect filler.wait_for_exit(10s) == exit_code
+  expect filler.stdout() == "" and filler.stderr() == "sender: {reason}\n"
+  wait(11s)
+  expect record_of(run) == before
+}
+
+// ## Fills that succeed
+
+test "a fill sends only a tunnel's packets, and a second has nothing to send" {
+  set_time_limit(120s)
+  with_receiver(() => {
+    car = send_run(:tunnel)
+    run = run_of(car)
+    expect record_of(run) == tunnel_record()
+    expect car.stdout().ends_with("{run}: 2550 samples were lost; send them with --fill {run}\n")
+
+    network = start_relay(:clear)
+    filler = start_fill(run, route: :clear)
+    expect filler.wait_for_exit(2500ms) is none and filler.wait_for_exit(500ms) == 0
+    expect_filled(filler, run, 2550)
+    expect scenarios.main_host().run_function(() => io.list_names("records")) == ["{run}.csv"]
+
+    expect_filled(start_fill(run, route: :clear), run, 0)
+    expect delivered_by(network) == List.filled_by(51, i => 100 + i)
+  })
+}
+
+test "a run whose end was lost is filled over a bad link, though the receiver restarts" {
+  set_time_limit(120s)
+  (route, lacking) = each((Route.dead, 25_000), (Route.one_heartbeat, 30_000))
+  with_receiver(() => {
+    car = send_run(route)
+    run = run_of(car)
+    expect car.stderr().ends_with("; try --fill {run}\n")
+    if route is :dead { expect record_of(run) == dead_record() }
+    kill()
+    start([])
+
+    _ = start_relay(:lossy)
+    filler = start_fill(run, options: "--buffer 1", route: :lossy)
+    expect filler.wait_for_exit(15s) is none
+    kill()
+    wait(3s)
+    start([])
+    expect_filled(filler, run, lacking)
+  })
+}
+
+test "a fill's file may have the same samples written another way" {
+  set_time_limit(120s)
+  with_receiver(() => {
+    run = run_of(send_run(:tunnel))
+    rows = List.filled_by(30_000, sample).map(one => "2,a,{one.gauge},{one.chainage}\n").join("")
+    file = "cant_mm,note,gauge_mm,chainage_m\n" + rows.replace("1435.000,", "1435,")
+    expect_filled(start_fill(run, file), run, 2550)
+  })
+}
+
+test "a filled run keeps its own --max-spacing" {
+  falling = List.filled_by(200, index => Sample {
+    chainage: Meters.units((if index < 100 { 100_000 } else { 95_000 }) - 250 * index),
+    gauge: 1435,
+    cant: 2,
+  })
+
+  is_wide = each(false, true)
+  with_receiver(() => {
+    spacing = if is_wide { "--max-spacing 6" } else { "" }
+    run = run_of(send_run(:short_tunnel, file_of(falling), "--buffer 1 {spacing}"))
+    expect stretches_of(run)[1] == "uninspected,87.750,57.500,,,lost: left the sender's buffer"
+
+    expect start_fill(run, file_of(falling)).wait_for_exit(1m) == 0
+    if is_wide {
+      expect stretches_of(run) == ["measured,100.000,45.250,,,"]
+    } else {
+      expect stretches_of(run) == [
+        "measured,100.000,75.250,,,",
+        "uninspected,75.250,70.000,,,not sampled",
+        "measured,70.000,45.250,,,",
+      ]
+    }
+
+    expect record_of(run) == record_of(run_of(send_run(:clear, file_of(falling), spacing)))
+  })
+}
+
+// ## Fills that are refused
+
+test "a file with any other sample is refused, whether or not the run lacks anything" {
+  set_time_limit(120s)
+  route = each(Route.tunnel, Route.clear)
+  with_receiver(() => {
+    run = run_of(send_run(route))
+    file = survey()
+    others = [
+      file.replace(",1470.000,", ",1435.000,"),
+      file.replace("\n0.000,1435.000,2.000", "\n0.000,1435.000,2.001"),
+      survey(30_001),
+    ]
+
+    for other in others {
+      expect_refused(run, other, 2, "not the survey that this run was sent from")
+    }
+  })
+}
+
+test "a fill of a run that the receiver doesn't have makes no record" {
+  with_receiver(() => expect_refused("run-0123", survey(), 2, "no such run"))
+}
+
+test "a run that's still being sent can't be filled, and ends as it would have" {
+  set_time_limit(120s)
+  with_receiver(() => {
+    car = start_sender("car", survey(), "")
+    wait(15s)
+    expect_refused(run_of(car), survey(), 1, "still being sent")
+    expect car.wait_for_exit(1m) == 0 and record_of(run_of(car)) == whole_record()
+  })
+}
+
+test "a run from a sender that gave no fingerprint has its record, but is too old to fill" {
+  set_time_limit(120s)
+  with_receiver(() => {
+    run = run_of(send_run(:old_tunnel))
+    expect record_of(run) == tunnel_record()
+    expect_refused(run, survey(), 2, "too old to fill")
+  })
+}
+
+test "a fill that no receiver answers gives up after --linger" {
+  with_receiver(() => {
+    kill()
+    filler = start_fill("run-0123", survey(100), "--linger 5s")
+    expect filler.wait_for_exit(4900ms) is none and filler.wait_for_exit(300ms) == 1
+    expect filler.stdout() == "" and filler.stderr() == "sender: the receiver didn't answer\n"
+  })
+}

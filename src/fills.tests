@@ -2,7 +2,10 @@
 import io
 import net
 import random
-import server/scenarios { HostProcess, host, kill, read_file, start, wait, wait_for }
+import tasks
+import server/scenarios {
+  HostProcess, heal_network, host, kill, partition, power_loss, read_file, start, wait, wait_for,
+}
 import /share/track { Meters, Sample }
 import /share/wire { Packet }
 import ./main
@@ -106,7 +109,11 @@ fn start_sender(machine: Str, file: Str, options: Str, route: Route? = none) -> 
 }
 
 fn run_of(car: HostProcess) -> Text {
-  wait_for(1m, () => not car.stdout().is_empty())
+  while car.stdout().is_empty() {
+    expect car.exit_code() is none
+    wait(10ms)
+  }
+
   "{car.stdout().cut(':').0}"
 }
 
@@ -325,5 +332,179 @@ test "a fill that no receiver answers gives up after --linger" {
     filler = start_fill("run-0123", survey(100), "--linger 5s")
     expect filler.wait_for_exit(4900ms) is none and filler.wait_for_exit(300ms) == 1
     expect filler.stdout() == "" and filler.stderr() == "sender: the receiver didn't answer\n"
+  })
+}
+
+// ## Fills that are cut off
+
+test "what a killed fill sent is kept, and the next sends only the rest" {
+  set_time_limit(120s)
+  waits_for_record = each(true, false)
+  with_receiver(() => {
+    run = run_of(send_run(:tunnel))
+    network = start_relay(:cut_off)
+    _ = start_fill(run, route: :cut_off)
+    wait_for(10s, () => delivered_by(network).has(119))
+    host("depot").kill()
+    if waits_for_record {
+      wait(11s)
+      expect record_of(run) == tunnel_record(before_gap: 6000)
+    }
+
+    host("depot").start()
+    expect_filled(start_fill(run), run, 1550)
+  })
+}
+
+test "a fill stops at the first packet that has changed, and the rest keeps its reason" {
+  set_time_limit(120s)
+  with_receiver(() => {
+    run = run_of(send_run(:dead))
+    filler = start_fill(run)
+    _ = run_of(filler)
+    changed = survey().replace("\n7000.000,1435.000", "\n7000.000,1436.000")
+    host("depot").run_function(() => io.open_to_write("in.csv").write_at(0, changed))
+    expect filler.wait_for_exit(1m) == 1
+    expect filler.stderr() == "sender: the file changed while it was being sent\n"
+    wait(11s)
+    expect record_of(run) == dead_record(before_gap: 28_000)
+  })
+}
+
+test "a fill that loses its link gives up after --linger" {
+  set_time_limit(120s)
+  with_receiver(() => {
+    run = run_of(send_run(:dead))
+    filler = start_fill(run, options: "--rate 50 --linger 12s")
+    wait(2500ms)
+    partition([host("depot")])
+    expect filler.wait_for_exit(11900ms) is none and filler.wait_for_exit(300ms) == 1
+    expect record_of(run) == dead_record(before_gap: 5150)
+  })
+}
+
+// ## Several senders at once
+
+// The first sender's link comes back with a third of its run to go. The fastest fill gets ahead of
+// it, and the slowest is still sending long after it has ended.
+test "a first sender may come back during a fill" {
+  set_time_limit(120s)
+  rate = each(250, 1000, 7000)
+  with_receiver(() => {
+    car = start_sender("car", survey(), "--buffer 10")
+    run = run_of(car)
+    wait(4975ms)
+    partition([host("car")])
+    wait(12s)
+    expect record_of(run) == dead_record()
+
+    filler = start_fill(run, options: "--rate {rate}")
+    wait(3s)
+    heal_network()
+    expect_filled(filler, run, 25_000)
+    expect car.wait_for_exit(1m) == 0 and record_of(run) == whole_record()
+  })
+}
+
+test "fills of one run at the same time all succeed, except the one with another survey" {
+  set_time_limit(120s)
+  with_receiver(() => {
+    run = run_of(send_run(:short_tunnel, survey(200), "--buffer 1"))
+    files = [survey(200), survey(200).replace(",2.000", ",2.001"), survey(200)]
+    exit_codes = simulate(only: [], () => tasks.map_index(3, i => {
+      start_sender("depot{i}", files[i], "--fill {run}").wait_for_exit(1m)
+    }))
+
+    expect exit_codes == [0, 2, 0] and record_of(run) == header + measured(0, 200)
+  })
+}
+
+// ## Any loss and any failure
+
+type ShortRun = Int where 1 <= it <= 1500
+type SmallBuffer = Int where 1 <= it <= 4
+type Milliseconds = Int where 0 <= it <= 1500
+
+// The record that a run would have with just these packets, apart from its reasons.
+fn model(sample_count: Int, packets: Set<Int>) -> Text {
+  var text = "{header}", first = 0
+  for end in 1..=sample_count {
+    has_arrived = packets.has(first / 50)
+    if end < sample_count and packets.has(end / 50) == has_arrived { continue }
+    from = sample(max(first - 1, 0)).chainage
+    to = sample(min(end, sample_count - 1)).chainage
+    text.add(if has_arrived { measured(first, end) } else { "uninspected,{from},{to},,,\n" })
+    first = end
+  }
+
+  text
+}
+
+fn without_reasons(record: Str) -> Text {
+  record.replace("lost: left the sender's buffer", "").replace("lost: the sender went silent", "")
+}
+
+fn packets_in(record: Str, sample_count: Int) -> Set<Int> {
+  var found = Set<Int>()
+  for index in 0..sample_count by 50 {
+    if record.contains("\nsample,{sample(index).chainage},") { found.add(index / 50) }
+  }
+
+  found
+}
+
+test "a fill adds just what got through, whenever it's killed, and another completes the record" (
+  seed: u16,
+  sample_count: ShortRun,
+  buffer_size: SmallBuffer,
+  killed_after: Milliseconds,
+) {
+  set_time_limit(120s)
+  file = survey(sample_count)
+  with_receiver(() => {
+    _ = start_relay(:lossy, seed)
+    car = start_sender("car", file, "--buffer {buffer_size}", :lossy)
+    expect car.wait_for_exit(1m) == 0
+    run = run_of(car)
+
+    // The relay may still hold some of the run's packets, so the fill has another.
+    host("relay").kill()
+    wait(1s)
+    var packets = packets_in(record_of(run) else "", sample_count)
+    host("relay").start()
+    network = start_relay(:lossy, Int(seed) + 1)
+    _ = start_fill(run, file, route: :lossy)
+    wait(1ms * killed_after)
+    host("depot").kill()
+    wait(11s)
+    for number in delivered_by(network) { packets.add(number) }
+
+    expect without_reasons(record_of(run) else "") == model(sample_count, packets)
+
+    host("depot").start()
+    expect start_fill(run, file, route: :lossy).wait_for_exit(5m) == 0
+    expect record_of(run) == header + measured(0, sample_count)
+  })
+}
+
+test "whatever fails during a fill, the record is truthful, and whole if it was confirmed" {
+  set_time_limit(120s)
+  with_receiver(() => {
+    run = run_of(send_run(:short_tunnel, survey(170), "--buffer 1"))
+    filler = start_fill(run, survey(170), "--rate 250 --linger 1m")
+    simulate(() => wait(1s))
+    exit_code = filler.wait_for_exit(2m)
+
+    // The fill itself may be ended by SIGKILL or SIGTERM, or fail to read its file.
+    has_failed = exit_code is some(137 | 143) or filler.stderr().starts_with(`sender: "./in.csv": `)
+    if has_failed { wait(20s) }
+    power_loss()
+
+    record = record_of(run) else panic("a record is never removed")
+    packets = packets_in(record, 170)
+    expect without_reasons(record) == model(170, packets) and packets.has(0) and packets.has(3)
+    if not has_failed {
+      expect exit_code == 0 and record == header + measured(0, 170)
+    }
   })
 }

@@ -54,7 +54,7 @@ def check_record(name, count):
 
 
 def batch_number(datagram):
-    """Reads a datagram by the layout in README.md. Returns None unless it has samples."""
+    """Reads a datagram by the layout in README.md. Returns None unless it has an ordinary run's samples."""
     assert datagram[:4] == b"RDG1" and datagram[-4:] == struct.pack(">I", zlib.crc32(datagram[:-4]))
     return struct.unpack_from(">I", datagram, 6 + datagram[5] + 32)[0] if datagram[4] == 1 else None
 
@@ -78,12 +78,16 @@ def start_relay(port, blocked):
     threading.Thread(target=run, daemon=True).start()
 
 
-def losses_are_repaired_or_marked():
+def losses_are_repaired_or_marked_and_then_filled():
     # The buffer holds all but the first two of the 400 packets to the end, so only those can be lost.
     write_samples(20_000)
     start_relay(PORT + 1, blocked={0, 1})
     name = send(PORT + 1, "--rate", "20000", "--buffer", "398")
     assert check_record(name, 20_000) == [(0, 100)]
+
+    # The relay only blocks a run's own packets, and not a fill's.
+    assert send(PORT + 1, "--fill", name) == name
+    assert check_record(name, 20_000) == []
 
 
 def junk_does_not_spoil_a_run():
@@ -123,7 +127,7 @@ try:
     assert receiver.stdout.readline().startswith("listening on")
     for check in (
         a_pipe_is_refused_before_anything_is_sent,
-        losses_are_repaired_or_marked,
+        losses_are_repaired_or_marked_and_then_filled,
         junk_does_not_spoil_a_run,
         the_largest_run_is_recorded,
     ):

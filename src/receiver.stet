@@ -7,7 +7,7 @@ import server/rules
 import server/saved_state
 import server/store
 import /share/track { RunName }
-import /share/wire { Answer, Fill, Packet, Reply }
+import /share/wire { Answer, Fill, FillRefusal, Packet, Reply }
 import ./contact { Contacts }
 import ./run { Run }
 import ./state { Refusal, State, database }

@@ -43,14 +43,24 @@ fn save_fills(edit state: State, arrivals: [FillArrival]) -> List<Answered> {
   claim result.size == arrivals.size
     and every at in 0..result.size { is_truthful(state, arrivals[at].fill, result[at]) }
 
-  var answers = List<Answered>()
-  for done, FillArrival { from, fill } in arrivals {
+  var refusals = List<FillRefusal?>()
+  for done, arrival in arrivals {
     invariant state.has_only_filled_since(old state)
     invariant if (old state).is_valid() { state.is_valid() }
+    invariant refusals.size == done and every at in 0..done {
+      refusals[at] is not none or is_same_survey(state, arrivals[at].fill)
+    }
+
+    refusals.push(state.fill(arrival.fill))
+  }
+
+  // Answers are made from the runs as this change leaves them.
+  var answers = List<Answered>()
+  for done, FillArrival { from, fill } in arrivals {
     invariant answers.size == done
       and every at in 0..done { is_truthful(state, arrivals[at].fill, answers[at]) }
 
-    answer: Answer = if state.fill(fill) is some(refusal) {
+    answer: Answer = if refusals[done] is some(refusal) {
       :refused(refusal)
     } else {
       state.answer(fill)
@@ -93,6 +103,10 @@ fn Receiver.end_silent_fills(edit self, limit: Duration) {
 }
 
 // ## Terms for the claims
+
+spec fn is_same_survey(state: State, fill: Fill) -> Bool {
+  state.stored_run(fill.run)?.fingerprint == fill.fingerprint
+}
 
 spec fn is_truthful(state: State, fill: Fill, answered: Answered) -> Bool {
   answered.run == fill.run

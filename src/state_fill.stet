@@ -75,7 +75,7 @@ pub fn State.answer(self, fill: Fill) -> Answer {
       run.phase is :recorded and count == run.samples_received == run.plan.sample_count
     :accepted(count) => count == run.samples_received
     :page(page) => fill.request == :question(page.first) and every number: PacketNumber {
-      if 0 <= number - page.first < 2048 {
+      if 0 <= number - page.first < 2048 and number < track.max_packets {
         page.is_stored[number - page.first] == (@stored_batch(fill.run, number) is not none)
       }
     }
@@ -92,7 +92,8 @@ pub fn State.answer(self, fill: Fill) -> Answer {
   }
 
   count = u32(run.samples_received)
-  if run.phase is :recorded and run.is_complete() { :recorded(count) } else { :accepted(count) }
+  is_whole = run.phase is :recorded and count == run.plan.sample_count
+  if is_whole { :recorded(count) } else { :accepted(count) }
 }
 
 // Stops waiting for a fill that has gone silent, so that what it sent is put in the record.

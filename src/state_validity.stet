@@ -132,6 +132,12 @@ pub proof fn settled_run_lacks_only_what_has_left(
   require run.progress.window.oldest * track.samples_per_packet <= index < run.plan.sample_count
   claim any one in state.stored_samples(name) { one.index == index }
 
+  if run.is_complete() {
+    stored_samples_are_in_order(state, name, run)
+    stretches.full_count_has_every_sample(run.plan, state.stored_samples(name), index)
+    return
+  }
+
   number = index / track.samples_per_packet
   offset = index % track.samples_per_packet
   earlier_samples_come_first(state, name, number + 1, track.max_packets)

@@ -154,6 +154,41 @@ pub proof fn silence_is_not_blamed(
   prove last_lost < buffer_start or any one in received { one.index == last_lost }
 }
 
+// A run that has as many samples as its plan has each of them, so a fill can go by the count.
+pub proof fn full_count_has_every_sample(plan: Plan, received: [Received], index: Int) {
+  require are_in_order(plan, received) and received.size >= plan.sample_count
+  require 0 <= index < plan.sample_count
+  claim received[index].index == index
+
+  indexes_rise(plan, received, 0, index)
+  indexes_rise(plan, received, index, received.size - 1)
+}
+
+// The record of such a run shows nothing as lost, wherever its first sender's buffer had got to.
+pub proof fn full_count_shows_no_loss(
+  plan: Plan,
+  received: [Received],
+  buffer_start: Int,
+  stretch: Stretch,
+) {
+  require are_in_order(plan, received) and received.size == plan.sample_count
+  require stretch.first <= received.size and has_true_cause(plan, received, buffer_start, stretch)
+  claim stretch.status is :measured | :uninspected(:too_far_apart)
+
+  if stretch.first > 0 {
+    full_count_has_every_sample(plan, received, stretch.first - 1)
+  }
+
+  if stretch.first < received.size { full_count_has_every_sample(plan, received, stretch.first) }
+}
+
+proof fn indexes_rise(plan: Plan, received: [Received], first: Int, last: Int) {
+  require are_in_order(plan, received) and 0 <= first <= last < received.size
+  claim received[last].index - received[first].index >= last - first
+
+  if first < last { indexes_rise(plan, received, first, last - 1) }
+}
+
 proof fn neighbors_skip_nothing(
   plan: Plan,
   received: [Received],

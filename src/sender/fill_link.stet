@@ -133,6 +133,10 @@ fn FillLink.take_turn(edit self, request: Request, deadline: MonotonicTime? = no
 
 // A datagram that can't be sent is just one more that's lost.
 fn FillLink.send(edit self, request: Request) {
+  claim before Udp.write(_, datagram) {
+    last wire.encode_fill returned encoded and datagram == encoded
+  }
+
   _ = Udp.write(@socket, wire.encode_fill(Fill { run: @run, fingerprint: @fingerprint, request }))
   @sent_at = Clock.monotonic()
   if @asked_at is none { @asked_at = @sent_at }

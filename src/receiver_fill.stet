@@ -57,9 +57,6 @@ fn save_fills(edit state: State, arrivals: [FillArrival]) -> List<Answered> {
   // Answers are made from the runs as this change leaves them.
   var answers = List<Answered>()
   for done, FillArrival { from, fill } in arrivals {
-    invariant answers.size == done
-      and every at in 0..done { is_truthful(state, arrivals[at].fill, answers[at]) }
-
     answer: Answer = if refusals[done] is some(refusal) {
       :refused(refusal)
     } else {

@@ -160,6 +160,7 @@ pub proof fn full_count_has_every_sample(plan: Plan, received: [Received], index
   require 0 <= index < plan.sample_count
   claim received[index].index == index
 
+  // The samples before this one leave it no lower index, and those after it no higher one.
   indexes_rise(plan, received, 0, index)
   indexes_rise(plan, received, index, received.size - 1)
 }

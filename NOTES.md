@@ -1,13 +1,13 @@
 # Notes
 
 ## Open questions
-- **Does a run whose file changed get `; try --fill RUN` too?** Taken as yes, since it wasn't confirmed. The fill only works from a copy of the first survey.
-- **Does a change to a packet that the run already has stop a fill?** Taken as no, once the file has been checked at the start. As in an ordinary run, only a packet that's about to be sent is compared.
-- **How long does a fill wait for a receiver that answers, but gets nowhere?** Once every sample is stored, it waits `--linger` for the record, as an ordinary run does. Until then it has no limit while it's answered, so it keeps trying if the link passes only short datagrams, or the receiver's disk is full.
+- **Is a skipped row uninspected even if the samples beside it are within `--max-spacing`?** Taken as yes, by rule 2. So one skipped row makes a `not sampled` stretch, however short.
+- **Do skipped rows before the first sample, or after the last, belong to the run?** Taken as yes, by rule 1. The `sending` line and the record reach from the file's first row to its last, and those ends are `not sampled`.
+- **May a fill's file have had its rows with no reading deleted?** Taken as no, if they were between two samples, since the fill could then show that track as measured. It's `not the survey that this run was sent from`.
 
 ## Rules that must always hold
-1. Every stretch of a run, from its first chainage to its last, is shown as either measured or uninspected, even if the very end was lost.
-2. Track is never shown as measured where a sample is missing.
+1. Every stretch of a run, from its first row's chainage to its last row's, is shown as either measured or uninspected, even if the very end was lost.
+2. Track is never shown as measured where a sample is missing, or a row had no reading.
 3. The receiver gives up on a gap only when the sender's buffer has moved past it, or the sender has been silent for too long.
 4. A repeated or reordered packet never duplicates or misplaces a sample.
 5. An ordinary run's sender never pauses for the receiver, and keeps only a limited buffer. A fill may wait, but never holds the whole file in memory.
@@ -17,18 +17,22 @@
 9. A fill never puts another survey's samples in a record, and never changes or removes a sample.
 10. A fill that exits with 0 leaves the very record, byte for byte, that the run would have had with no loss.
 11. However a fill ends, rules 1 and 2 hold. A fill that's refused changes no record and no run.
+12. A row with both readings is never skipped, and no reading is ever made up.
+13. A fill doesn't try for ever. It exits with 1 if the run still lacks samples, and has gained none while the fill sent 20 packets or more over `--linger` or longer.
 
 ## Other rules
 - The sender's file is a CSV file in UTF-8, with a header. It's read more than once, so a pipe is refused. Columns other than `chainage_m`, `gauge_mm` and `cant_mm` are ignored, and aren't sent, but have to be valid CSV too.
 - A number has at most three decimal places. Chainage is within a billion meters of 0, and a reading within a million millimeters.
-- Chainage keeps rising or keeps falling. A file that stands still, turns back, has a bad row or has no samples is refused before anything is sent.
+- Chainage keeps rising or keeps falling, in skipped rows too. A file that stands still, turns back, has a bad row or has no samples is refused before anything is sent.
+- Skipped rows don't count toward the limit of 10 million samples.
 - If the file can't be read as it's sent, the sender exits with 1, and the rest is uninspected. One that's cut short during the check at the start is said to have changed, and exits with 2.
+- A run whose file changed ends with `; try --fill RUN` too, though the fill needs a copy of the first survey.
 - The sender reads a little ahead. A sample that changes once it has been read is sent as it was, and doesn't stop the run. But if the file has to be read again from its top, a bad row among those already sent counts as a change.
-- Time that's spent waiting for the file, or reading it again, puts off the rest of the run, which goes on at `--rate`.
+- Time that's spent waiting for the file, reading it again or reading past 50 skipped rows or more puts off the rest of the run, which goes on at `--rate`.
 - Each time a file is sent without `--fill` is a new run, named by `--name` and a random suffix, with its own record.
 - A run of which no packet at all arrives has no record. The sender's exit code of 1 is the only sign of it.
 - A record is in the order that the car traveled. An uninspected stretch reaches from the last sample before it to the first one after it, or to the run's own start or end.
-- A hole in the sender's own file is uninspected, if its two samples are more than `--max-spacing` apart.
+- A hole in the sender's own file is uninspected, if its two samples are more than `--max-spacing` apart. Skipped rows beside or among lost samples are part of that one lost stretch.
 - A gap that ended in silence has that as its reason, even if part of it had already left the buffer.
 - If a sender comes back after the receiver gave up on it, its late samples are accepted and the record is written again. A sample never leaves a record.
 - A record appears only when its run or a fill of it has ended, and is replaced whole. If it can't be written, the receiver logs that and tries again every 5 s.
@@ -37,6 +41,8 @@
 - The receiver takes 1,000 open runs at once. It drops a packet that would open another, or that contradicts its run, and logs that at most every 5 s. Of two packets with the same number, the first is kept.
 - The receiver never deletes a run's samples from its data folder.
 - A fill's silence is timed apart from the first sender's, so neither keeps the other's wait going. A refused fill counts as neither.
+- Once a fill has checked its file, a change to a packet that the run already has doesn't stop it.
+- A fill only says that it's getting nowhere on the receiver's word. If nothing answers, it says that the receiver didn't answer. Samples that the run gains from any sender count, and sending ones that it already has is no gain.
 - `still being sent` is only said as a fill begins. If the first sender comes back later, both go on, and the record is written once the run is complete or that sender has ended. Its confirmation may have to wait for the fill.
 - Several fills of one run may go on at once. Fills don't count among the 1,000 open runs.
 - A fill with nothing lacking doesn't write the record again, even if someone has moved or edited it.

@@ -35,6 +35,11 @@ pub data Plan { start: Chainage, end: Chainage, sample_count: SampleCount, max_s
 
 pub fn Plan.packet_count(self) -> PacketNumber { @sample_count.ceil_div(samples_per_packet) }
 
+// How many samples one of the run's packets has.
+pub fn Plan.packet_size(self, number: PacketNumber) -> Int {
+  min(@sample_count - number * samples_per_packet, samples_per_packet)
+}
+
 // How far the car travels from one chainage to another. It's negative if `to` is behind `from`.
 pub fn Plan.distance(self, from: Chainage, to: Chainage) -> Meters {
   if @start <= @end { to - from } else { from - to }

@@ -4,7 +4,8 @@ import net
 import random
 import tasks
 import server/scenarios {
-  HostProcess, heal_network, host, kill, partition, power_loss, read_file, start, wait, wait_for,
+  HostProcess, heal_network, host, kill, partition, power_loss, read_file, set_disk_fault, start,
+  wait, wait_for,
 }
 import /share/track { Meters, Sample }
 import /share/wire { Packet }
@@ -25,6 +26,8 @@ type Route =
   | short_tunnel   // packets 1 and 2 never arrive
   | cut_off        // none of a fill's packets after 119 arrives
   | lossy          // a third are lost each way, and others are repeated or reordered
+  | brief_tunnel   // packets 100 and 101 never arrive
+  | narrow         // no datagram of more than 576 bytes arrives
 
 fn Route.port(self) -> net.Port {
   net.Port.of(9000 + Int(self)) else panic("there are few routes")
@@ -39,6 +42,8 @@ fn Route.passes(self, datagram: [u8], passed: Int) -> Bool {
     :one_heartbeat => passed == 0 and packet?.batch is none
     :short_tunnel => packet?.batch?.number is not some(1 | 2)
     :cut_off => (filled_number(datagram) else 0) < 120
+    :brief_tunnel => packet?.batch?.number is not some(100 | 101)
+    :narrow => datagram.size <= 576
   }
 }
 
@@ -380,6 +385,62 @@ test "a fill that loses its link gives up after --linger" {
     partition([host("depot")])
     expect filler.wait_for_exit(11900ms) is none and filler.wait_for_exit(300ms) == 1
     expect record_of(run) == dead_record(before_gap: 5150)
+  })
+}
+
+test "a fill that loses its link at full rate still says that the receiver didn't answer" {
+  set_time_limit(120s)
+  with_receiver(() => {
+    filler = start_fill(run_of(send_run(:dead)), options: "--linger 2s")
+    wait(2500ms)
+    partition([host("depot")])
+    expect filler.wait_for_exit(1900ms) is none and filler.wait_for_exit(300ms) == 1
+    expect filler.stderr() == "sender: the receiver didn't answer\n"
+  })
+}
+
+// ## Fills that get nowhere
+
+// It gives up within half a second of `after`, and the record stays as it was.
+fn expect_nowhere(filler: HostProcess, run: Str, after: Duration) {
+  before = record_of(run)
+  expect filler.wait_for_exit(after) is none and filler.wait_for_exit(500ms) == 1
+  expect filler.stderr() == "sender: the fill is getting nowhere\n"
+  wait(11s)
+  expect record_of(run) == before
+}
+
+test "a fill over a link that drops long datagrams gives up, and a slow one over a good link doesn't" {
+  set_time_limit(120s)
+  with_receiver(() => {
+    run = run_of(send_run(:brief_tunnel))
+    _ = start_relay(:narrow)
+    expect_nowhere(start_fill(run, options: "--linger 2s", route: :narrow), run, after: 2s)
+
+    filler = start_fill(run, options: "--rate 10 --linger 1s")
+    expect filler.wait_for_exit(5s) is none and filler.wait_for_exit(500ms) == 0
+    expect_filled(filler, run, 100)
+  })
+}
+
+// The run lacks 500 packets, so one pass over them would take 25 s, or 500 s at the slow rate.
+test "a fill gives up in the middle of a pass, once it has used both --linger and 20 packets" {
+  set_time_limit(120s)
+  (options, after) = each(("--linger 2s", 2s), ("--linger 2s --rate 50", 19s))
+  with_receiver(() => {
+    run = run_of(send_run(:dead))
+    _ = start_relay(:narrow)
+    expect_nowhere(start_fill(run, options: options, route: :narrow), run, after)
+  })
+}
+
+test "a fill gives up if the receiver's disk is full" {
+  set_time_limit(120s)
+  route = each(Route.brief_tunnel, Route.dead)
+  with_receiver(() => {
+    run = run_of(send_run(route))
+    set_disk_fault(:full)
+    expect_nowhere(start_fill(run, options: "--linger 2s"), run, after: 2s)
   })
 }
 

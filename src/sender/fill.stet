@@ -20,6 +20,7 @@ pub fn complete_run(edit connection: FillLink, file: io.File, survey: Survey) {
   loop {
     lacking = connection.find_lacking(lacking)
     if lacking.is_empty() { break }
+    connection.check_headway(sample_count - lacking.sum(number => survey.plan.packet_size(number)))
     send_batches(edit connection, file, survey, lacking)
   }
 
@@ -27,10 +28,10 @@ pub fn complete_run(edit connection: FillLink, file: io.File, survey: Survey) {
 }
 
 // Sends each of these batches once, or fails with `changed` at the first that the file no longer
-// has. The numbers have to rise.
+// has. The numbers have to rise. It stops early if the fill seems to be getting nowhere.
 fn send_batches(edit connection: FillLink, file: io.File, survey: Survey, numbers: [PacketNumber]) {
   var allowance = rewrite.Allowance.new(), sent = 0
-  while sent < numbers.size {
+  while sent < numbers.size and not connection.seems_stalled() {
     sent_before = sent
     allowance.begin_reading()
     source.read_batches(file, survey, 0, batch => {
@@ -43,7 +44,7 @@ fn send_batches(edit connection: FillLink, file: io.File, survey: Survey, number
         connection.idle(0s)
       }
 
-      sent < numbers.size
+      sent < numbers.size and not connection.seems_stalled()
     }) catch BadFile.changed {
       allowance.see_change(has_sent_more: sent > sent_before)
       connection.idle(rewrite.reread_interval)

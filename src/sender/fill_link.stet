@@ -3,12 +3,17 @@
 import net
 import /share/track { Fingerprint, PacketNumber, RunName, SampleCount }
 import /share/wire { Answer, Batch, Fill, FillRefusal, Page, Request }
+import ./headway { Headway }
 import ./link { Rate, heartbeat_interval }
 
 // A batch that's later than this puts off the rest, or they'd be sent in a burst.
 const max_lateness = 10ms
 
-pub type Stop = refused(FillRefusal) | unanswered | unconfirmed
+// While batches go unanswered, a heartbeat is sent among them this often. If that's answered, the
+// receiver is there, and it's only the batches that are lost.
+const probe_interval = 125ms
+
+pub type Stop = refused(FillRefusal) | unanswered | unconfirmed | getting_nowhere
 
 Stop is Shown {
   fn text(self) -> LogLine {
@@ -19,11 +24,13 @@ Stop is Shown {
       :refused(:still_being_sent) => "still being sent"
       :unanswered => "the receiver didn't answer"
       :unconfirmed => "the receiver didn't confirm the run's record"
+      :getting_nowhere => "the fill is getting nowhere"
     }
   }
 }
 
-// `asked_at` is when the first datagram since the last answer was sent.
+// `asked_at` is when the first datagram since the last answer was sent, and `probe_due` is when to
+// send a heartbeat if there's still no answer.
 pub type FillLink {
   socket: net.Socket,
   pub readonly run: RunName,
@@ -33,6 +40,8 @@ pub type FillLink {
   sent_at: MonotonicTime,
   next_due: MonotonicTime? = none,
   asked_at: MonotonicTime? = none,
+  probe_due: MonotonicTime? = none,
+  headway: Headway = Headway.new(),
 }
 
 pub fn FillLink.new(
@@ -82,7 +91,18 @@ pub fn FillLink.stream(edit self, batch: Batch) {
   due = if @next_due is some(planned) and now - planned <= max_lateness { planned } else { now }
   @idle(due - now)
   @send(:samples(batch))
+  @headway.see_sent(@sent_at)
   @next_due = due + 1s * track.samples_per_packet / @rate
+}
+
+// Whether the batches seem to be having no effect. Their answers may only be lost or late, though.
+pub fn FillLink.seems_stalled(self) -> Bool { @headway.is_stalled(@linger) }
+
+// Fails if the fill is getting nowhere. `stored` is how many samples the run has, by the answers to
+// questions that were asked after the last batch.
+pub fn FillLink.check_headway(edit self, stored: Int) {
+  @headway.see_stored(stored)
+  if @seems_stalled() { fail Stop.getting_nowhere }
 }
 
 // Sends only heartbeats for this long. With no time at all, it still takes one turn.
@@ -115,11 +135,12 @@ pub fn FillLink.confirm(edit self, sample_count: SampleCount) {
 // Sends `request` if a heartbeat is due, and takes in at most one answer, which it returns. It
 // waits no later than `deadline`, or the next heartbeat.
 fn FillLink.take_turn(edit self, request: Request, deadline: MonotonicTime? = none) -> Answer? {
-  if Clock.monotonic() - @sent_at >= heartbeat_interval { @send(request) }
+  if Clock.monotonic() >= @heartbeat_due() { @send(request) }
 
-  next_heartbeat = @sent_at + heartbeat_interval
+  next_heartbeat = @heartbeat_due()
   answer = @receive(min(deadline else next_heartbeat, next_heartbeat) - Clock.monotonic())
-  if answer is not none { @asked_at = none }
+  if answer is not none { (@asked_at, @probe_due) = (none, none) }
+  if answer is some(:accepted(stored) | :recorded(stored)) { @headway.see_stored(stored) }
   if @asked_at is some(then) and Clock.monotonic() - then >= @linger { fail Stop.unanswered }
 
   if answer is some(:refused(refusal)) {
@@ -131,6 +152,11 @@ fn FillLink.take_turn(edit self, request: Request, deadline: MonotonicTime? = no
   answer
 }
 
+fn FillLink.heartbeat_due(self) -> MonotonicTime {
+  after_pause = @sent_at + heartbeat_interval
+  min(@probe_due else after_pause, after_pause)
+}
+
 // A datagram that can't be sent is just one more that's lost.
 fn FillLink.send(edit self, request: Request) {
   claim before Udp.write(_, datagram) {
@@ -140,6 +166,7 @@ fn FillLink.send(edit self, request: Request) {
   _ = Udp.write(@socket, wire.encode_fill(Fill { run: @run, fingerprint: @fingerprint, request }))
   @sent_at = Clock.monotonic()
   if @asked_at is none { @asked_at = @sent_at }
+  if @probe_due is none or request is not :samples(_) { @probe_due = @sent_at + probe_interval }
 }
 
 fn FillLink.receive(self, limit: Duration) -> Answer? {

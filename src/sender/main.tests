@@ -303,6 +303,50 @@ test "a fill that's slower than --linger goes on for as long as it's answered" {
   })
 }
 
+// Answers a fill's questions and heartbeats, but none of its batches, until it has sent this many.
+fn ignore_batches(count: Int, lacking: [Int], stored: u32) {
+  var seen = 0, given: Answer? = none
+  while seen < count {
+    given = match next_request(given) else panic("the fill has stopped") {
+      :samples(_) => {
+        seen += 1
+        none
+      }
+      :question(first) => page_lacking(lacking, first)
+      :begin | :heartbeat => :accepted(stored)
+    }
+  }
+}
+
+test "a fill only gives up if the answer to its last question shows no gain" {
+  with_sender(examples.file(220), () => {
+    sender = begin_fill("--linger 500ms")
+    ignore_batches(20, lacking: [0, 1, 3], stored: 70)
+    expect next_request() == :question(0)
+    if each(true, false) {
+      // A gain gives it another 20 packets, and a late answer with a lower count changes nothing.
+      ignore_batches(20, lacking: [0, 1], stored: 70)
+      expect next_request() == :question(0)
+      expect next_request(page_lacking([0, 1])) is none
+    } else {
+      expect next_request(page_lacking([0, 1, 3])) is none
+    }
+
+    expect sender.exit_code() == 1 and sender.stderr() == "sender: the fill is getting nowhere\n"
+  })
+}
+
+test "a fill that had no effect still succeeds if another has completed the run" {
+  with_sender(examples.file(220), () => {
+    sender = begin_fill("--linger 500ms")
+    ignore_batches(20, lacking: [0, 1, 3], stored: 220)
+    expect next_request() == :question(0)
+    expect next_request(page_lacking([])) == :heartbeat
+    _ = next_request(:recorded(220))
+    expect sender.exit_code() == 0
+  })
+}
+
 test "a fill that has begun isn't stopped by a late word that the run is still being sent" {
   with_sender(examples.file(220), () => {
     _ = begin_fill()

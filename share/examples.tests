@@ -15,6 +15,17 @@ pub fn plan(sample_count: SampleCount) -> Plan {
   Plan { start: 1000, end: sample(sample_count - 1).chainage, sample_count, max_spacing: 1 }
 }
 
+// The same run, with a skipped row half a meter beyond each end.
+pub fn plan_with_skipped_ends(sample_count: SampleCount) -> Plan {
+  Plan {
+    ..plan(sample_count),
+    start: 999.5,
+    end: sample(sample_count - 1).chainage + 0.5,
+    is_start_skipped: true,
+    is_end_skipped: true,
+  }
+}
+
 pub fn batch(sample_count: SampleCount, number: PacketNumber) -> Batch {
   first = number * 50
   Batch { number, samples: List.filled_by(min(50, sample_count - first), i => sample(first + i)) }
@@ -49,7 +60,7 @@ pub fn fill_with(sample_count: SampleCount, number: PacketNumber) -> Fill {
 pub fn file(sample_count: SampleCount) -> Text {
   var text = "chainage_m,gauge_mm,cant_mm\n"
   for index in 0..sample_count {
-    Sample { chainage, gauge, cant } = sample(index)
+    Sample { chainage, gauge, cant, .. } = sample(index)
     text.add("{chainage},{gauge},{cant}\n")
   }
 

@@ -21,17 +21,24 @@ pub type RunName = Text where 1 <= it.size <= max_name_size and it.bytes.all(is_
 
 pub fn is_name_byte(byte: u8) -> Bool { byte.is_letter() or byte.is_digit() or byte is '-' | '_' }
 
-// Gauge is the spacing of the rails, and cant is how far one is above the other.
-pub data Sample { chainage: Chainage, gauge: Reading, cant: Reading }
+// Gauge is the spacing of the rails, and cant is how far one is above the other. `follows_skip`
+// says that a row with no reading lies between the run's previous sample and this one.
+pub data Sample { chainage: Chainage, gauge: Reading, cant: Reading, follows_skip: Bool = false }
 
 // A checksum of all of a run's samples, which tells its survey from any other.
 pub type Fingerprint = u64
 
-// The extent of a run. `start` and `end` are the chainages of its first and last samples, and
-// either may be the greater. Track between samples that are over `max_spacing` apart wasn't
-// measured.
-pub data Plan { start: Chainage, end: Chainage, sample_count: SampleCount, max_spacing: Spacing }
-  where (sample_count == 1) == (start == end)
+// The extent of a run. `start` and `end` are the chainages of its first and last rows, and either
+// may be the greater. Each is a sample's, unless that row was skipped for having no reading. Track
+// between samples that are over `max_spacing` apart wasn't measured.
+pub data Plan {
+  start: Chainage,
+  end: Chainage,
+  sample_count: SampleCount,
+  max_spacing: Spacing,
+  is_start_skipped: Bool = false,
+  is_end_skipped: Bool = false,
+} where (sample_count == 1 and not is_start_skipped and not is_end_skipped) == (start == end)
 
 pub fn Plan.packet_count(self) -> PacketNumber { @sample_count.ceil_div(samples_per_packet) }
 
@@ -58,8 +65,8 @@ pub fn Plan.fits(self, number: PacketNumber, samples: [Sample]) -> Bool {
 
   from_start = @distance(@start, samples[0].chainage)
   to_end = @distance(samples[samples.size - 1].chainage, @end)
-  starts_well = if number == 0 { from_start == 0 } else { from_start > 0 }
-  ends_well = if samples.size == left { to_end == 0 } else { to_end > 0 }
+  starts_well = if number == 0 and not @is_start_skipped { from_start == 0 } else { from_start > 0 }
+  ends_well = if samples.size == left and not @is_end_skipped { to_end == 0 } else { to_end > 0 }
   starts_well and ends_well
 }
 
@@ -71,11 +78,13 @@ pub spec fn Plan.is_behind(self, a: Chainage, b: Chainage) -> Bool {
 }
 
 // Whether the sample with this index could have that chainage. The first and the last are at the
-// run's ends, and the others are in between.
+// run's ends, unless those were skipped, and the others are in between.
 pub spec fn Plan.could_be_at(self, index: Int, chainage: Chainage) -> Bool {
+  is_first_row = index == 0 and not @is_start_skipped
+  is_last_row = index == @sample_count - 1 and not @is_end_skipped
   0 <= index < @sample_count
-    and (if index == 0 { chainage == @start } else { @is_behind(@start, chainage) })
-    and (if index == @sample_count - 1 { chainage == @end } else { @is_behind(chainage, @end) })
+    and (if is_first_row { chainage == @start } else { @is_behind(@start, chainage) })
+    and (if is_last_row { chainage == @end } else { @is_behind(chainage, @end) })
 }
 
 pub spec fn Plan.could_be_packet(self, number: PacketNumber, samples: [Sample]) -> Bool {

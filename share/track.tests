@@ -21,3 +21,13 @@ test "chainage has to move toward the end of the run, whichever way that is" {
   expect not falling.fits(0, rising)
   expect not examples.plan(3).fits(0, [rising[0], rising[0], rising[2]])
 }
+
+test "no sample can be at an end that was skipped" {
+  plan = examples.plan_with_skipped_ends(3)
+  samples = examples.batch(3, 0).samples
+  expect plan.fits(0, samples)
+  expect not Plan { ..plan, start: 1000 }.fits(0, samples)
+  expect not Plan { ..plan, end: 1002 }.fits(0, samples)
+  expect not Plan { ..plan, is_start_skipped: false }.fits(0, samples)
+  expect not Plan { ..plan, is_end_skipped: false }.fits(0, samples)
+}

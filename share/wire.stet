@@ -18,6 +18,12 @@ const min_packet_size = 340
 const checksum_size = 4
 const magic = "RDG1"
 
+// These are set in a run's count of samples, and in a batch's. A receiver from before rows were
+// skipped finds the count too large and drops the datagram, so it never shows one as measured.
+const start_skipped_bit: u32 = 0x8000_0000
+const end_skipped_bit: u32 = 0x4000_0000
+const has_skips_bit: u8 = 0x80
+
 table Kind       | code: u8 {
   samples        | 1
   heartbeat      | 2
@@ -66,10 +72,7 @@ data Malformed {}
 
 pub fn encode_packet(packet: Packet) -> List<u8> {
   var out = begin(if packet.batch is none { :heartbeat } else { :samples }, packet.run)
-  put_chainage(edit out, packet.plan.start)
-  put_chainage(edit out, packet.plan.end)
-  out.put_be32(u32(packet.plan.sample_count))
-  out.put_be32(u32(packet.plan.max_spacing.units))
+  put_plan(edit out, packet.plan)
   out.put_be32(u32(packet.window.oldest))
   out.put_be32(u32(packet.window.sent))
   if packet.batch is some(batch) { put_batch(edit out, batch) }
@@ -112,32 +115,59 @@ fn read_packet(edit input: Cursor) -> Packet {
   Packet { run, plan, window, batch, fingerprint }
 }
 
+fn put_plan(edit out: List<u8>, plan: Plan) {
+  var marked_count = u32(plan.sample_count)
+  if plan.is_start_skipped { marked_count |= start_skipped_bit }
+  if plan.is_end_skipped { marked_count |= end_skipped_bit }
+  put_chainage(edit out, plan.start)
+  put_chainage(edit out, plan.end)
+  out.put_be32(marked_count)
+  out.put_be32(u32(plan.max_spacing.units))
+}
+
 fn read_plan(edit input: Cursor) -> Plan {
   start = read_chainage(edit input)
   end = read_chainage(edit input)
-  sample_count = track.SampleCount.of(input.be32()) else fail Malformed {}
+  marked_count = input.be32()
+  is_start_skipped = (marked_count & start_skipped_bit) != 0
+  is_end_skipped = (marked_count & end_skipped_bit) != 0
+  sample_count = track.SampleCount.of(marked_count & ~(start_skipped_bit | end_skipped_bit))
+    else fail Malformed {}
   max_spacing = track.Spacing.of(Meters.units(input.be32())) else fail Malformed {}
-  if (sample_count == 1) != (start == end) { fail Malformed {} }
-  Plan { start, end, sample_count, max_spacing }
+  is_one_row = sample_count == 1 and not is_start_skipped and not is_end_skipped
+  if is_one_row != (start == end) { fail Malformed {} }
+  Plan { start, end, sample_count, max_spacing, is_start_skipped, is_end_skipped }
 }
 
 fn put_batch(edit out: List<u8>, batch: Batch) {
+  has_skips = batch.samples.any(sample => sample.follows_skip)
   out.put_be32(u32(batch.number))
-  out.push(u8(batch.samples.size))
+  out.push(u8(batch.samples.size) | (if has_skips { has_skips_bit } else { 0 }))
   for sample in batch.samples {
     put_chainage(edit out, sample.chainage)
     put_reading(edit out, sample.gauge)
     put_reading(edit out, sample.cant)
   }
+
+  if has_skips {
+    put_bits(edit out, batch.samples.map(sample => sample.follows_skip))
+  }
 }
 
 fn read_batch(edit input: Cursor) -> Batch {
   var batch = Batch { number: read_number(edit input), samples: [] }
-  for _ in 0..input.u8() {
+  marked_count = input.u8()
+  for _ in 0..(marked_count & ~has_skips_bit) {
     chainage = read_chainage(edit input)
     gauge = read_reading(edit input)
     cant = read_reading(edit input)
     batch.samples.push(Sample { chainage, gauge, cant })
+  }
+
+  if (marked_count & has_skips_bit) != 0 {
+    for at, is_set in read_bits(edit input, batch.samples.size) {
+      batch.samples[at].follows_skip = is_set
+    }
   }
 
   batch
@@ -216,6 +246,24 @@ fn read_name(edit input: Cursor) -> RunName {
   text = input.bytes(size).utf8() else fail Malformed {}
   RunName.of(text) else fail Malformed {}
 }
+
+// ## Lists of bits, with the highest bit of each byte first
+
+fn put_bits(edit out: List<u8>, bits: [Bool]) {
+  var packed = List.filled(bits.size.ceil_div(8), u8(0))
+  for at, is_set in bits {
+    if is_set { packed[at / 8] |= bit_for(at) }
+  }
+
+  out.extend(packed)
+}
+
+fn read_bits(edit input: Cursor, count: Size) -> List<Bool> {
+  packed = input.bytes(count.ceil_div(8))
+  List.filled_by(count, at => (packed[at / 8] & bit_for(at)) != 0)
+}
+
+fn bit_for(at: Size) -> u8 { u8(0x80) >> (at % 8) }
 
 // ## Numbers. Signed ones are in two's complement, so they're meant to wrap.
 

@@ -48,6 +48,54 @@ test "the datagrams are laid out as README.md says" {
     == from_hex("52444731 04 04 65617374 000186a0 1d1190e3")
 }
 
+// So were these.
+test "skipped rows are laid out as README.md says" {
+  samples = [
+    Sample { chainage: -1, gauge: 1435.1, cant: -2.5 },
+    Sample { chainage: -1.5, gauge: 1436, cant: 0.003, follows_skip: true },
+  ]
+  plan = Plan { start: 2, end: -1.5, sample_count: 52, max_spacing: 0.75 }
+  packet = Packet {
+    run: "east",
+    plan: Plan { ..plan, is_start_skipped: true },
+    window: Window { oldest: 1, sent: 2 },
+    batch: Batch { number: 1, samples },
+    fingerprint: 0x0123456789abcdef,
+  }
+
+  heartbeat = Packet { ..packet, plan: Plan { ..plan, is_end_skipped: true }, batch: none }
+
+  start = "04 65617374 00000000000007d0 fffffffffffffa24"
+  rest = "000002ee 00000001 00000002"
+  batch = "00000001 82 fffffffffffffc18 0015e5dc fffff63c fffffffffffffa24 0015e960 00000003 40"
+  expect encode_packet(packet)
+    == padded("52444731 01 {start} 80000034 {rest} {batch} 01 0123456789abcdef")
+      + from_hex("6a95f6e7")
+  expect encode_packet(heartbeat)
+    == padded("52444731 02 {start} 40000034 {rest} 01 0123456789abcdef") + from_hex("c38741a1")
+  for sent in [packet, heartbeat] { expect decode_packet(encode_packet(sent)) == sent }
+}
+
+type PacketSize = Int where 1 <= it <= 50
+
+test "skipped rows read back wherever they are, in a run's packet or a fill's" (
+  size: PacketSize,
+  skips: [Bool; 50],
+) {
+  samples = List.filled_by(size, i => Sample { ..examples.sample(i), follows_skip: skips[i] })
+  packet = Packet {
+    run: "a".repeat(track.max_name_size),
+    plan: examples.plan_with_skipped_ends(size),
+    window: Window { oldest: 0, sent: 1 },
+    batch: Batch { number: 0, samples },
+    fingerprint: 7,
+  }
+
+  fill = examples.fill(:samples(Batch { number: 0, samples }))
+  expect decode_packet(encode_packet(packet)) == packet and decode_fill(encode_fill(fill)) == fill
+  expect encode_packet(packet).size <= max_datagram_size
+}
+
 fn from_hex(text: Str) -> List<u8> { codec.from_hex(text.replace(" ", "")) else panic("it's hex") }
 
 fn padded(text: Str) -> List<u8> {

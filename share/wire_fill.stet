@@ -113,18 +113,10 @@ fn read_answer(run: RunName, edit input: Cursor) -> Answer {
 
 fn put_page(edit out: List<u8>, page: Page) {
   out.put_be32(u32(page.first))
-  var bits = List.filled(page_size / 8, u8(0))
-  for at, is_stored in page.is_stored {
-    if is_stored { bits[at / 8] |= bit_for(at) }
-  }
-
-  out.extend(bits)
+  put_bits(edit out, page.is_stored)
 }
 
 fn read_page(edit input: Cursor) -> Page {
   first = read_number(edit input)
-  bits = input.bytes(page_size / 8)
-  Page { first, is_stored: List.filled_by(page_size, at => (bits[at / 8] & bit_for(at)) != 0) }
+  Page { first, is_stored: read_bits(edit input, page_size) }
 }
-
-fn bit_for(at: Size) -> u8 { u8(0x80) >> (at % 8) }

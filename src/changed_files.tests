@@ -35,7 +35,7 @@ fn record_with(sent: Int, sample_count: Int) -> Text {
   reached = sample(sent - 1).chainage
   var text = "kind,chainage_m,to_chainage_m,gauge_mm,cant_mm,reason\nmeasured,0.000,{reached},,,\n"
   for index in 0..sent {
-    Sample { chainage, gauge, cant } = sample(index)
+    Sample { chainage, gauge, cant, .. } = sample(index)
     text.add("sample,{chainage},,{gauge},{cant},\n")
   }
 

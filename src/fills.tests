@@ -171,7 +171,7 @@ const header = "kind,chainage_m,to_chainage_m,gauge_mm,cant_mm,reason\n"
 fn measured(first: Int, end: Int) -> Text {
   var text = "measured,{sample(first).chainage},{sample(end - 1).chainage},,,\n"
   for index in first..end {
-    Sample { chainage, gauge, cant } = sample(index)
+    Sample { chainage, gauge, cant, .. } = sample(index)
     text.add("sample,{chainage},,{gauge},{cant},\n")
   }
 

@@ -75,7 +75,7 @@ pub spec fn reason(cause: Cause) -> Str {
   match cause {
     :buffer_moved => "lost: left the sender's buffer"
     :sender_silent => "lost: the sender went silent"
-    :too_far_apart => "not sampled"
+    :not_sampled => "not sampled"
   }
 }
 

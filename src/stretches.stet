@@ -7,7 +7,7 @@ pub data Received { index: Size, sample: Sample }
 pub table Cause | text: Str {
   buffer_moved  | "lost: left the sender's buffer"
   sender_silent | "lost: the sender went silent"
-  too_far_apart | "not sampled"
+  not_sampled   | "not sampled"
 }
 
 pub type Status = measured | uninspected(Cause)
@@ -41,6 +41,8 @@ pub fn divide(plan: Plan, received: [Received], buffer_start: Int) -> List<Stret
   if received[0].index > 0 {
     cause = cause_of_loss(received[0].index, buffer_start)
     stretches.push(uninspected(plan.start, received[0].sample.chainage, cause, 0))
+  } else if plan.is_start_skipped {
+    stretches.push(uninspected(plan.start, received[0].sample.chainage, :not_sampled, 0))
   }
 
   var first = 0
@@ -65,6 +67,8 @@ pub fn divide(plan: Plan, received: [Received], buffer_start: Int) -> List<Stret
   if last.index < plan.sample_count - 1 {
     cause = cause_of_loss(plan.sample_count, buffer_start)
     stretches.push(uninspected(last.sample.chainage, plan.end, cause, received.size))
+  } else if plan.is_end_skipped {
+    stretches.push(uninspected(last.sample.chainage, plan.end, :not_sampled, received.size))
   }
 
   stretches
@@ -83,7 +87,7 @@ fn uninspected(from: Chainage, to: Chainage, cause: Cause, at: Size) -> Stretch 
 fn cause_between(plan: Plan, before: Received, after: Received, buffer_start: Int) -> Cause? {
   if after.index > before.index + 1 { return cause_of_loss(after.index, buffer_start) }
   is_too_far = plan.distance(before.sample.chainage, after.sample.chainage) > plan.max_spacing
-  if is_too_far { :too_far_apart } else { none }
+  if is_too_far or after.sample.follows_skip { :not_sampled } else { none }
 }
 
 // Why the receiver gave up on a gap that ends just before the sample with this index.
@@ -104,9 +108,11 @@ fn is_in_order(plan: Plan, received: [Received]) -> Bool {
 fn is_placed(plan: Plan, received: Received) -> Bool {
   from_start = plan.distance(plan.start, received.sample.chainage)
   to_end = plan.distance(received.sample.chainage, plan.end)
+  is_at_start = received.index == 0 and not plan.is_start_skipped
+  is_at_end = received.index == plan.sample_count - 1 and not plan.is_end_skipped
   received.index < plan.sample_count
-    and (if received.index == 0 { from_start == 0 } else { from_start > 0 })
-    and (if received.index == plan.sample_count - 1 { to_end == 0 } else { to_end > 0 })
+    and (if is_at_start { from_start == 0 } else { from_start > 0 })
+    and (if is_at_end { to_end == 0 } else { to_end > 0 })
 }
 
 // Whatever was lost, no stretch that's shown as measured has the place of a lost sample in it.
@@ -174,7 +180,7 @@ pub proof fn full_count_shows_no_loss(
 ) {
   require are_in_order(plan, received) and received.size == plan.sample_count
   require stretch.first <= received.size and has_true_cause(plan, received, buffer_start, stretch)
-  claim stretch.status is :measured | :uninspected(:too_far_apart)
+  claim stretch.status is :measured | :uninspected(:not_sampled)
 
   if stretch.first > 0 {
     full_count_has_every_sample(plan, received, stretch.first - 1)
@@ -217,17 +223,18 @@ pub spec fn are_in_order(plan: Plan, received: [Received]) -> Bool {
     }
 }
 
-// No sample is missing between these two, and they're close enough together.
+// No sample is missing between these two, no row was skipped, and they're close enough together.
 spec fn are_neighbors(plan: Plan, a: Received, b: Received) -> Bool {
   b.index == a.index + 1
+    and not b.sample.follows_skip
     and -plan.max_spacing.units
       <= b.sample.chainage.units - a.sample.chainage.units
       <= plan.max_spacing.units
 }
 
 // A measured stretch goes from one received sample to another, by neighbors all the way. An
-// uninspected one is where the run's first or last sample is missing, or between two that aren't
-// neighbors.
+// uninspected one is where the run's first or last row is missing or skipped, or between two
+// samples that aren't neighbors.
 spec fn is_truthful(plan: Plan, received: [Received], stretch: Stretch) -> Bool {
   Stretch { from, to, status, first, end } = stretch
   if end > received.size { return false }
@@ -240,8 +247,11 @@ spec fn is_truthful(plan: Plan, received: [Received], stretch: Stretch) -> Bool 
 
   if first != end { return false }
   if received.size == 0 { return true }
-  if first == 0 { return received[0].index > 0 }
-  if first == received.size { return received[first - 1].index < plan.sample_count - 1 }
+  if first == 0 { return received[0].index > 0 or plan.is_start_skipped }
+  if first == received.size {
+    return received[first - 1].index < plan.sample_count - 1 or plan.is_end_skipped
+  }
+
   not are_neighbors(plan, received[first - 1], received[first])
 }
 
@@ -262,7 +272,7 @@ pub spec fn has_true_cause(
   stretch.from == (before?.sample.chainage else plan.start)
     and stretch.to == (after?.sample.chainage else plan.end)
     and match cause {
-      :too_far_apart => last_lost < first_lost
+      :not_sampled => last_lost < first_lost
       :buffer_moved => first_lost <= last_lost < buffer_start
       :sender_silent => first_lost <= last_lost and last_lost >= buffer_start
     }

@@ -37,7 +37,7 @@ test "a hole in the sender's own samples is uninspected, even on a run toward lo
   })
 
   expect describe(divide(plan, received, 0))
-    == "1-0 measured, 0--1.001 too_far_apart, -1.001--2.001 measured"
+    == "1-0 measured, 0--1.001 not_sampled, -1.001--2.001 measured"
 }
 
 test "a run of one sample has one stretch, whether or not it arrived" {
@@ -51,4 +51,22 @@ test "a gap in which only the last sample was still in the buffer ended in silen
     == "1000-1000 measured, 1000-1005 buffer_moved, 1005-1009 measured"
   expect divide_ten([0, 6, 7, 8, 9])
     == "1000-1000 measured, 1000-1006 sender_silent, 1006-1009 measured"
+}
+
+// Divides a run of four samples, from 1000 to 1003. Rows were skipped half a meter beyond each end,
+// and just before the third sample.
+fn divide_with_skips(indexes: [Size]) -> Text {
+  received = indexes.map(index => Received {
+    index,
+    sample: Sample { ..examples.sample(index), follows_skip: index == 2 },
+  })
+
+  describe(divide(examples.plan_with_skipped_ends(4), received, 4))
+}
+
+test divide_with_skips {
+  [0, 1, 2, 3] => "999.5-1000 not_sampled, 1000-1001 measured, 1001-1002 not_sampled, 1002-1003 measured, 1003-1003.5 not_sampled"
+  [0, 2, 3]    => "999.5-1000 not_sampled, 1000-1000 measured, 1000-1002 buffer_moved, 1002-1003 measured, 1003-1003.5 not_sampled"
+  [2]          => "999.5-1002 buffer_moved, 1002-1002 measured, 1002-1003.5 buffer_moved"
+  []           => "999.5-1003.5 buffer_moved"
 }

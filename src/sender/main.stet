@@ -94,6 +94,11 @@ fn send_run(take socket: net.Socket, file: io.File, survey: Survey, options: Opt
   plan = survey.plan
   run: RunName = "{options.name else "run"}-{codec.hex(Random.bytes(8))}"
   Console.print("{run}: sending {plan.sample_count} samples, from {plan.start} m to {plan.end} m")
+  if survey.rows_skipped > 0 {
+    rows = if survey.rows_skipped == 1 { "row" } else { "rows" }
+    Console.print("{run}: skipped {survey.rows_skipped} {rows} with no reading")
+  }
+
   var connection =
     Link.new(socket, run, plan, survey.fingerprint(), options.rate, Buffer.new(options.buffer))
   send_batches(edit connection, file, survey) catch e { return report_unconfirmed(run, "{e}") }

@@ -220,7 +220,12 @@ table BadRows   | rows: Str               | message: Str {
   turns_back    | "1,0,0\n3,0,0\n2,0,0\n" | "line 4: chainage has to keep"
   turns_forward | "3,0,0\n1,0,0\n2,0,0\n" | "line 4: chainage has to keep"
   short_row     | "1,0,0\n2,0\n"          | "line 3"
-  no_reading    | "1,,0\n"                | "gauge_mm"
+  no_reading    | "1,,0\n"                | "the file has no samples"
+  no_readings   | "0,,2\n1,1435,NaN\n"    | "the file has no samples"
+  bad_reading   | "1,x,0\n"               | "gauge_mm"
+  bad_gauge     | "1,x,\n"                | "gauge_mm"
+  bad_cant      | "1,NaN,1000001\n"       | "cant_mm"
+  skips_back    | "1,,0\n3,,0\n2,0,0\n"   | "line 4: chainage has to keep"
   too_precise   | "1.0001,0,0\n"          | "chainage_m"
   too_large     | "1,0,1000001\n"         | "cant_mm"
   open_quote    | "1,0,\"0\n"             | "line 2"
@@ -232,6 +237,22 @@ test "a bad file is refused before anything is sent" {
     outcome = run_command("in.csv --to 127.0.0.1:9000")
     expect outcome.exit_code == 2 and outcome.stderr.contains(bad.message)
     expect next_packet() is none
+  })
+}
+
+test "a bad row isn't taken for one with no reading" {
+  row = each("2,n/a,2", "2,inf,2", "2,-NaN,2", "2,,x", ",1435,2", "NaN,,", ",,", "2,", "0,,2")
+  with_sender("chainage_m,gauge_mm,cant_mm\n0,1435,2\n{row}\n5,1435,2\n", () => {
+    outcome = run_command("in.csv --to 127.0.0.1:9000")
+    expect outcome.exit_code == 2 and outcome.stdout == "" and outcome.stderr.contains("line 3")
+    expect next_packet() is none
+  })
+}
+
+test "a column that's missing isn't taken for an empty one" {
+  with_sender("chainage_m,gauge_mm\n0,1435\n", () => {
+    outcome = run_command("in.csv --to 127.0.0.1:9000")
+    expect outcome.exit_code == 2 and outcome.stderr.contains("cant_mm")
   })
 }
 

@@ -4,10 +4,12 @@ import csv
 import io
 import system
 import xxh
-import /share/track { Chainage, Fingerprint, PacketNumber, Plan, Reading, Sample, Spacing }
+import /share/track { Chainage, Fingerprint, PacketNumber, Plan, Sample, Spacing }
 import /share/wire { Batch }
+import ./row
 
-data Row is csv.Csv { chainage_m: Chainage, gauge_mm: Reading, cant_mm: Reading }
+// This stands for skipped rows in a checksum. No chainage has these bits.
+const skip_mark: u64 = 0x8000_0000_0000_0000
 
 pub type BadFile =
   | bad_row(line: Int, kind: csv.ErrorKind)
@@ -29,7 +31,7 @@ BadFile is Shown {
 }
 
 // What the file had when it was checked. There's a checksum for each packet.
-pub type Survey { pub readonly plan: Plan, checksums: List<u64> }
+pub type Survey { pub readonly plan: Plan, pub readonly rows_skipped: Int, checksums: List<u64> }
 
 // Whether the file had these samples for this packet.
 pub fn Survey.has(self, batch: Batch) -> Bool {
@@ -48,6 +50,7 @@ pub fn Survey.fingerprint(self) -> Fingerprint {
 fn checksum(samples: [Sample]) -> u64 {
   var hash = xxh.Xxh64.new()
   for sample in samples {
+    if sample.follows_skip { hash.add(skip_mark.le_bytes()) }
     for units in [sample.chainage.units, sample.gauge.units, sample.cant.units] {
       hash.add(u64.wrap(units).le_bytes())
     }
@@ -59,14 +62,21 @@ fn checksum(samples: [Sample]) -> u64 {
 // Checks the whole file.
 pub fn survey(file: io.File, max_spacing: Spacing) -> Survey {
   var extent: (Chainage, Chainage)? = none, count = 0
+  var rows_skipped = 0, is_start_skipped = false, is_end_skipped = false
   var samples = List<Sample>(), checksums = List<u64>()
-  each_sample(file, (sample, line) => {
-    next = sample.chainage
+  each_row(file, (next, found, line) => {
     if extent is some((start, end)) {
       if not goes_on(start, end, next) { fail BadFile.turns_back(line) }
       extent = (start, next)
     } else {
       extent = (next, next)
+      is_start_skipped = found is none
+    }
+
+    is_end_skipped = found is none
+    sample = found else {
+      rows_skipped += 1
+      return
     }
 
     count += 1
@@ -81,7 +91,9 @@ pub fn survey(file: io.File, max_spacing: Spacing) -> Survey {
 
   if not samples.is_empty() { checksums.push(checksum(samples)) }
   (start, end) = extent else fail BadFile.empty
-  Survey { plan: Plan { start, end, sample_count: count, max_spacing }, checksums }
+  if count == 0 { fail BadFile.empty }
+  plan = Plan { start, end, sample_count: count, max_spacing, is_start_skipped, is_end_skipped }
+  Survey { plan, rows_skipped, checksums }
 }
 
 // Whether a car that has come from `start` to `end` can reach `next` without stopping or turning.
@@ -111,7 +123,8 @@ pub fn read_batches<E>(
 ) {
   sample_count = surveyed.plan.sample_count
   var samples = List<Sample>(), count = 0
-  each_sample(file, (sample, _) => {
+  each_row(file, (_, found, _) => {
+    sample = found else return
     number = count / track.samples_per_packet
     count += 1
     if number < first { return }
@@ -133,19 +146,26 @@ pub fn read_batches<E>(
 
 data Finished {}
 
-// Calls `f` with each sample and the number of its line.
-fn each_sample<E>(file: io.File, f: fn(Sample, Int) fails E | BadFile) {
-  var rows = csv.named_line_reader(',')
+// Calls `f` with each row's chainage, its sample unless it has no reading, and the number of its
+// line.
+fn each_row<E>(file: io.File, f: fn(Chainage, Sample?, Int) fails E | BadFile) {
+  var rows = csv.named_line_reader(','), place: Place = :before_samples
   before = file.stat()
   file.each_line(rows.max_row_bytes, line => {
-    if has_row(rows.add_line(line), rows) { f(sample_in(rows), rows.line) }
+    if has_row(rows.add_line(line), rows) {
+      found = row.decode(rows)
+      f(found.chainage, place.pass(found), rows.line)
+    }
   }) catch io.Error { reason: :busy, .. } {
     // The library says this of a file that has become shorter, as well as of a read that times out.
     if file.stat() != before { fail BadFile.changed }
     fail file.error(:busy)
   }
 
-  if has_row(rows.end(), rows) { f(sample_in(rows), rows.line) }
+  if has_row(rows.end(), rows) {
+    found = row.decode(rows)
+    f(found.chainage, place.pass(found), rows.line)
+  }
 }
 
 fn has_row(outcome: csv.LineResult, rows: csv.LineReader) -> Bool {
@@ -156,7 +176,17 @@ fn has_row(outcome: csv.LineResult, rows: csv.LineReader) -> Bool {
   }
 }
 
-fn sample_in(rows: csv.LineReader) -> Sample {
-  row = rows.decode<Row>(csv.RecordOptions { trim_cells: true })
-  Sample { chainage: row.chainage_m, gauge: row.gauge_mm, cant: row.cant_mm }
+// What the rows so far end with. Those that are skipped before the first sample are in the plan.
+type Place = before_samples | after_sample | after_skip
+
+// Moves past a row, and returns its sample if it has one.
+fn Place.pass(edit self, next: row.Row) -> Sample? {
+  (gauge, cant) = next.readings else {
+    if self is :after_sample { self = :after_skip }
+    return none
+  }
+
+  follows_skip = self is :after_skip
+  self = :after_sample
+  Sample { chainage: next.chainage, gauge, cant, follows_skip }
 }

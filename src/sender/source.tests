@@ -30,6 +30,16 @@ test "a fingerprint is made as README.md says, whatever the spacing" {
   expect fingerprint_of(examples.file(120), each(1, 6)) == 0x5d13aa91145bcf75
 }
 
+// So was this, for skipped rows before the first sample, the fourth and the fifty-first.
+test "skipped rows are in a fingerprint as README.md says, however they're spelled" {
+  cells = each(",2", "NaN,2", "1435,nan", ",")
+  text = examples.file(120)
+    .replace("\n1000.000,", "\n999,{cells}\n1000.000,")
+    .replace("\n1003.000,", "\n1002.1,{cells}\n1002.2,{cells}\n1003.000,")
+    .replace("\n1050.000,", "\n1049.5,{cells}\n1050.000,")
+  expect fingerprint_of(text) == 0x5f06d21cea7da549
+}
+
 type AnySample = Int where 0 <= it < 120
 
 test "a survey with any other reading, or any other length, has another fingerprint" (
@@ -77,7 +87,7 @@ test "a reading that starts again leaves out the batches that were sent" {
 test "a file that's cut short during any reading has changed" {
   Fs.files["in.csv"] = examples.file(10_000).into_bytes()
   writer = io.open_to_write("in.csv")
-  expect each_sample(io.open("in.csv"), (_, _) => writer.resize(0)) fails BadFile.changed
+  expect each_row(io.open("in.csv"), (_, _, _) => writer.resize(0)) fails BadFile.changed
 }
 
 test "a read that times out isn't taken for a change" {

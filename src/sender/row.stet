@@ -1,0 +1,33 @@
+// Tells a row that has a sample from one that has no reading.
+import csv
+import /share/track { Chainage, Reading }
+
+// `readings` has the gauge and the cant, or is none if either is empty or NaN.
+pub data Row { chainage: Chainage, readings: (Reading, Reading)? }
+
+data WholeRow is csv.Csv { chainage_m: Chainage, gauge_mm: Reading, cant_mm: Reading }
+
+// These read some of a row's cells and ignore the others.
+data ReadingTexts is csv.Csv { gauge_mm: Text, cant_mm: Text }
+data ChainageCell is csv.Csv { chainage_m: Chainage }
+data GaugeCell is csv.Csv { gauge_mm: Reading }
+data CantCell is csv.Csv { cant_mm: Reading }
+
+// Decodes the reader's current row.
+pub fn decode(rows: csv.LineReader) -> Row {
+  options = csv.RecordOptions { trim_cells: true }
+  whole = rows.decode<WholeRow>(options) catch problem {
+    texts = rows.decode<ReadingTexts>(options) catch _ { fail problem }
+    if not is_blank(texts.gauge_mm) and not is_blank(texts.cant_mm) { fail problem }
+
+    // The other cells still have to be good.
+    chainage = rows.decode<ChainageCell>(options).chainage_m
+    if not is_blank(texts.gauge_mm) { _ = rows.decode<GaugeCell>(options) }
+    if not is_blank(texts.cant_mm) { _ = rows.decode<CantCell>(options) }
+    return Row { chainage, readings: none }
+  }
+
+  Row { chainage: whole.chainage_m, readings: (whole.gauge_mm, whole.cant_mm) }
+}
+
+fn is_blank(cell: Str) -> Bool { cell.is_empty() or cell.equals_no_case_ascii("NaN") }

@@ -34,8 +34,8 @@ fn send_batches(edit connection: FillLink, file: io.File, survey: Survey, number
   while sent < numbers.size and not connection.seems_stalled() {
     sent_before = sent
     allowance.begin_reading()
-    source.read_batches(file, survey, 0, batch => {
-      if batch.number == numbers[sent] {
+    source.read_batches(file, survey, 0, found => {
+      if found is some(batch) and batch.number == numbers[sent] {
         if not survey.has(batch) { fail BadFile.changed }
         connection.stream(batch)
         sent += 1

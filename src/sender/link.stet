@@ -75,6 +75,12 @@ pub fn Link.reschedule(edit self) {
   @started_at += max(Clock.monotonic() - @due_at(@batches_sent()), 0s)
 }
 
+// Sends a repair or a heartbeat if one is due, while the next batch is still being looked for.
+pub fn Link.keep_alive(edit self) {
+  _ = @take_turn(Clock.monotonic())
+  @reschedule()
+}
+
 // After the last batch, goes on making repairs until the receiver confirms its record. Returns how
 // many samples that has, or none if `limit` passes first.
 pub fn Link.linger(edit self, limit: Duration) -> u32? {

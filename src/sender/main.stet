@@ -76,7 +76,9 @@ fn send_batches(edit connection: Link, file: io.File, survey: Survey) {
   loop {
     first = connection.batches_sent()
     allowance.begin_reading()
-    source.each_batch(file, survey, first, batch => {
+    source.each_batch(file, survey, first, found => {
+      batch = found else return connection.keep_alive()
+
       // Sending all that fell due meanwhile at once would overrun the receiver, and lose samples.
       if batch.number == first { connection.reschedule() }
       connection.stream(batch)

@@ -2,8 +2,8 @@
 import io
 import net
 import server/scenarios {
-  CommandResult, HostProcess, checkpoint, main_host, run_command, start_command, udp_listen_at,
-  wait, write_bytes, write_file,
+  CommandResult, HostProcess, checkpoint, main_host, run_command, set_disk_fault, start_command,
+  udp_listen_at, wait, write_bytes, write_file,
 }
 import /share/examples
 import /share/wire { Answer, Page, Packet, Reply, Request, Window }
@@ -118,6 +118,25 @@ test "a sender that has waited for its file goes on at its rate, and not in a bu
     start = checkpoint().at
     _ = packet_after(105)
     expect checkpoint().at - start == 200
+  })
+}
+
+test "a long stretch of skipped rows isn't silence, and the run then goes on at its rate" {
+  set_time_limit(120s)
+  blind = List.filled_by(900, i => "1049.{(i + 1).zero_pad(3)},,{" ".repeat(2000)}\n").join("")
+  with_sender(examples.file(300).replace("\n1050.000,", "\n{blind}1050.000,"), () => {
+    _ = start_sender()
+    first = packet_after(1)
+
+    // Computing takes no simulated time, so a stalled disk stands in for millions of rows.
+    set_disk_fault(:stalled("in.csv"))
+    wait(2s)
+    set_disk_fault(:ok)
+    expect next_packet() == Packet { ..first, batch: none }
+    _ = packet_after(3)
+    start = checkpoint().at
+    _ = packet_after(6)
+    expect checkpoint().at - start == 150
   })
 }
 

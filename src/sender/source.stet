@@ -103,11 +103,11 @@ fn goes_on(start: Chainage, end: Chainage, next: Chainage) -> Bool {
 
 // Reads the file from its top, and calls `f` with each of the run's batches from number `first` on.
 // Fails with `changed` at the first that isn't as it was surveyed. Samples that have been added
-// since aren't part of the run.
-pub fn each_batch(file: io.File, surveyed: Survey, first: PacketNumber, f: fn(Batch)) {
-  read_batches(file, surveyed, first, batch => {
-    if not surveyed.has(batch) { fail BadFile.changed }
-    f(batch)
+// since aren't part of the run. Like `read_batches`, it may pass none.
+pub fn each_batch(file: io.File, surveyed: Survey, first: PacketNumber, f: fn(Batch?)) {
+  read_batches(file, surveyed, first, found => {
+    if found is some(batch) and not surveyed.has(batch) { fail BadFile.changed }
+    f(found)
     true
   })
 }
@@ -115,17 +115,27 @@ pub fn each_batch(file: io.File, surveyed: Survey, first: PacketNumber, f: fn(Ba
 // Reads the file from its top, and calls `f` with each of the run's batches from number `first` on,
 // while that returns true. They're as the file has them now, so check any that's to be sent. Fails
 // with `changed` if the file has a bad row, or ends, before then.
+//
+// Any number of rows may be skipped between two samples, and the time that takes mustn't pass for
+// silence. So `f` is called with none for each packet's worth of them.
 pub fn read_batches<E>(
   file: io.File,
   surveyed: Survey,
   first: PacketNumber,
-  f: fn(Batch) -> Bool fails E | BadFile,
+  f: fn(Batch?) -> Bool fails E | BadFile,
 ) {
   sample_count = surveyed.plan.sample_count
-  var samples = List<Sample>(), count = 0
+  var samples = List<Sample>(), count = 0, skipped = 0
   each_row(file, (_, found, _) => {
-    sample = found else return
     number = count / track.samples_per_packet
+    sample = found else {
+      skipped += 1
+      is_turn_due = number >= first and skipped % track.samples_per_packet == 0
+      if is_turn_due and not f(none) { fail Finished {} }
+      return
+    }
+
+    skipped = 0
     count += 1
     if number < first { return }
     samples.push(sample)

@@ -28,6 +28,7 @@ type Route =
   | lossy          // a third are lost each way, and others are repeated or reordered
   | brief_tunnel   // packets 100 and 101 never arrive
   | narrow         // no datagram of more than 576 bytes arrives
+  | long_tunnel    // packets 80 to 159 never arrive, which are from about 1,000 m to 2,000 m
 
 fn Route.port(self) -> net.Port {
   net.Port.of(9000 + Int(self)) else panic("there are few routes")
@@ -44,6 +45,7 @@ fn Route.passes(self, datagram: [u8], passed: Int) -> Bool {
     :cut_off => (filled_number(datagram) else 0) < 120
     :brief_tunnel => packet?.batch?.number is not some(100 | 101)
     :narrow => datagram.size <= 576
+    :long_tunnel => packet?.batch?.number is not some(80..=159)
   }
 }
 
@@ -285,6 +287,82 @@ test "a filled run keeps its own --max-spacing" {
     }
 
     expect record_of(run) == record_of(run_of(send_run(:clear, file_of(falling), spacing)))
+  })
+}
+
+// ## Rows with no reading
+
+// The survey, with this in place of the gauge of the rows from `first` up to `end`.
+fn blinded(first: Int, end: Int, gauge: Str = "") -> Text {
+  survey(0)
+    + List
+      .filled_by(30_000, index => {
+        one = sample(index)
+        if first <= index < end {
+          "{one.chainage},{gauge},2\n"
+        } else {
+          "{one.chainage},{one.gauge},2\n"
+        }
+      })
+      .join("")
+}
+
+test "a fill skips the rows that its run did, whether they're empty or NaN" {
+  set_time_limit(120s)
+  with_receiver(() => {
+    file = blinded(6000, 6040)
+    car = send_run(:long_tunnel, file)
+    run = run_of(car)
+    expect car.stdout().ends_with("{run}: 4000 samples were lost; send them with --fill {run}\n")
+    expect stretches_of(run)[1] == "uninspected,999.750,2010.000,,,lost: left the sender's buffer"
+
+    other = file.replace("\n1505.000,,", "\n1505.000,1435.000,")
+    expect_refused(run, other, 2, "not the survey that this run was sent from")
+
+    filler = start_fill(run, blinded(6000, 6040, "NaN"))
+    expect filler.wait_for_exit(1m) == 0
+    expect filler.stdout()
+      == "{run}: filling 4000 of 29960 samples\n{run}: 29960 of 29960 samples were recorded\n"
+    gap = "uninspected,1499.750,1510.000,,,not sampled\n"
+    expect record_of(run) == header + measured(0, 6000) + gap + measured(6040, 30_000)
+  })
+}
+
+test "a fill can't hide a skipped row by leaving it out, and the run keeps its skipped ends" {
+  rows = survey(200)
+  inner = rows.replace("\n20.000,1435.000,", "\n20.000,,")
+  file = inner.replace("\n0.000,", "\n-1,,2\n0.000,") + "50,,2\n"
+  with_receiver(() => {
+    run = run_of(send_run(:short_tunnel, file, "--buffer 1"))
+    kill()
+    start([])
+
+    cleaned = file.replace("\n20.000,,2.000", "")
+    expect_refused(run, cleaned, 2, "not the survey that this run was sent from")
+
+    expect start_fill(run, each(file, inner)).wait_for_exit(1m) == 0
+    expect record_of(run)
+      == header
+        + "uninspected,-1.000,0.000,,,not sampled\n"
+        + measured(0, 80)
+        + "uninspected,19.750,20.250,,,not sampled\n"
+        + measured(81, 200)
+        + "uninspected,49.750,50.000,,,not sampled\n"
+  })
+}
+
+test "a skipped row that gains a reading during the run is a change to the file" {
+  set_time_limit(120s)
+  with_receiver(() => {
+    file = blinded(28_000, 28_040)
+    car = start_sender("car", file, "")
+    run = run_of(car)
+    changed = file.replace("\n7005.000,,", "\n7005.000,1435.000,")
+    host("car").run_function(() => io.open_to_write("in.csv").write_at(0, changed))
+    expect car.wait_for_exit(1m) == 1
+    expect car.stderr() == "sender: the file changed while it was being sent; try --fill {run}\n"
+    wait(11s)
+    expect record_of(run) == dead_record(before_gap: 28_000)
   })
 }
 

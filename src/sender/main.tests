@@ -269,9 +269,11 @@ test "a bad row isn't taken for one with no reading" {
 }
 
 test "a column that's missing isn't taken for an empty one" {
-  with_sender("chainage_m,gauge_mm\n0,1435\n", () => {
+  (header, missing) = each(("chainage_m,gauge_mm", "cant_mm"), ("gauge_mm,cant_mm", "chainage_m"))
+  with_sender("{header}\n0,\n", () => {
     outcome = run_command("in.csv --to 127.0.0.1:9000")
-    expect outcome.exit_code == 2 and outcome.stderr.contains("cant_mm")
+    expect outcome.exit_code == 2
+    expect outcome.stderr == "sender: \"{missing}: there's no column with this name, on line 2\"\n"
   })
 }
 

@@ -7,8 +7,8 @@ pub data Row { chainage: Chainage, readings: (Reading, Reading)? }
 
 data WholeRow is csv.Csv { chainage_m: Chainage, gauge_mm: Reading, cant_mm: Reading }
 
-// These read some of a row's cells and ignore the others.
-data ReadingTexts is csv.Csv { gauge_mm: Text, cant_mm: Text }
+// These are for a row that isn't whole. The last three each read one cell, and ignore the others.
+data CellTexts is csv.Csv { chainage_m: Text, gauge_mm: Text, cant_mm: Text }
 data ChainageCell is csv.Csv { chainage_m: Chainage }
 data GaugeCell is csv.Csv { gauge_mm: Reading }
 data CantCell is csv.Csv { cant_mm: Reading }
@@ -17,7 +17,7 @@ data CantCell is csv.Csv { cant_mm: Reading }
 pub fn decode(rows: csv.LineReader) -> Row {
   options = csv.RecordOptions { trim_cells: true }
   whole = rows.decode<WholeRow>(options) catch problem {
-    texts = rows.decode<ReadingTexts>(options) catch _ { fail problem }
+    texts = rows.decode<CellTexts>(options) catch _ { fail problem }
     if not is_blank(texts.gauge_mm) and not is_blank(texts.cant_mm) { fail problem }
 
     // The other cells still have to be good.

@@ -141,6 +141,30 @@ pub proof fn hides_no_loss(
   neighbors_skip_nothing(plan, received, stretch.first, stretch.end - 1, index)
 }
 
+// Whatever was lost, no stretch that's shown as measured has the place of a skipped row in it.
+// `driven` has every sample that the car took, and the row is at `skipped`, just before the one
+// with this index, or else after them all.
+pub proof fn hides_no_skip(
+  plan: Plan,
+  driven: [Sample],
+  received: [Received],
+  stretch: Stretch,
+  index: Int,
+  skipped: Chainage,
+) {
+  require 0 <= index <= driven.size
+  require every i in 0..index { plan.is_behind(driven[i].chainage, skipped) }
+  require every i in index..driven.size { plan.is_behind(skipped, driven[i].chainage) }
+  require if 0 < index < driven.size { driven[index].follows_skip }
+  require every one in received { one.index < driven.size and one.sample == driven[one.index] }
+  require stretch.status is :measured and is_truthful(plan, received, stretch)
+  claim plan.is_behind(skipped, stretch.from) or plan.is_behind(stretch.to, skipped)
+
+  if received[stretch.first].index < index <= received[stretch.end - 1].index {
+    neighbors_follow_no_skip(plan, received, stretch.first, stretch.end - 1, index)
+  }
+}
+
 // If every sample from `buffer_start` on has arrived, no stretch says that the sender went silent.
 pub proof fn silence_is_not_blamed(
   plan: Plan,
@@ -210,6 +234,23 @@ proof fn neighbors_skip_nothing(
 
   if index < received[last].index {
     neighbors_skip_nothing(plan, received, first, last - 1, index)
+  }
+}
+
+proof fn neighbors_follow_no_skip(
+  plan: Plan,
+  received: [Received],
+  first: Int,
+  last: Int,
+  index: Int,
+) {
+  require 0 <= first <= last < received.size
+  require every i in first + 1..last + 1 { are_neighbors(plan, received[i - 1], received[i]) }
+  require received[first].index < index <= received[last].index
+  claim any one in received { one.index == index and not one.sample.follows_skip }
+
+  if index < received[last].index {
+    neighbors_follow_no_skip(plan, received, first, last - 1, index)
   }
 }
 

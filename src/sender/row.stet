@@ -15,6 +15,23 @@ data CantCell is csv.Csv { cant_mm: Reading }
 
 // Decodes the reader's current row.
 pub fn decode(rows: csv.LineReader) -> Row {
+  // A row's readings are the ones that the library decoded, and it has none only if a cell is
+  // blank.
+  claim if succeeds {
+    if result.readings is some((gauge, cant)) {
+      any csv.LineReader.decode<WholeRow>(_, _) returned cells {
+        cells == WholeRow { chainage_m: result.chainage, gauge_mm: gauge, cant_mm: cant }
+      }
+    } else {
+      not (csv.LineReader.decode<WholeRow>(_, _) returned _)
+        and any csv.LineReader.decode<CellTexts>(_, _) returned cells {
+          [cells.gauge_mm, cells.cant_mm].any(
+            cell => cell == "" or cell.equals_no_case_ascii("nan")
+          )
+        }
+    }
+  }
+
   options = csv.RecordOptions { trim_cells: true }
   whole = rows.decode<WholeRow>(options) catch problem {
     texts = rows.decode<CellTexts>(options) catch _ { fail problem }
@@ -30,4 +47,4 @@ pub fn decode(rows: csv.LineReader) -> Row {
   Row { chainage: whole.chainage_m, readings: (whole.gauge_mm, whole.cant_mm) }
 }
 
-fn is_blank(cell: Str) -> Bool { cell.is_empty() or cell.equals_no_case_ascii("NaN") }
+fn is_blank(cell: Str) -> Bool { cell.is_empty() or cell.equals_no_case_ascii("nan") }

@@ -191,6 +191,12 @@ type Place = before_samples | after_sample | after_skip
 
 // Moves past a row, and returns its sample if it has one.
 fn Place.pass(edit self, next: row.Row) -> Sample? {
+  claim match result {
+    some(sample) =>
+      sample.chainage == next.chainage and next.readings == (sample.gauge, sample.cant)
+    none => next.readings is none
+  }
+
   (gauge, cant) = next.readings else {
     if self is :after_sample { self = :after_skip }
     return none

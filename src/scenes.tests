@@ -1,7 +1,7 @@
 // Helpers for the tests that send real runs and fills to the real receiver, and read their records.
 import net
 import random
-import server/scenarios { HostProcess, host, read_file, wait }
+import server/scenarios { HostProcess, host, main_host, read_file, send_sigterm, start, wait }
 import /share/track { Meters, Sample }
 import /share/wire { Packet }
 import ./main
@@ -22,6 +22,7 @@ pub type Route =
   | brief_tunnel   // packets 100 and 101 never arrive
   | narrow         // no datagram of more than 576 bytes arrives
   | long_tunnel    // packets 80 to 159 never arrive, which are from about 1,000 m to 2,000 m
+  | cut_short      // none of a fill's packets after 109 arrives
 
 fn Route.port(self) -> net.Port {
   net.Port.of(9000 + Int(self)) else panic("there are few routes")
@@ -39,6 +40,7 @@ fn Route.passes(self, datagram: [u8], passed: Int) -> Bool {
     :brief_tunnel => packet?.batch?.number is not some(100 | 101)
     :narrow => datagram.size <= 576
     :long_tunnel => packet?.batch?.number is not some(80..=159)
+    :cut_short => (filled_number(datagram) else 0) < 110
   }
 }
 
@@ -192,3 +194,30 @@ pub fn expect_filled(filler: HostProcess, run: Str, lacking: Int) {
     == "{run}: filling {lacking} of 30000 samples\n{run}: 30000 of 30000 samples were recorded\n"
   expect record_of(run) == whole_record()
 }
+
+// ## The data folder
+
+pub type Backup = List<(Text, List<u8>)>
+
+// These each stop the receiver, and start it again.
+pub fn back_up() -> Backup {
+  send_sigterm()
+  backup = main_host().edit_disk(disk => {
+    disk.files.filter_map((path, bytes) => if is_data(path) { (path, bytes) } else { none })
+  })
+
+  start([])
+  backup
+}
+
+pub fn restore(backup: Backup) {
+  send_sigterm()
+  main_host().edit_disk(disk => {
+    disk.files.retain((path, _) => not is_data(path))
+    for (path, bytes) in backup { disk.write_file(path, bytes) }
+  })
+
+  start([])
+}
+
+fn is_data(path: Str) -> Bool { path.starts_with("data/") }

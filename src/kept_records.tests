@@ -1,0 +1,72 @@
+// These tests leave the receiver's data folder with fewer samples than its records have.
+import server/scenarios {
+  Checkpoint, checkpoint, kill, read_file_bytes, send_sigterm, start, wait, write_file,
+}
+import ./scenes {
+  back_up, expect_filled, record_of, restore, run_of, send_run, start_fill, start_relay,
+  start_sender, survey, tunnel_record, whole_record, with_receiver,
+}
+
+with scenarios
+
+fn has_warned(since: Checkpoint, run: Str) -> Bool {
+  since.log_lines().any(line => line.contains("WARNING") and line.contains(run))
+}
+
+test "a backup that was made in mid-run doesn't shorten the finished record" {
+  set_time_limit(120s)
+  with_receiver(() => {
+    car = start_sender("car", survey(), "")
+    run = run_of(car)
+    wait(10s)
+    backup = back_up()
+    expect car.wait_for_exit(1m) == 0 and record_of(run) == whole_record()
+
+    restored = checkpoint()
+    restore(backup)
+    wait(15s)
+    expect record_of(run) == whole_record() and has_warned(restored, run)
+
+    send_sigterm()
+    restarted = checkpoint()
+    start([])
+    wait(15s)
+    expect record_of(run) == whole_record() and has_warned(restarted, run)
+
+    expect record_of(run_of(send_run(:clear))) == whole_record()
+    expect start_fill(run).wait_for_exit(1m) == 0 and record_of(run) == whole_record()
+  })
+}
+
+test "a fill that's cut off after a restore doesn't undo an earlier fill" {
+  set_time_limit(120s)
+  with_receiver(() => {
+    run = run_of(send_run(:tunnel))
+    backup = back_up()
+    expect_filled(start_fill(run), run, 2550)
+    restore(backup)
+
+    since = checkpoint()
+    _ = start_relay(:cut_short)
+    expect start_fill(run, options: "--linger 2s", route: :cut_short).wait_for_exit(1m) == 1
+    wait(15s)
+    expect record_of(run) == whole_record() and has_warned(since, run)
+    expect_filled(start_fill(run), run, 2050)
+  })
+}
+
+test "data that's cut short after a crash doesn't shorten a record" {
+  set_time_limit(120s)
+  with_receiver(() => {
+    run = run_of(send_run(:tunnel))
+    kill()
+    journals = ["data/state.0", "data/state.1"].map(path => (path, read_file_bytes(path) else []))
+    (path, bytes) = journals.max_by(journal => journal.1.size) else panic("there are two")
+    write_file(path, bytes[..bytes.size / 3])
+
+    since = checkpoint()
+    start([])
+    wait(15s)
+    expect record_of(run) == tunnel_record() and has_warned(since, run)
+  })
+}

@@ -4,7 +4,9 @@ import server/scenarios {
   set_disk_fault, start, start_command, udp_connect_to, wait, write_bytes, write_file,
 }
 import /share/examples
+import /share/track { PacketNumber }
 import /share/wire { Answer, Fill, Packet, Reply }
+import ./scenes { Backup, back_up, restore }
 
 with scenarios
 
@@ -451,5 +453,63 @@ test "fills of one run that are saved together each get their own answer" {
     expect wire.decode_answer("east", write_bytes("right", [], 50ms).bytes()) == :accepted(120)
     expect wire.decode_answer("east", write_bytes("wrong", [], 50ms).bytes())
       == :refused(:other_survey)
+  })
+}
+
+// ## A data folder that has less than the records
+
+type FivePackets = Int where 0 <= it <= 4
+
+type Event =
+  | sent(FivePackets, has_buffer: Bool)
+  | filled(FivePackets)
+  | backed_up
+  | restored(u8)  // any of the backups so far
+
+fn recorded_samples() -> Set<Text> {
+  record = read_file("records/east.csv") else ""
+  Set.of(record.lines().filter(line => line.starts_with("sample,")).map(line => "{line}"))
+}
+
+test "whatever is restored, a record gains what it can and loses nothing, and a fill completes it" (
+  events: [Event; 8],
+) {
+  set_time_limit(120s)
+  with_receiver(options: ["--silence", "1s"], () => {
+    _ = send(examples.fillable(examples.heartbeat(220, 0, 0)))
+    var stored = Set<Int>(), expected = Set<Int>()
+    var backups: List<(Backup, Set<Int>)> = [(back_up(), stored)]
+    for event in events {
+      match event {
+        :sent(number, has_buffer) => {
+          _ = send(
+            examples.fillable(examples.packet(220, number, if has_buffer { 0 } else { number }))
+          )
+          stored.add(number)
+        }
+        :filled(number) => {
+          _ = ask(examples.fill_with(220, number))
+          stored.add(number)
+        }
+        :backed_up => backups.push((back_up(), stored))
+        :restored(choice) => {
+          (backup, packets) = backups[choice % backups.size]
+          restore(backup)
+          stored = packets
+        }
+      }
+
+      wait(1500ms)
+      if stored.has_all(expected) { expected = stored }
+      samples =
+        expected.keys().flat_map(number => examples.batch(220, PacketNumber(number)).samples)
+      expect recorded_samples()
+        == Set.of(samples.map(one => "sample,{one.chainage},,{one.gauge},{one.cant},"))
+    }
+
+    for number in 0..5 { _ = ask(examples.fill_with(220, number)) }
+
+    expect becomes_true(1s, () => ask(examples.fill(:heartbeat)) == :recorded(220))
+    expect recorded_samples().size == 220
   })
 }

@@ -19,6 +19,7 @@
 11. However a fill ends, rules 1 and 2 hold. A fill that's refused changes no record and no run.
 12. A row with both readings is never skipped, and no reading is ever made up.
 13. A fill doesn't try for ever. It exits with 1 if the run still lacks samples, and has gained none while the fill sent 20 packets or more over `--linger` or longer.
+14. A sample never leaves a record, whatever has happened to the data folder. Only a record with all of its run's samples may replace one without being compared with it.
 
 ## Other rules
 - The sender's file is a CSV file in UTF-8, with a header. It's read more than once, so a pipe is refused. Columns other than `chainage_m`, `gauge_mm` and `cant_mm` are ignored, and aren't sent, but have to be valid CSV too.
@@ -34,8 +35,9 @@
 - A record is in the order that the car traveled. An uninspected stretch reaches from the last sample before it to the first one after it, or to the run's own start or end.
 - A hole in the sender's own file is uninspected, if its two samples are more than `--max-spacing` apart. Skipped rows beside or among lost samples are part of that one lost stretch.
 - A gap that ended in silence has that as its reason, even if part of it had already left the buffer.
-- If a sender comes back after the receiver gave up on it, its late samples are accepted and the record is written again. A sample never leaves a record.
+- If a sender comes back after the receiver gave up on it, its late samples are accepted and the record is written again.
 - A record appears only when its run or a fill of it has ended, and is replaced whole. If it can't be written, the receiver logs that and tries again every 5 s.
+- A record that's left as it is, by rule 14, is compared again and warned of when its run changes, and after a restart. Its run isn't confirmed meanwhile. An edited sample counts as one that the new record lacks, a row that's cut short only has to match as far as it goes, and a record that can't be read counts as one that can't be written.
 - Silence is only counted while the receiver is listening. A stall of its own counts as 250 ms at most, since what was sent meanwhile may have been dropped. If 64 datagrams or more were waiting, the socket may have been full, and the time since it was last read counts as 10 ms at most. So an overloaded receiver takes longer than `--silence` to give up.
 - A restarted receiver carries on with its open runs and fills, and gives each sender the whole of `--silence` again.
 - The receiver takes 1,000 open runs at once. It drops a packet that would open another, or that contradicts its run, and logs that at most every 5 s. Of two packets with the same number, the first is kept.

@@ -1,4 +1,5 @@
 // These tests run the real receiver on a simulated network, disk and clock, and play the sender.
+import file_details
 import server/scenarios {
   DiskFault, becomes_true, checkpoint, main_host, move_clock, power_loss, read_file, send_sigterm,
   set_disk_fault, start, start_command, udp_connect_to, wait, write_bytes, write_file,
@@ -469,6 +470,57 @@ type Event =
 fn recorded_samples() -> Set<Text> {
   record = read_file("records/east.csv") else ""
   Set.of(record.lines().filter(line => line.starts_with("sample,")).map(line => "{line}"))
+}
+
+table Alteration | from: Str             | to: Str                  | is_kept: Bool {
+  other_gauge    | ",1435.007,"          | ",1436.000,"             | true
+  other_cant     | ",-0.007,"            | ",-0.008,"               | true
+  quoted         | "\nsample,1007.000,"  | "\n\"sample\",1007.000," | true
+  cut_row        | ",1435.219,-0.219,\n" | ",14"                    | false
+  removed_row    | "sample,1007.000,"    | "a note,"                | false
+  line_endings   | "\n"                  | "\r\n"                   | false
+}
+
+test "a record that was altered is only replaced by part of a run if that has all of its samples" {
+  alteration = each(Alteration.all)
+  with_receiver(() => {
+    send_tunnel_run()
+    altered = (read_file("records/east.csv") else "").replace(alteration.from, alteration.to)
+    write_file("records/east.csv", altered)
+    _ = ask(examples.fill_with(220, 1))
+    wait(11s)
+    if alteration.is_kept {
+      expect read_file("records/east.csv") == altered
+    } else {
+      expect recorded_stretches() == tunnel_from(1099)
+    }
+  })
+}
+
+test "a run whose record is left as it is isn't confirmed, and is warned of just once" {
+  with_receiver(() => {
+    backup = back_up()
+    send_tunnel_run()
+    restore(backup)
+    since = checkpoint()
+    for _ in 0..20 {
+      expect send(examples.heartbeat(220, 5, 5)) is none
+      wait(1s)
+    }
+
+    expect since.log_lines().count(line => line.contains("WARNING")) == 1
+    expect recorded_stretches() == tunnel_from(1049)
+  })
+}
+
+test "a record that can't be read isn't replaced by part of a run" {
+  with_receiver(() => {
+    send_tunnel_run()
+    main_host().run_function(() => file_details.chmod("records/east.csv", 0o200))
+    _ = ask(examples.fill_with(220, 1))
+    wait(11s)
+    expect recorded_stretches() == tunnel_from(1049)
+  })
 }
 
 test "whatever is restored, a record gains what it can and loses nothing, and a fill completes it" (

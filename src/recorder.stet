@@ -15,13 +15,20 @@ const retry_interval = 5s
 // A run's samples are read this many packets at a time, so that other runs are served meanwhile.
 const packets_per_turn = 100
 
+// The runs whose records weren't replaced, since that would have lost samples. Each is as it was
+// then, and is tried again once it has changed.
+type Withheld = Map<RunName, Run>
+
+data WouldLoseSamples {}
+
 // Returns when it's canceled.
 pub fn write_records(folder: Path) {
   // Saving one is all that's ever done to a record.
   claim never uses files except [files.read, save_record, saved_state.Store]
 
+  var withheld: Withheld = Map()
   while not tasks.is_canceled() {
-    all_written = write_next_records(folder) catch e {
+    all_written = write_next_records(folder, edit withheld) catch e {
       if not tasks.is_canceled() { Log.line("couldn't find the runs that have ended: {e}") }
       false
     }
@@ -31,23 +38,32 @@ pub fn write_records(folder: Path) {
 }
 
 // Waits for a run to end, and returns whether every record that was due has been written.
-fn write_next_records(folder: Path) -> Bool {
-  news = database.watch(state => not state.runs_in(:ended).is_empty())
+fn write_next_records(folder: Path, edit withheld: Withheld) -> Bool {
+  news = database.watch(state => not due_runs(state, withheld).is_empty())
   if not news.key.wait_until(() => news.is_due()) { return false }
 
   var all_written = true
-  for name in store.read_state(database.state(), state => state.runs_in(:ended)) {
-    tasks.isolated(() => write_record(folder, name)) catch e {
+  for name in store.read_state(database.state(), state => due_runs(state, withheld)) {
+    _ = withheld.swap_remove(name)
+    lacking = tasks.isolated(() => write_record(folder, name)) catch e {
       if tasks.is_canceled() { return false }
       Log.line("{name}: couldn't write its record, and will try again: {e}")
       all_written = false
+      continue
     }
+
+    if lacking is some(run) { withheld[name] = run }
   }
 
   all_written
 }
 
-fn write_record(folder: Path, name: RunName) {
+fn due_runs(state: State, withheld: Withheld) -> List<RunName> {
+  state.runs_in(:ended).filter(name => not withheld.has(name) or withheld.get(name) != state.run(name))
+}
+
+// Returns the run if its record has to be withheld.
+fn write_record(folder: Path, name: RunName) -> Run? {
   // A run only counts as recorded once the record of that very run is on disk.
   claim before State.mark_recorded(_, marked, written) {
     marked == name and any save_record(to, _, saved, run) returned _ {
@@ -57,8 +73,14 @@ fn write_record(folder: Path, name: RunName) {
 
   snapshot = database.state()
   run = store.read_state(snapshot, state => state.run(name)) else panic("a run is never removed")
-  if run.phase is not :ended { return }
-  divided = save_record(folder, snapshot, name, run)
+  if run.phase is not :ended { return none }
+  divided = save_record(folder, snapshot, name, run) catch WouldLoseSamples(_) {
+    Log.line(
+      "{name}: WARNING: its record has samples that the data folder lacks, so it's left as it is; a fill can complete the run"
+    )
+    return run
+  }
+
   mark_recorded(name, run)
 
   gaps = divided.filter(stretch => stretch.status is :uninspected(_))
@@ -66,6 +88,7 @@ fn write_record(folder: Path, name: RunName) {
   Log.line(
     "{name}: recorded {run.samples_received} of {run.plan.sample_count} samples; uninspected: {length} m, stretches: {gaps.size}"
   )
+  none
 }
 
 // Returns the stretches that it saved.
@@ -93,7 +116,21 @@ fn save_record(folder: Path, snapshot: Frozen<State>, name: RunName, run: Run) -
 
   claim if succeeds { rows.write returned _ and io.save_with returned _ }
 
+  // The data folder may be older than the record. So unless the run has every sample, the file is
+  // only replaced if it has been found to have no others.
+  claim before io.save_with(path, _, _) {
+    run.samples_received >= run.plan.sample_count
+      or any can_replace(compared, received) returned true {
+        compared == path and if snapshot.is_valid() { received == snapshot.stored_samples(name) }
+      }
+  }
+
+  claim if fails WouldLoseSamples(_) { run.samples_received < run.plan.sample_count }
+
   received = read_samples(snapshot, name, run)
+  if not run.is_complete() and not can_replace(record_path(folder, name), received) {
+    fail WouldLoseSamples {}
+  }
 
   // So `divide` never refuses them.
   prove if snapshot.is_valid() { stretches.are_in_order(run.plan, received) } by {
@@ -106,6 +143,12 @@ fn save_record(folder: Path, snapshot: Frozen<State>, name: RunName, run: Run) -
   io.make_folders(folder)
   io.save_with(record_path(folder, name), add => { _ = rows.write(divided, received, add) })
   divided
+}
+
+// It fails if there's a record that can't be read, since that may have any sample.
+fn can_replace(path: Path, received: [Received]) -> Bool {
+  record = io.open(path) catch io.Error { reason: :missing, .. } { return true }
+  rows.has_only(record, received)
 }
 
 fn record_path(folder: Path, name: RunName) -> Path { "{folder}/{name}.csv" }

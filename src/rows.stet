@@ -4,7 +4,7 @@ import tasks
 import /share/track { Sample }
 import ./stretches { Cause, Received, Stretch }
 
-// Other runs are served each time that this many samples have been written.
+// Other runs are served each time that this many samples have been written or compared.
 const samples_per_turn = 5000
 
 // Stretches and samples are in one file, so that nobody reads the samples without their gaps.
@@ -40,8 +40,7 @@ pub fn write(
           + stretch_row(divided[done])
           + received[first..at].flat_map(one => sample_row(one.sample))
 
-      sample = received[at].sample
-      add_row("sample,{sample.chainage},,{sample.gauge},{sample.cant},\n", edit added, add)
+      add_row(row_for(received[at].sample), edit added, add)
       if at % samples_per_turn == 0 { _ = tasks.yield_now() }
     }
   }
@@ -54,6 +53,29 @@ fn add_row(row: Str, edit added: ProofOnly<List<u8>>, add: fn([u8]) fails io.Err
   add(row)
   added = proof_only(added + row.bytes)
 }
+
+fn row_for(sample: Sample) -> Text { "sample,{sample.chainage},,{sample.gauge},{sample.cant},\n" }
+
+// Whether each sample in this record is one of these. A row that was cut short only has to match as
+// far as it goes. One that was edited, or that a spreadsheet has put in quotes, matches none.
+pub fn has_only(record: io.File, received: [Received]) -> Bool {
+  var next = 0
+  record.each_line(line => {
+    if not line.starts_with("sample") and not line.starts_with(`"sample`) { return }
+
+    // Both are in the order of travel.
+    loop {
+      sample = received.get(next)?.sample else fail OtherSample {}
+      next += 1
+      if next % samples_per_turn == 0 { _ = tasks.yield_now() }
+      if row_for(sample).bytes.starts_with(line) { return }
+    }
+  }) catch OtherSample(_) { return false }
+
+  true
+}
+
+data OtherSample {}
 
 // ## Terms for the claims
 

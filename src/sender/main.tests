@@ -268,6 +268,37 @@ test "a bad row isn't taken for one with no reading" {
   })
 }
 
+fn file_with_notes(notes: [Str]) -> Text {
+  rows = ["0,1435,2", "0.25,1435,2", "0.5,1470,2", "0.75,1435,2"]
+  lines = List.filled_by(notes.size, at => "\n{rows[at]},{notes[at]}")
+  "chainage_m,gauge_mm,cant_mm,note{lines.join("")}"
+}
+
+fn expect_line_break(line: Int, options: Str = "") {
+  expect run_command("in.csv --to 127.0.0.1:9000 {options}") == CommandResult {
+    exit_code: 2,
+    stdout: "",
+    stderr: "sender: line {line}: a quoted cell has a line break, but each row has to be one line\n",
+  }
+
+  expect write_bytes("receiver", [], 1s).bytes().is_empty()
+}
+
+test "ditto marks, or a note of two lines, have the file refused" {
+  notes = each<List<Str>>(["wet", `"`, `"`, ""], ["wet", "\"wet\nrail\"", "", ""])
+  with_sender(file_with_notes(notes) + "\n", () => expect_line_break(3, each("", "--fill east")))
+}
+
+test "quotes that are written as CSV has them hide no row" {
+  file = file_with_notes([`"wet, 2"" deep"`, `""""`, `""""`, ""]) + each("", "\n")
+  with_sender(file, () => {
+    _ = start_sender()
+    samples = next_packet()?.batch?.samples else []
+    expect samples.map(one => "{one.chainage},{one.gauge}")
+      == ["0.000,1435.000", "0.250,1435.000", "0.500,1470.000", "0.750,1435.000"]
+  })
+}
+
 test "a column that's missing isn't taken for an empty one" {
   (header, missing) = each(("chainage_m,gauge_mm", "cant_mm"), ("gauge_mm,cant_mm", "chainage_m"))
   with_sender("{header}\n0,\n", () => {

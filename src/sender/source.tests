@@ -94,3 +94,44 @@ test "a read that times out isn't taken for a change" {
   file = io.open("in.csv")
   expect tasks.limit_waits(1ms, () => survey(file, 1)) fails io.Error { reason: :busy, .. }
 }
+
+// ## One row on each line
+
+table Piece | text: Str {
+  letter    | "a"
+  quote     | `"`
+  comma     | ","
+  lf        | "\n"
+  cr        | "\r"
+}
+
+// The header and three rows each end with a note. With `is_crlf`, the last has no line ending.
+fn survey_with_notes(notes: [Text], is_crlf: Bool) -> Survey {
+  starts = ["chainage_m,gauge_mm,cant_mm", "0,1435,2", "1,1470,2", "2,1435,2"]
+  lines = List.filled_by(4, at => "{starts[at]},{notes[at]}")
+  text = if is_crlf { lines.join("\r\n") } else { lines.join("\n") + "\n" }
+  Fs.files["in.csv"] = text.into_bytes()
+  survey(io.open("in.csv"), 1)
+}
+
+fn spelled(note: [Piece?]) -> Text { note.filter_map(piece => piece?.text).join("") }
+
+test "whatever the notes are, a file that's accepted has a sample for each row" (
+  notes: [[Piece?; 2]; 4],
+  is_crlf: Bool,
+) {
+  surveyed = survey_with_notes(notes.map(note => spelled(note)), is_crlf) catch _ { return }
+  expect surveyed.plan.sample_count == 3
+}
+
+test "notes that are properly quoted are refused at the first with a line break, and only there" (
+  notes: [[Piece?; 3]; 4],
+  is_crlf: Bool,
+) {
+  quoted = notes.map(note => "\"{spelled(note).replace(`"`, `""`)}\"")
+  outcome = "{survey_with_notes(quoted, is_crlf).plan.sample_count} samples" catch e { "{e}" }
+  expect outcome == match quoted.find_where(note => note.has('\n') or note.has('\r')) {
+    some(at) => "line {at + 1}: a quoted cell has a line break, but each row has to be one line"
+    none => "3 samples"
+  }
+}

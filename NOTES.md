@@ -1,9 +1,7 @@
 # Notes
 
 ## Open questions
-- **Is a skipped row uninspected even if the samples beside it are within `--max-spacing`?** Taken as yes, by rule 2. So one skipped row makes a `not sampled` stretch, however short.
-- **Do skipped rows before the first sample, or after the last, belong to the run?** Taken as yes, by rule 1. The `sending` line and the record reach from the file's first row to its last, and those ends are `not sampled`.
-- **May a fill's file have had its rows with no reading deleted?** Taken as no, if they were between two samples, since the fill could then show that track as measured. It's `not the survey that this run was sent from`.
+- **Is a CR alone, inside a quoted cell, a line break?** Taken as yes, since some programs show it as one, and it could then hide a row. The file is refused.
 
 ## Rules that must always hold
 1. Every stretch of a run, from its first row's chainage to its last row's, is shown as either measured or uninspected, even if the very end was lost.
@@ -20,6 +18,7 @@
 12. A row with both readings is never skipped, and no reading is ever made up.
 13. A fill doesn't try for ever. It exits with 1 if the run still lacks samples, and has gained none while the fill sent 20 packets or more over `--linger` or longer.
 14. A sample never leaves a record, whatever has happened to the data folder. Only a record with all of its run's samples may replace one without being compared with it.
+15. Each row of the sender's file is one line. A file with a line break inside any cell is refused, so no row is ever taken for part of another.
 
 ## Other rules
 - The sender's file is a CSV file in UTF-8, with a header. It's read more than once, so a pipe is refused. Columns other than `chainage_m`, `gauge_mm` and `cant_mm` are ignored, and aren't sent, but have to be valid CSV too.

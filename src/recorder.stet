@@ -59,7 +59,8 @@ fn write_next_records(folder: Path, edit withheld: Withheld) -> Bool {
 }
 
 fn due_runs(state: State, withheld: Withheld) -> List<RunName> {
-  state.runs_in(:ended).filter(name => not withheld.has(name) or withheld.get(name) != state.run(name))
+  state.runs_in(:ended)
+    .filter(name => not withheld.has(name) or withheld.get(name) != state.run(name))
 }
 
 // Returns the run if its record has to be withheld.

@@ -70,7 +70,9 @@ pub fn has_only(record: io.File, received: [Received]) -> Bool {
       if next % samples_per_turn == 0 { _ = tasks.yield_now() }
       if row_for(sample).bytes.starts_with(line) { return }
     }
-  }) catch OtherSample(_) { return false }
+  }) catch OtherSample(_) {
+    return false
+  }
 
   true
 }

@@ -222,7 +222,7 @@ test "the samples are sent in order, at the rate that was asked for" {
 
 test "a file may have other columns, and run toward lower chainages" {
   with_sender(
-    "\u{feff}cant_mm,note,chainage_m,gauge_mm\r\n-2.5,\"a,\r\nb\",0.25,1435\r\n\r\n0,, -0.5 ,1436",
+    "\u{feff}cant_mm,note,chainage_m,gauge_mm\r\n-2.5,\"a,b\",0.25,1435\r\n\r\n0,, -0.5 ,1436",
     () => {
       _ = start_sender()
       expect next_packet()?.batch?.samples == [

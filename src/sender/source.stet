@@ -13,6 +13,7 @@ const skip_mark: u64 = 0x8000_0000_0000_0000
 
 pub type BadFile =
   | bad_row(line: Int, kind: csv.ErrorKind)
+  | line_break(line: Int)
   | turns_back(line: Int)
   | empty
   | too_long
@@ -22,6 +23,8 @@ BadFile is Shown {
   fn text(self) -> LogLine {
     match self {
       :bad_row(line, kind) => "line {line}: {kind.message()}"
+      :line_break(line) =>
+        "line {line}: a quoted cell has a line break, but each row has to be one line"
       :turns_back(line) => "line {line}: chainage has to keep rising, or keep falling"
       :empty => "the file has no samples"
       :too_long => "a run can't have more than {track.max_samples} samples"
@@ -159,31 +162,33 @@ data Finished {}
 // Calls `f` with each row's chainage, its sample unless it has no reading, and the number of its
 // line.
 fn each_row<E>(file: io.File, f: fn(Chainage, Sample?, Int) fails E | BadFile) {
-  var rows = csv.named_line_reader(','), place: Place = :before_samples
+  var rows = csv.named_line_reader(','), place: Place = :before_samples, line_number = 0
   before = file.stat()
   file.each_line(rows.max_row_bytes, line => {
-    if has_row(rows.add_line(line), rows) {
+    line_number += 1
+    if add_line(edit rows, line, line_number) {
       found = row.decode(rows)
-      f(found.chainage, place.pass(found), rows.line)
+      f(found.chainage, place.pass(found), line_number)
     }
   }) catch io.Error { reason: :busy, .. } {
     // The library says this of a file that has become shorter, as well as of a read that times out.
     if file.stat() != before { fail BadFile.changed }
     fail file.error(:busy)
   }
-
-  if has_row(rows.end(), rows) {
-    found = row.decode(rows)
-    f(found.chainage, place.pass(found), rows.line)
-  }
 }
 
-fn has_row(outcome: csv.LineResult, rows: csv.LineReader) -> Bool {
-  match outcome {
-    :row => true
-    :need_input => false
-    :invalid(kind) => fail BadFile.bad_row(rows.error_line(), kind)
-  }
+// Returns whether the line is a row, and not the header or an empty one. CSV lets a quoted cell go
+// on past its line, but then a stray quote would hide every row up to the next one.
+fn add_line(edit rows: csv.LineReader, line: [u8], line_number: Int) -> Bool {
+  claim if succeeds { not rows.is_mid_row() }
+
+  outcome = rows.add_line(line)
+  if outcome is :invalid(kind) { fail BadFile.bad_row(line_number, kind) }
+
+  // Some programs end a line with a CR alone.
+  has_cr = line.has('\r') and (rows.names + rows.row).any(cell => cell.has('\r'))
+  if rows.is_mid_row() or has_cr { fail BadFile.line_break(line_number) }
+  outcome is :row
 }
 
 // What the rows so far end with. Those that are skipped before the first sample are in the plan.

@@ -73,7 +73,7 @@ test "a file that no longer matches its plan isn't sent to the end" {
 
 test "the same samples may be written another way" {
   before = examples.file(2)
-  after = "\u{feff}note,cant_mm,gauge_mm,chainage_m\r\n\"a\r\nb\",0,1435,1000\r\n\r\n,-0.001, 1435.001,1001.0"
+  after = "\u{feff}note,cant_mm,gauge_mm,chainage_m\r\n\"a,b\",0,1435,1000\r\n\r\n,-0.001, 1435.001,1001.0"
   expect batches_after_change(before, after) == [examples.batch(2, 0)]
 }
 

@@ -1,6 +1,8 @@
-// These tests leave the receiver's data folder with fewer samples than its records have.
+// These tests change the receiver's two folders behind its back, so that they no longer agree.
+import file_details
 import server/scenarios {
-  Checkpoint, checkpoint, kill, read_file_bytes, send_sigterm, start, wait, write_file,
+  Checkpoint, checkpoint, kill, main_host, read_file_bytes, remove_file, send_sigterm, start, wait,
+  write_file,
 }
 import ./scenes {
   back_up, expect_filled, record_of, restore, run_of, send_run, start_fill, start_relay,
@@ -8,6 +10,8 @@ import ./scenes {
 }
 
 with scenarios
+
+// ## A data folder that has lost samples
 
 fn has_warned(since: Checkpoint, run: Str) -> Bool {
   since.log_lines().any(line => line.contains("WARNING") and line.contains(run))
@@ -68,5 +72,30 @@ test "data that's cut short after a crash doesn't shorten a record" {
     start([])
     wait(15s)
     expect record_of(run) == tunnel_record() and has_warned(since, run)
+  })
+}
+
+// ## A record that has been lost or changed
+
+test "a fill puts back a record that was deleted, cut short or edited" {
+  set_time_limit(120s)
+  whole = whole_record()
+  left = each<Text?>(none, "{whole.first_bytes(whole.size / 2)}", whole.replace("1470.", "1436."))
+  with_receiver(() => {
+    run = run_of(send_run(:clear))
+    path = "records/{run}.csv"
+    if left is some(text) { write_file(path, text) } else { remove_file(path) }
+    expect_filled(start_fill(run), run, 0)
+  })
+}
+
+test "a fill fails if it can't put back a record that was deleted" {
+  with_receiver(() => {
+    run = run_of(send_run(:clear, survey(200)))
+    remove_file("records/{run}.csv")
+    main_host().run_function(() => file_details.chmod("records", 0o500))
+    filler = start_fill(run, survey(200), "--linger 2s")
+    expect filler.wait_for_exit(3s) == 1 and record_of(run) is none
+    expect filler.stderr() == "sender: the receiver didn't confirm the run's record\n"
   })
 }

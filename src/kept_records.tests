@@ -5,8 +5,8 @@ import server/scenarios {
   write_file,
 }
 import ./scenes {
-  back_up, expect_filled, record_of, restore, run_of, send_run, start_fill, start_relay,
-  start_sender, survey, tunnel_record, whole_record, with_receiver,
+  Route, back_up, expect_filled, header, measured, record_of, restore, run_of, send_run, start_fill,
+  start_relay, start_sender, survey, tunnel_record, whole_record, with_receiver,
 }
 
 with scenarios
@@ -97,5 +97,45 @@ test "a fill fails if it can't put back a record that was deleted" {
     filler = start_fill(run, survey(200), "--linger 2s")
     expect filler.wait_for_exit(3s) == 1 and record_of(run) is none
     expect filler.stderr() == "sender: the receiver didn't confirm the run's record\n"
+  })
+}
+
+type Mishap = nothing | deleted | cut(u16) | changed(u16, byte: u8) | added_to(byte: u8)
+
+fn Mishap.befall(self, path: Str) {
+  var record = read_file_bytes(path) else panic("the run has a record")
+  match self {
+    :nothing => return
+    :deleted => return remove_file(path)
+    :cut(at) => record.truncate(at % record.size)
+    :changed(at, byte) => record[at % record.size] = byte
+    :added_to(byte) => record.push(byte)
+  }
+
+  write_file(path, record)
+}
+
+data Round { mishap: Mishap, has_restart: Bool }
+
+test "whatever has become of a record, each fill leaves it whole as it exits" (
+  rounds: [Round; 3],
+  has_lost_samples: Bool,
+  seed: u16,
+) {
+  set_time_limit(120s)
+  with_receiver(() => {
+    route: Route = if has_lost_samples { :short_tunnel } else { :clear }
+    run = run_of(send_run(route, survey(170), "--buffer 1"))
+    _ = start_relay(:lossy, seed)
+    for round in rounds {
+      round.mishap.befall("records/{run}.csv")
+      if round.has_restart {
+        kill()
+        start([])
+      }
+
+      expect start_fill(run, survey(170), route: :lossy).wait_for_exit(1m) == 0
+      expect record_of(run) == header + measured(0, 170)
+    }
   })
 }

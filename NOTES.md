@@ -13,7 +13,7 @@
 7. Every sample in a record is the one that the file had when the sender checked it at the start.
 8. A sender that was given a run exits with 0 only if the receiver has confirmed that run's record.
 9. A fill never puts another survey's samples in a record, and never changes or removes a sample.
-10. A fill that exits with 0 leaves the very record, byte for byte, that the run would have had with no loss.
+10. A fill that exits with 0 leaves the very record, byte for byte, that the run would have had with no loss, whatever had become of the record before the fill began.
 11. However a fill ends, rules 1 and 2 hold. A fill that's refused changes no record and no run.
 12. A row with both readings is never skipped, and no reading is ever made up.
 13. A fill doesn't try for ever. It exits with 1 if the run still lacks samples, and has gained none while the fill sent 20 packets or more over `--linger` or longer.
@@ -46,5 +46,5 @@
 - A fill only says that it's getting nowhere on the receiver's word. If nothing answers, it says that the receiver didn't answer. Samples that the run gains from any sender count, and sending ones that it already has is no gain.
 - `still being sent` is only said as a fill begins. If the first sender comes back later, both go on, and the record is written once the run is complete or that sender has ended. Its confirmation may have to wait for the fill.
 - Several fills of one run may go on at once. Fills don't count among the 1,000 open runs.
-- A fill with nothing lacking doesn't write the record again, even if someone has moved or edited it.
+- A fill with nothing lacking has the record written again even if it's intact, so it exits with 1 if that can't be done. The receiver then keeps trying, as for any record.
 - A run that began on a receiver from before `--fill` is `too old to fill`, whichever sender sent it. Such a receiver doesn't answer a fill.

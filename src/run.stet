@@ -89,6 +89,15 @@ pub fn Run.hear(edit self, window: Window, new_batch: Batch?, filled: Set<Int> =
   }
 }
 
+// Anyone may have deleted or changed the record since it was written. A fill that has nothing to
+// add would be confirmed on the strength of it, so it has to be written again.
+pub fn Run.begin_fill(edit self) {
+  claim @phase == if old @phase is :recorded and @is_complete() { :ended } else { old @phase }
+  claim self == Run { ..old self, phase: @phase }
+
+  if @phase is :recorded and @is_complete() { @phase = :ended }
+}
+
 // Takes in a fill's batch that hadn't arrived before. The window stays the first sender's, since
 // that gives the reason for whatever is still lost.
 pub fn Run.fill(edit self, batch: Batch) {

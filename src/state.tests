@@ -217,6 +217,19 @@ test "a fill's run ends when it's complete, and is only confirmed once it's reco
   expect state.east().phase == :recorded
 }
 
+test "a fill that begins has a complete run's record written again, unless it's refused" {
+  var state = state_with_dead_run()
+  state.mark_recorded("east", state.east())
+  expect state.fill(examples.fill(:begin)) is none and state.east().phase == :recorded
+
+  for number in 1..5 { _ = state.fill(examples.fill_with(220, number)) }
+
+  state.mark_recorded("east", state.east())
+  expect state.fill(Fill { ..examples.fill(:begin), fingerprint: 8 }) == :other_survey
+  expect state.east().phase == :recorded
+  expect state.fill(examples.fill(:begin)) is none and state.east().phase == :ended
+}
+
 test "a page shows the run's own packets, from the one that was asked about" {
   var state = State {}
   for number in [4, 5, 7, 2052, 2053, 199_999] {

@@ -3,7 +3,10 @@ part of state
 
 // Takes in a fill's datagram, or else changes nothing and returns why it was refused.
 pub fn State.fill(edit self, fill: Fill) -> FillRefusal? {
-  claim if result is not none or fill.request is not :samples(_) { identical(self, old self) }
+  claim if result is not none or fill.request is :question(_) | :heartbeat {
+    identical(self, old self)
+  }
+
   claim @has_only_filled_since(old self)
   claim if (old self).is_valid() { @is_valid() }
 
@@ -41,6 +44,11 @@ pub fn State.fill(edit self, fill: Fill) -> FillRefusal? {
     }
   }
 
+  // Once a fill has begun, no record that was written before then can confirm it.
+  claim if result is none and fill.request is :begin {
+    identical(@batches, old @batches) and not @is_recorded_whole(fill.run)
+  }
+
   // No run ever gets samples from a fill that doesn't have its fingerprint.
   claim every name: RunName {
     if (old self).stored_run(name)?.fingerprint != fill.fingerprint {
@@ -55,7 +63,12 @@ pub fn State.fill(edit self, fill: Fill) -> FillRefusal? {
   if fingerprint != fill.fingerprint { return :other_survey }
 
   // A fill that has begun goes on, even if the first sender comes back.
-  if fill.request is :begin and run.phase is :receiving { return :still_being_sent }
+  if fill.request is :begin {
+    if run.phase is :receiving { return :still_being_sent }
+    was = run.phase
+    run.begin_fill()
+    if run.phase != was { @runs.put(fill.run, run) }
+  }
 
   :samples(batch) = fill.request else return none
   if not run.plan.fits(batch.number, batch.samples) { return :other_survey }
@@ -113,6 +126,12 @@ pub fn State.end_fill(edit self, name: RunName) {
 }
 
 // ## Terms for the claims
+
+pub spec fn State.is_recorded_whole(self, name: RunName) -> Bool {
+  @stored_run(name) is some(run)
+    and run.phase is :recorded
+    and run.samples_received == run.plan.sample_count
+}
 
 // What any number of a fill's datagrams can do. They make no run, and leave what's known of the
 // first sender's buffer as it was.

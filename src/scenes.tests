@@ -1,11 +1,14 @@
 // Helpers for the tests that send real runs and fills to the real receiver, and read their records.
 import net
 import random
+import server/saved_state
+import server/saved_state_disk
 import server/scenarios { HostProcess, host, main_host, read_file, send_sigterm, start, wait }
 import /share/track { Meters, Sample }
 import /share/wire { Packet }
 import ./main
 import ./sender/main as sender
+import ./state { database }
 
 // ## The network
 
@@ -216,6 +219,28 @@ pub fn restore(backup: Backup) {
     disk.files.retain((path, _) => not is_data(path))
     for (path, bytes) in backup { disk.write_file(path, bytes) }
   })
+
+  start([])
+}
+
+// The store only moves rows to its tables as it grows, so this makes it do that. With `damaged_at`,
+// one bit is then flipped that many thousandths of the way through the largest table.
+pub fn move_to_tables(damaged_at: Int? = none) {
+  send_sigterm()
+  main_host().run_function(() => {
+    with saved_state.Store = saved_state_disk.open_in(database, "data") {
+      database.upkeep().run(() => database.erase_removed_data())
+    }
+  })
+
+  if damaged_at is some(thousandths) {
+    main_host().edit_disk(disk => {
+      tables = disk.files.keys().filter(path => path.ends_with(".table"))
+      path = tables.max_by(path => disk.files.get(path)?.size else 0) else panic("there's a table")
+      edit bytes = disk.files.get(path) else panic("it was just listed")
+      bytes[bytes.size * thousandths / 1000] ^= 1
+    })
+  }
 
   start([])
 }

@@ -5,9 +5,9 @@ import server/scenarios {
   set_disk_fault, start, start_command, udp_connect_to, wait, write_bytes, write_file,
 }
 import /share/examples
-import /share/track { PacketNumber }
+import /share/track { PacketNumber, RunName, SampleCount }
 import /share/wire { Answer, Fill, Packet, Reply }
-import ./scenes { Backup, back_up, restore }
+import ./scenes { Backup, back_up, move_to_tables, restore }
 
 with scenarios
 
@@ -563,5 +563,58 @@ test "whatever is restored, a record gains what it can and loses nothing, and a 
 
     expect becomes_true(1s, () => ask(examples.fill(:heartbeat)) == :recorded(220))
     expect recorded_samples().size == 220
+  })
+}
+
+// ## A run whose data can't be read
+
+type AmongSamples = Int where 200 <= it <= 800
+
+// Sends one of a run's packets as its first sender would, or as a fill, and doesn't wait.
+fn post(name: RunName, sample_count: SampleCount, number: PacketNumber, is_fill: Bool) {
+  datagram = if is_fill {
+    wire.encode_fill(Fill { ..examples.fill_with(sample_count, number), run: name })
+  } else {
+    wire.encode_packet(Packet {
+      ..examples.fillable(examples.packet(sample_count, number)),
+      run: name,
+    })
+  }
+
+  _ = write_bytes("car", datagram, 1ms)
+}
+
+test "wherever a run is damaged and whoever sends to it, others that are saved with it go on" (
+  damaged_at: AmongSamples,
+  is_fill: Bool,
+) {
+  set_time_limit(120s)
+  with_receiver(options: ["--silence", "2s"], () => {
+    for number in 0..400 {
+      if number % 8 != 4 { post("east", 20_000, number, is_fill: false) }
+    }
+
+    for name in ["north", "west"] { post(name, 100, 0, is_fill: false) }
+
+    wait(3s)
+    record = read_file("records/east.csv")
+    move_to_tables(damaged_at)
+    since = checkpoint()
+
+    // The packets that "east" lacks have the receiver read all of its others.
+    for name in ["north", "west"] {
+      main_host().pause(1s)
+      for number in 4..400 by 8 {
+        post("east", 20_000, number, is_fill)
+        if number == 204 { post(name, 100, 1, is_fill) }
+      }
+
+      wait(1200ms)
+      expect recorded_stretches(name) == ["measured,1000.000,1099.000,,,"]
+    }
+
+    wait(3s)
+    expect read_file("records/east.csv") == record and since.exit_codes().is_empty()
+    expect since.log_lines().any(line => line.contains("east") and line.contains("damaged"))
   })
 }

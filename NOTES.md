@@ -2,6 +2,7 @@
 
 ## Open questions
 - **Is a CR alone, inside a quoted cell, a line break?** Taken as yes, since some programs show it as one, and it could then hide a row. The file is refused.
+- **Is rule 16 meant to outlast a damaged file for good?** It doesn't. Stet's store can't merge a damaged `store/*.table`, and in the end it stops saving for every run, whether or not anyone fills. In a trial that took about 20 million more samples. Only a store of its own for each run would avoid it, which is a new data layout. Taken as no: the log says so at once, and README.md says what to do.
 
 ## Rules that must always hold
 1. Every stretch of a run, from its first row's chainage to its last row's, is shown as either measured or uninspected, even if the very end was lost.
@@ -19,6 +20,7 @@
 13. A fill doesn't try for ever. It exits with 1 if the run still lacks samples, and has gained none while the fill sent 20 packets or more over `--linger` or longer.
 14. A sample never leaves a record, whatever has happened to the data folder. Only a record with all of its run's samples may replace one without being compared with it.
 15. Each row of the sender's file is one line. A file with a line break inside any cell is refused, so no row is ever taken for part of another.
+16. Trouble reading one run's data never ends the receiver, or stops another car's run or fill.
 
 ## Other rules
 - The sender's file is a CSV file in UTF-8, with a header. It's read more than once, so a pipe is refused. Columns other than `chainage_m`, `gauge_mm` and `cant_mm` are ignored, and aren't sent, but have to be valid CSV too.
@@ -40,6 +42,7 @@
 - Silence is only counted while the receiver is listening. A stall of its own counts as 250 ms at most, since what was sent meanwhile may have been dropped. If 64 datagrams or more were waiting, the socket may have been full, and the time since it was last read counts as 10 ms at most. So an overloaded receiver takes longer than `--silence` to give up.
 - A restarted receiver carries on with its open runs and fills, and gives each sender the whole of `--silence` again.
 - The receiver takes 1,000 open runs at once. It drops a packet that would open another, or that contradicts its run, and logs that at most every 5 s. Of two packets with the same number, the first is kept.
+- When a run's data can't be read, the receiver logs that, and drops that run's datagrams for a second without answering. That isn't silence. A read that's slow holds up every run until it ends, like any other stall.
 - The receiver never deletes a run's samples from its data folder.
 - A fill's silence is timed apart from the first sender's, so neither keeps the other's wait going. A refused fill counts as neither.
 - Once a fill has checked its file, a change to a packet that the run already has doesn't stop it.

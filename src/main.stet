@@ -6,6 +6,7 @@ import serving
 import tasks
 import server/saved_state
 import server/saved_state_disk
+import ./changes
 import ./receiver
 import ./recorder
 import ./run { Run }
@@ -25,8 +26,11 @@ claim never uses Run.mark_recorded except [State.mark_recorded]
 claim never uses State.mark_recorded except [recorder.write_record]
 
 // There's one way to reply to a run and one to a fill, and each claims when it may be confirmed.
-claim never uses Udp.reply except [receiver.Receiver.handle, receiver.Receiver.send_answer]
-claim never uses receiver.Receiver.send_answer except [receiver.Receiver.handle_fills]
+claim never uses Udp.reply except [receiver.Receiver.save_and_reply, receiver.Receiver.send_answer]
+claim never uses receiver.Receiver.send_answer except [receiver.Receiver.save_and_answer]
+
+// There's one way to change the stored data, and it outlasts a row that can't be read.
+claim never uses saved_state.Database.change except [changes.make]
 
 // A sender is heard from every 100 ms, so with less than this a few losses would pass for silence.
 type SilenceLimit = Duration where it >= 1s, "must be at least 1s"

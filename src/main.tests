@@ -1,5 +1,6 @@
 // These tests run the real receiver on a simulated network, disk and clock, and play the sender.
 import file_details
+import sim
 import server/scenarios {
   DiskFault, becomes_true, checkpoint, main_host, move_clock, power_loss, read_file, send_sigterm,
   set_disk_fault, start, start_command, udp_connect_to, wait, write_bytes, write_file,
@@ -589,6 +590,9 @@ test "wherever a run is damaged and whoever sends to it, others that are saved w
   is_fill: Bool,
 ) {
   set_time_limit(120s)
+
+  // The store reports damage by a panic in the task that reads it. This allows none in main's.
+  sim.allow_panics(20)
   with_receiver(options: ["--silence", "2s"], () => {
     for number in 0..400 {
       if number % 8 != 4 { post("east", 20_000, number, is_fill: false) }

@@ -1,13 +1,14 @@
 // The loop that reads the socket, saves what arrives and replies.
 part receiver_fill
 
+import error
 import net
 import tasks
-import server/rules
 import server/saved_state
 import server/store
 import /share/track { RunName }
 import /share/wire { Answer, Fill, FillRefusal, Packet, Reply }
+import ./changes { Trouble }
 import ./contact { Contacts }
 import ./run { Run }
 import ./state { Refusal, State, database }
@@ -49,14 +50,14 @@ type Receiver {
 // Returns when it's canceled.
 pub fn serve(socket: net.Socket, silence_limit: Duration) {
   // Silence is judged by the whole limit, and only once what has just been read has been heard.
-  claim before Receiver.end_silent_runs(_, limit) {
+  claim before Receiver.end_silent_runs(_, limit, _) {
     limit == silence_limit
       and last Receiver.read_socket returned some(intake)
-      and last Receiver.handle(_, handled) returned _
+      and last Receiver.handle(_, handled, _) returned _
       and handled == intake.arrivals
   }
 
-  claim before Receiver.end_silent_fills(_, limit) { limit == silence_limit }
+  claim before Receiver.end_silent_fills(_, limit, _) { limit == silence_limit }
 
   claim before Contacts.pass_time(_, now, datagram_count) {
     (any Clock.monotonic returned time { time == now })
@@ -64,7 +65,7 @@ pub fn serve(socket: net.Socket, silence_limit: Duration) {
       and datagram_count == intake.datagram_count
   }
 
-  var checked_at = Clock.monotonic()
+  var checked_at = Clock.monotonic(), trouble = Trouble.new()
   var receiver = Receiver {
     socket,
     contacts: Contacts.new(checked_at),
@@ -76,15 +77,15 @@ pub fn serve(socket: net.Socket, silence_limit: Duration) {
     now = Clock.monotonic()
     receiver.contacts.pass_time(now, intake.datagram_count)
     receiver.fill_contacts.pass_time(now, intake.datagram_count)
-    receiver.handle(intake.arrivals)
-    receiver.handle_fills(intake.fills)
+    receiver.handle(intake.arrivals, edit trouble)
+    receiver.handle_fills(intake.fills, edit trouble)
     if now - checked_at < silence_check_interval { continue }
     checked_at = now
-    receiver.end_silent_runs(silence_limit) catch e {
+    receiver.end_silent_runs(silence_limit, edit trouble) catch e {
       receiver.complain("couldn't end the runs whose senders are silent: {e}")
     }
 
-    receiver.end_silent_fills(silence_limit) catch e {
+    receiver.end_silent_fills(silence_limit, edit trouble) catch e {
       receiver.complain("couldn't end the fills that are silent: {e}")
     }
   }
@@ -124,10 +125,15 @@ fn Intake.add(edit self, from: net.Peer, datagram: [u8]) {
 }
 
 // If they can't be saved, they're as good as lost, and later packets will show the gap.
-fn Receiver.handle(edit self, arrivals: [Arrival]) {
+fn Receiver.handle(edit self, arrivals: [Arrival], edit trouble: Trouble) {
   // Any packet ends its sender's silence, even if it's refused or can't be saved.
   claim every arrival in arrivals { @contacts.silence(arrival.packet.run) == 0s }
 
+  trouble.save_readable(arrivals, arrival => arrival.packet.run, group => @save_and_reply(group))
+  for arrival in arrivals { @contacts.hear(arrival.packet.run) }
+}
+
+fn Receiver.save_and_reply(edit self, arrivals: [Arrival]) {
   // A run is only confirmed if the change that was just synced left it recorded, with that count.
   claim before wire.encode_reply(name, reply) {
     if reply is :recorded(count) {
@@ -144,10 +150,7 @@ fn Receiver.handle(edit self, arrivals: [Arrival]) {
     last wire.encode_reply returned encoded and datagram == encoded
   }
 
-  if arrivals.is_empty() { return }
-  for arrival in arrivals { @contacts.hear(arrival.packet.run) }
-
-  saved = database.change(rules.no_caller(), (state, _) => save(edit state, arrivals)) catch e {
+  saved = changes.make((state, _) => save(edit state, arrivals)) catch error.Error(e) {
     return @complain("couldn't save what arrived: {e}")
   }
 
@@ -204,15 +207,20 @@ fn Receiver.reply_to(edit self, name: RunName, run: Run) -> Reply? {
 }
 
 // The open runs come from the store, so those from before a restart are timed too.
-fn Receiver.end_silent_runs(edit self, limit: Duration) {
+fn Receiver.end_silent_runs(edit self, limit: Duration, edit trouble: Trouble) {
   claim before State.give_up(_, name) { (old @contacts).silence(name) >= limit }
 
   open = Set.of(store.read_state(database.state(), state => state.runs_in(:receiving)))
   silent = @contacts.find_silent(open, limit)
-  if silent.is_empty() { return }
-  database.change(rules.no_caller(), (state, _) => {
+  trouble.save_readable(silent, name => name, names => give_up_on(names))
+}
+
+fn give_up_on(names: [RunName]) {
+  claim before State.give_up(_, name) { names.has(name) }
+
+  changes.make((state, _) => {
     spec before = state
-    for name in silent {
+    for name in names {
       invariant state.has_only_ended_runs_since(before)
       invariant if before.is_valid() { state.is_valid() }
 

@@ -8,7 +8,18 @@ data FillArrival { from: net.Peer, fill: Fill }
 data Answered { to: net.Peer, run: RunName, answer: Answer }
 
 // If they can't be saved, they're as good as lost, and the fill will find that the run lacks them.
-fn Receiver.handle_fills(edit self, arrivals: [FillArrival]) {
+fn Receiver.handle_fills(edit self, arrivals: [FillArrival], edit trouble: Trouble) {
+  claim identical(@contacts, old @contacts)
+
+  trouble.save_readable(arrivals, arrival => arrival.fill.run, group => @save_and_answer(group))
+
+  // The receiver's own trouble isn't a fill's silence.
+  for arrival in arrivals {
+    if trouble.has(arrival.fill.run) { @fill_contacts.hear(arrival.fill.run) }
+  }
+}
+
+fn Receiver.save_and_answer(edit self, arrivals: [FillArrival]) {
   claim identical(@contacts, old @contacts)
 
   // Every answer comes from a change that has been synced, and is sent as it was made.
@@ -18,12 +29,8 @@ fn Receiver.handle_fills(edit self, arrivals: [FillArrival]) {
     }
   }
 
-  if arrivals.is_empty() { return }
-  answers = database.change(
-    rules.no_caller(),
-    (state, _) => save_fills(edit state, arrivals),
-  ) catch e {
-    // The receiver's own trouble isn't a fill's silence.
+  answers = changes.make((state, _) => save_fills(edit state, arrivals)) catch error.Error(e) {
+    // Nor is this a fill's silence.
     for arrival in arrivals { @fill_contacts.hear(arrival.fill.run) }
 
     return @complain("couldn't save what a fill sent: {e}")
@@ -81,16 +88,21 @@ fn Receiver.send_answer(self, answered: Answered) {
   _ = Udp.reply(@socket, answered.to, wire.encode_answer(answered.run, answered.answer))
 }
 
-fn Receiver.end_silent_fills(edit self, limit: Duration) {
+fn Receiver.end_silent_fills(edit self, limit: Duration, edit trouble: Trouble) {
   claim before State.end_fill(_, name) { (old @fill_contacts).silence(name) >= limit }
   claim identical(@contacts, old @contacts)
 
   open = Set.of(store.read_state(database.state(), state => state.runs_in(:filling)))
   silent = @fill_contacts.find_silent(open, limit)
-  if silent.is_empty() { return }
-  database.change(rules.no_caller(), (state, _) => {
+  trouble.save_readable(silent, name => name, names => end_fills_of(names))
+}
+
+fn end_fills_of(names: [RunName]) {
+  claim before State.end_fill(_, name) { names.has(name) }
+
+  changes.make((state, _) => {
     spec before = state
-    for name in silent {
+    for name in names {
       invariant state.has_only_ended_runs_since(before)
       invariant if before.is_valid() { state.is_valid() }
 

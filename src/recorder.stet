@@ -1,10 +1,10 @@
 // Writes the record of each run that has ended, beside the loop that receives.
 import io
 import tasks
-import server/rules
 import server/saved_state
 import server/store
 import /share/track { Meters, PacketNumber, Plan, RunName }
+import ./changes
 import ./rows
 import ./run { Run }
 import ./state { State, database }
@@ -155,7 +155,7 @@ fn can_replace(path: Path, received: [Received]) -> Bool {
 fn record_path(folder: Path, name: RunName) -> Path { "{folder}/{name}.csv" }
 
 fn mark_recorded(name: RunName, written: Run) {
-  database.change(rules.no_caller(), (state, _) => state.mark_recorded(name, written))
+  changes.make((state, _) => state.mark_recorded(name, written))
 }
 
 fn read_samples(snapshot: Frozen<State>, name: RunName, run: Run) -> List<Received> {

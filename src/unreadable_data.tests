@@ -1,4 +1,5 @@
 // These tests fill a run whose stored data can't be read, while other cars are sending.
+import sim
 import server/scenarios { Checkpoint, checkpoint, main_host, set_disk_fault, wait }
 import ./scenes {
   expect_filled, move_to_tables, record_of, run_of, send_run, start_fill, start_sender, survey,
@@ -13,6 +14,9 @@ fn has_logged(since: Checkpoint, run: Str, reason: Str) -> Bool {
 
 test "a fill of a damaged run fails, and another car's run is recorded" {
   set_time_limit(120s)
+
+  // The store reports damage by a panic in the task that reads it, which is tried once a second.
+  sim.allow_panics(60)
   with_receiver(() => {
     run = run_of(send_run(:tunnel))
     move_to_tables(damaged_at: 500)

@@ -37,7 +37,7 @@
 - A hole in the sender's own file is uninspected, if its two samples are more than `--max-spacing` apart. Skipped rows beside or among lost samples are part of that one lost stretch.
 - A gap that ended in silence has that as its reason, even if part of it had already left the buffer.
 - If a sender comes back after the receiver gave up on it, its late samples are accepted and the record is written again.
-- A record appears only when its run or a fill of it has ended, and is replaced whole. If it can't be written, the receiver logs that and tries again every 5 s.
+- A record appears only when its run or a fill of it has ended, and is replaced whole. If it can't be written, the receiver logs that and tries again every 5 s, and writes other runs' records meanwhile.
 - A record that's left as it is, by rule 14, is compared again and warned of when its run changes, and after a restart. Its run isn't confirmed meanwhile. An edited sample counts as one that the new record lacks, a row that's cut short only has to match as far as it goes, and a record that can't be read counts as one that can't be written.
 - Silence is only counted while the receiver is listening. A stall of its own counts as 250 ms at most, since what was sent meanwhile may have been dropped. If 64 datagrams or more were waiting, the socket may have been full, and the time since it was last read counts as 10 ms at most. So an overloaded receiver takes longer than `--silence` to give up.
 - A restarted receiver carries on with its open runs and fills, and gives each sender the whole of `--silence` again.

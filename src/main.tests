@@ -585,6 +585,24 @@ fn post(name: RunName, sample_count: SampleCount, number: PacketNumber, is_fill:
   _ = write_bytes("car", datagram, 1ms)
 }
 
+test "a damaged run's record is tried every 5 s, and no other record waits for that" {
+  set_time_limit(120s)
+  sim.allow_panics(3)
+  with_receiver(options: ["--silence", "2s"], () => {
+    for number in 0..300 { post("east", 20_000, number, is_fill: false) }
+
+    move_to_tables(damaged_at: 500)
+    since = checkpoint()
+    for turn in 0..14 {
+      wait(1s)
+      post("west-{turn}", 3, 0, is_fill: false)
+      expect becomes_true(100ms, () => not recorded_stretches("west-{turn}").is_empty())
+    }
+
+    expect since.log_lines().count(line => line.contains("east") and line.contains("damaged")) == 3
+  })
+}
+
 test "wherever a run is damaged and whoever sends to it, others that are saved with it go on" (
   damaged_at: AmongSamples,
   is_fill: Bool,

@@ -15,9 +15,10 @@ const retry_interval = 5s
 // A run's samples are read this many packets at a time, so that other runs are served meanwhile.
 const packets_per_turn = 100
 
-// The runs whose records weren't replaced, since that would have lost samples. Each is as it was
-// then, and is tried again once it has changed.
-type Withheld = Map<RunName, Run>
+// Why a run that has ended isn't tried again yet. If its record couldn't be written, it waits a
+// while. If that would have lost samples, it waits until the run is no longer as it was.
+type Hold = until(MonotonicTime) | unchanged(Run)
+type Holds = Map<RunName, Hold>
 
 data WouldLoseSamples {}
 
@@ -26,41 +27,41 @@ pub fn write_records(folder: Path) {
   // Saving one is all that's ever done to a record.
   claim never uses files except [files.read, save_record, saved_state.Store]
 
-  var withheld: Withheld = Map()
+  var holds: Holds = Map()
   while not tasks.is_canceled() {
-    all_written = write_next_records(folder, edit withheld) catch e {
+    write_next_records(folder, edit holds) catch e {
       if not tasks.is_canceled() { Log.line("couldn't find the runs that have ended: {e}") }
-      false
+      _ = tasks.sleep(retry_interval)
     }
-
-    if not all_written { _ = tasks.sleep(retry_interval) }
   }
 }
 
-// Waits for a run to end, and returns whether every record that was due has been written.
-fn write_next_records(folder: Path, edit withheld: Withheld) -> Bool {
-  news = database.watch(state => not due_runs(state, withheld).is_empty())
-  if not news.key.wait_until(() => news.is_due()) { return false }
+// Waits until a record is due or a hold runs out, and writes those that are due.
+fn write_next_records(folder: Path, edit holds: Holds) {
+  now = Clock.monotonic()
+  holds.retain((_, hold) => not (hold is :until(time) and time <= now))
+  waits = holds.filter_map((_, hold) => if hold is :until(time) { time - now } else { none })
+  news = database.watch(state => not due_runs(state, holds).is_empty())
+  if not news.key.wait_until(waits.min() else forever, () => news.is_due()) { return }
 
-  var all_written = true
-  for name in store.read_state(database.state(), state => due_runs(state, withheld)) {
-    _ = withheld.swap_remove(name)
-    lacking = tasks.isolated(() => write_record(folder, name)) catch e {
-      if tasks.is_canceled() { return false }
+  for name in store.read_state(database.state(), state => due_runs(state, holds)) {
+    withheld = tasks.isolated(() => write_record(folder, name)) catch e {
+      if tasks.is_canceled() { return }
       Log.line("{name}: couldn't write its record, and will try again: {e}")
-      all_written = false
+      holds[name] = :until(Clock.monotonic() + retry_interval)
       continue
     }
 
-    if lacking is some(run) { withheld[name] = run }
+    if withheld is some(run) { holds[name] = :unchanged(run) } else { _ = holds.swap_remove(name) }
   }
-
-  all_written
 }
 
-fn due_runs(state: State, withheld: Withheld) -> List<RunName> {
-  state.runs_in(:ended)
-    .filter(name => not withheld.has(name) or withheld.get(name) != state.run(name))
+fn due_runs(state: State, holds: Holds) -> List<RunName> {
+  state.runs_in(:ended).filter(name => match holds.get(name) {
+    none => true
+    some(:until(_)) => false
+    some(:unchanged(run)) => state.run(name) != run
+  })
 }
 
 // Returns the run if its record has to be withheld.

@@ -86,7 +86,7 @@ fn Line.time_for(self, datagram: [u8], edit rng: random.Rng) -> Duration {
 }
 
 // These are all about packets of samples. `last_queue` is what the run's last one found.
-data Outcome { lost: Set<Int>, sent: Int, sent_in_outage: Set<Int>, last_queue: Int? }
+data Outcome { lost: Set<Int>, sent: Int, carried: Int, sent_in_outage: Set<Int>, last_queue: Int? }
 
 // Sends a run, which has to be confirmed.
 fn send_over(line: Line, sample_count: Size) -> Outcome {
@@ -118,6 +118,7 @@ fn send_over(line: Line, sample_count: Size) -> Outcome {
       outcome = Outcome {
         lost,
         sent: packets.size,
+        carried: packets.count(packet => packet.1 is some(queue) and queue < line.queue_size),
         sent_in_outage: Set.of(packets.filter(packet => packet.1 is none).map(packet => packet.0)),
         last_queue: packets.first_where(packet => packet.0 == sample_count / 50 - 1)?.1,
       }
@@ -149,4 +150,26 @@ test "a link with room to spare has a long outage repaired, or the loss of a fif
   wide = Line { kbit_per_second: none }
   line = each(Line { ..wide, outage_ms: (5000, 16_000) }, Line { ..wide, percent_lost: 20 })
   expect send_over(line, 60_000).lost.is_empty()
+}
+
+// The run needs just under 145 kbit/s, and lasts 20 s.
+type Sufficient = Int where 146 <= it <= 300
+type QueueSize = Int where 1 <= it <= 400
+type DelayMs = Int where 0 <= it <= 600
+type Ms = Int where 0 <= it <= 20_000
+
+test "on any link that can carry the run, any outage costs only its own samples" (
+  kbit_per_second: Sufficient,
+  queue_size: QueueSize,
+  delay_ms: DelayMs,
+  outage_start: Ms,
+  outage_length: Ms,
+) {
+  set_time_limit(240s)
+  outage_ms = (outage_start, outage_start + outage_length)
+  outcome = send_over(Line { kbit_per_second, queue_size, delay_ms, outage_ms }, 20_000)
+  expect outcome.lost.difference(outcome.sent_in_outage).is_empty()
+
+  // The link never has to carry a packet twice.
+  expect outcome.carried == 400 - outcome.lost.size
 }

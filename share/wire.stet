@@ -46,13 +46,23 @@ pub data Batch { number: PacketNumber, samples: List<Sample> }
 
 // What a sender sends. Each one has the whole plan, so whichever arrives tells the receiver where
 // the run ends. One with no batch is a heartbeat. Senders from before --fill give no fingerprint.
+// Heartbeats are numbered from 1, except by older senders. Any other packet has 0 there.
 pub data Packet {
   run: RunName,
   plan: Plan,
   window: Window,
   batch: Batch?,
   fingerprint: Fingerprint?,
+  beat: u32 = 0,
 } where is_consistent(plan, window, batch)
+
+// How far a sender has got, by its new packets and its heartbeats. Each of those has a greater
+// stamp than any datagram before it.
+pub data Stamp { sent: PacketNumber, beat: u32 }
+
+pub Stamp is Ordered
+
+pub fn Packet.stamp(self) -> Stamp { Stamp { sent: @window.sent, beat: @beat } }
 
 fn is_consistent(plan: Plan, window: Window, batch: Batch?) -> Bool {
   if window.sent > plan.packet_count() { return false }
@@ -62,9 +72,10 @@ fn is_consistent(plan: Plan, window: Window, batch: Batch?) -> Bool {
 
 type Wanted = List<PacketNumber> where it.size <= max_nack_size
 
-// What the receiver sends. A `nack` asks for packets again. `recorded` says that the run's record
-// is on disk, and how many samples are in it.
-pub type Reply = nack(Wanted) | recorded(u32)
+// What the receiver sends. A `nack` asks for packets again, which were still missing when the one
+// with that stamp arrived. Older receivers give no stamp. `recorded` says that the run's record is
+// on disk, and how many samples are in it.
+pub type Reply = nack(Wanted, as_of: Stamp?) | recorded(u32)
 
 data Malformed {}
 
@@ -77,11 +88,12 @@ pub fn encode_packet(packet: Packet) -> List<u8> {
   out.put_be32(u32(packet.window.sent))
   if packet.batch is some(batch) { put_batch(edit out, batch) }
 
-  // This comes last, where an older sender has zeros or nothing, and an older receiver doesn't
+  // These come last, where an older sender has zeros or nothing, and an older receiver doesn't
   // look.
   if packet.fingerprint is some(fingerprint) {
     out.push(1)
     out.put_be64(fingerprint)
+    if packet.batch is none { out.put_be32(packet.beat) }
   }
 
   out.grow_to(min_packet_size - checksum_size, 0)
@@ -112,7 +124,8 @@ fn read_packet(edit input: Cursor) -> Packet {
   if not is_consistent(plan, window, batch) { fail Malformed {} }
   has_fingerprint = not input.is_at_end() and input.u8() == 1
   fingerprint: Fingerprint? = if has_fingerprint { input.be64() } else { none }
-  Packet { run, plan, window, batch, fingerprint }
+  beat = if has_fingerprint and batch is none { input.be32() } else { 0 }
+  Packet { run, plan, window, batch, fingerprint, beat }
 }
 
 fn put_plan(edit out: List<u8>, plan: Plan) {
@@ -177,10 +190,15 @@ fn read_batch(edit input: Cursor) -> Batch {
 
 pub fn encode_reply(run: RunName, reply: Reply) -> List<u8> {
   match reply {
-    :nack(wanted) => {
+    :nack(wanted, as_of) => {
       var out = begin(:nack, run)
       out.push(u8(wanted.size))
       for number in wanted { out.put_be32(u32(number)) }
+
+      if as_of is some(stamp) {
+        out.put_be32(u32(stamp.sent))
+        out.put_be32(stamp.beat)
+      }
 
       with_checksum(out)
     }
@@ -206,7 +224,13 @@ fn read_reply(run: RunName, edit input: Cursor) -> Reply {
       var wanted = List<PacketNumber>()
       for _ in 0..input.u8() { wanted.push(read_number(edit input)) }
 
-      :nack(Wanted.of(wanted) else fail Malformed {})
+      as_of: Stamp? = if input.is_at_end() {
+        none
+      } else {
+        Stamp { sent: read_number(edit input), beat: input.be32() }
+      }
+
+      :nack(Wanted.of(wanted) else fail Malformed {}, as_of)
     }
     :recorded => :recorded(input.be32())
     else => fail Malformed {}

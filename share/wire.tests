@@ -42,8 +42,15 @@ test "the datagrams are laid out as README.md says" {
   expect encode_packet(Packet { ..packet, fingerprint: 0x0123456789abcdef })
     == padded("52444731 01 {start} {batch} 01 0123456789abcdef") + from_hex("bc657cab")
 
-  expect encode_reply("east", :nack([7, 70_000]))
+  numbered = Packet { ..heartbeat, fingerprint: 0x0123456789abcdef, beat: 9 }
+  expect encode_packet(numbered)
+    == padded("52444731 02 {start} 01 0123456789abcdef 00000009") + from_hex("b5efe1f6")
+  expect decode_packet(encode_packet(numbered)) == numbered
+
+  expect encode_reply("east", :nack([7, 70_000], none))
     == from_hex("52444731 03 04 65617374 02 00000007 00011170 cd2703c2")
+  expect encode_reply("east", :nack([7], Stamp { sent: 70_000, beat: 9 }))
+    == from_hex("52444731 03 04 65617374 01 00000007 00011170 00000009 04409fca")
   expect encode_reply("east", :recorded(100_000))
     == from_hex("52444731 04 04 65617374 000186a0 1d1190e3")
 }
@@ -156,7 +163,11 @@ test "a reply reads back as it was written, and only for its own run" (reply: Re
 
 test "the largest reply is no larger than the smallest packet" {
   name = "a".repeat(track.max_name_size)
-  reply = encode_reply(name, :nack(List.filled(max_nack_size, PacketNumber(0))))
+  reply = encode_reply(name, :nack(List.filled(max_nack_size, PacketNumber(0)), Stamp {
+    sent: 0,
+    beat: 0,
+  }))
+
   expect reply.size <= min_packet_size
   expect decode_packet(reply) is none
 

@@ -7,7 +7,7 @@ import server/scenarios {
 }
 import /share/examples
 import /share/track { PacketNumber, RunName, SampleCount }
-import /share/wire { Answer, Fill, Packet, Reply }
+import /share/wire { Answer, Fill, Packet, Reply, Stamp }
 import ./scenes { Backup, back_up, move_to_tables, restore }
 
 with scenarios
@@ -37,6 +37,10 @@ fn fill_socket(is_junk: Bool = false) {
 // Sends a packet, and returns the reply if there is one.
 fn send(packet: Packet, from: Str = "car") -> Reply? {
   wire.decode_reply(packet.run, write_bytes(from, wire.encode_packet(packet), 50ms).bytes())
+}
+
+fn nack(take wanted: List<PacketNumber>, sent: PacketNumber, beat: u32 = 0) -> Reply {
+  :nack(wanted, Stamp { sent, beat })
 }
 
 // The record's rows, without its header and its samples.
@@ -138,7 +142,7 @@ test "a gap that's still in the buffer is never given up on while the sender is 
     for _ in 0..4 {
       wait(9s)
       move_clock(1h)
-      expect send(examples.heartbeat(120, 1, 3)) == :nack([1])
+      expect send(examples.heartbeat(120, 1, 3)) == nack([1], sent: 3)
     }
 
     expect recorded_stretches().is_empty()
@@ -228,7 +232,7 @@ test "a sender that comes back after its silence carries on with its run" {
     _ = send(examples.packet(170, 0))
     wait(11s)
     expect recorded_stretches().size == 2
-    expect send(examples.packet(170, 3, oldest: 2)) == :nack([2])
+    expect send(examples.packet(170, 3, oldest: 2)) == nack([2], sent: 4)
     _ = send(examples.packet(170, 2))
     expect recorded_stretches() == [
       "measured,1000.000,1049.000,,,",
@@ -283,11 +287,11 @@ test "a run isn't confirmed while its record can't be written" {
 test "a gap is asked for until it's filled, or the sender's buffer has moved past it" {
   with_receiver(() => {
     expect send(examples.packet(500, 0)) is none
-    expect send(examples.packet(500, 4)) == :nack([1, 2, 3])
+    expect send(examples.packet(500, 4)) == nack([1, 2, 3], sent: 5)
     wait(1s)
-    expect send(examples.packet(500, 2)) == :nack([1, 3])
+    expect send(examples.packet(500, 2)) == nack([1, 3], sent: 3)
     wait(1s)
-    expect send(examples.packet(500, 5, oldest: 2)) == :nack([3])
+    expect send(examples.packet(500, 5, oldest: 2)) == nack([3], sent: 6)
     wait(1s)
     expect send(examples.packet(500, 3)) is none
   })
@@ -296,7 +300,14 @@ test "a gap is asked for until it's filled, or the sender's buffer has moved pas
 test "a heartbeat shows that the last packets were lost" {
   with_receiver(() => {
     expect send(examples.packet(120, 0)) is none
-    expect send(examples.heartbeat(120, 0, 3)) == :nack([1, 2])
+    expect send(examples.heartbeat(120, 0, 3)) == nack([1, 2], sent: 3)
+  })
+}
+
+test "a request says which heartbeat it was made after" {
+  with_receiver(() => {
+    heartbeat = Packet { ..examples.fillable(examples.heartbeat(120, 0, 2)), beat: 9 }
+    expect send(heartbeat) == nack([0, 1], sent: 2, beat: 9)
   })
 }
 
@@ -310,8 +321,9 @@ test "packets that are saved together are each answered at their own car's lates
     _ = send(Packet { ..examples.packet(200, 3), run: "west" }, from: "other")
     wait(1s)
 
-    expect wire.decode_reply("east", write_bytes("moved", [], 50ms).bytes()) == :nack([1])
-    expect wire.decode_reply("west", write_bytes("other", [], 50ms).bytes()) == :nack([0, 1, 2])
+    expect wire.decode_reply("east", write_bytes("moved", [], 50ms).bytes()) == nack([1], sent: 3)
+    expect wire.decode_reply("west", write_bytes("other", [], 50ms).bytes())
+      == nack([0, 1, 2], sent: 4)
     expect write_bytes("car", [], 50ms).bytes().is_empty()
   })
 }
@@ -340,7 +352,7 @@ test "the receiver outlasts a failing disk, and then asks for what it couldn't s
     }
 
     set_disk_fault(:ok)
-    expect becomes_true(1m, () => send(examples.heartbeat(120, 0, 3)) is some(:nack(_)))
+    expect becomes_true(1m, () => send(examples.heartbeat(120, 0, 3)) is some(:nack(_, _)))
     for number in 1..3 { _ = send(examples.packet(120, number)) }
 
     expect recorded_stretches() == ["measured,1000.000,1119.000,,,"]

@@ -7,7 +7,7 @@ import tasks
 import server/saved_state
 import server/store
 import /share/track { RunName }
-import /share/wire { Answer, Fill, FillRefusal, Packet, Reply }
+import /share/wire { Answer, Fill, FillRefusal, Packet, Reply, Stamp }
 import ./changes { Trouble }
 import ./contact { Contacts }
 import ./run { Run }
@@ -37,8 +37,11 @@ data Intake {
 }
 
 // What became of some arrivals. `runs` has those that any were accepted for, as they now are, each
-// with the address of its latest packet, since a car's can change on the way.
-data Saved { runs: Map<RunName, (Run, net.Peer)> = Map(), last_refusal: (RunName, Refusal)? = none }
+// with the stamp and the address of its latest packet, since a car's can change on the way.
+data Saved {
+  runs: Map<RunName, (Run, Stamp, net.Peer)> = Map(),
+  last_refusal: (RunName, Refusal)? = none,
+}
 
 type Receiver {
   socket: read net.Socket,
@@ -139,7 +142,7 @@ fn Receiver.save_and_reply(edit self, arrivals: [Arrival]) {
     if reply is :recorded(count) {
       any saved_state.Database<State>.change<Saved>(_, _) returned saved {
         (any save(_, _) returned made { identical(made, saved) })
-          and saved.runs.get(name) is some((run, _))
+          and saved.runs.get(name) is some((run, _, _))
           and run.phase is :recorded
           and count == run.samples_received
       }
@@ -158,8 +161,8 @@ fn Receiver.save_and_reply(edit self, arrivals: [Arrival]) {
     @complain("{name}: refused a packet, because {refusal.message}")
   }
 
-  for name, (run, address) in saved.runs {
-    reply = @reply_to(name, run) else continue
+  for name, (run, stamp, address) in saved.runs {
+    reply = @reply_to(name, run, stamp) else continue
 
     // If this is lost, the sender's next packet brings another.
     _ = Udp.reply(@socket, address, wire.encode_reply(name, reply))
@@ -171,20 +174,20 @@ fn save(edit state: State, arrivals: [Arrival]) -> Saved {
   claim if (old state).is_valid() { state.is_valid() }
 
   // Replies are made from the runs as this change leaves them.
-  claim every name, (run, _) in result.runs { state.stored_run(name) == run }
+  claim every name, (run, _, _) in result.runs { state.stored_run(name) == run }
 
   var saved = Saved {}
   for Arrival { from, packet } in arrivals {
     // What each packet keeps true, so do any number of them in one change.
     invariant state.has_only_heard_since(old state)
     invariant if (old state).is_valid() { state.is_valid() }
-    invariant every name, (run, _) in saved.runs { state.stored_run(name) == run }
+    invariant every name, (run, _, _) in saved.runs { state.stored_run(name) == run }
 
     match state.receive(packet) {
       some(refusal) => saved.last_refusal = (packet.run, refusal)
       none => {
         run = state.run(packet.run) else panic("an accepted packet's run is stored")
-        saved.runs[packet.run] = (run, from)
+        saved.runs[packet.run] = (run, packet.stamp(), from)
       }
     }
   }
@@ -192,18 +195,18 @@ fn save(edit state: State, arrivals: [Arrival]) -> Saved {
   saved
 }
 
-fn Receiver.reply_to(edit self, name: RunName, run: Run) -> Reply? {
+fn Receiver.reply_to(edit self, name: RunName, run: Run, as_of: Stamp) -> Reply? {
   // Until a run is recorded, its own gaps are what's asked for.
   claim if run.phase is not :recorded {
     last Contacts.ask(_, asked, missing, _) returned wanted
       and asked == name
       and missing == run.progress.missing
-      and if result is some(:nack(sent)) { sent == wanted } else { wanted.is_empty() }
+      and if result is some(:nack(sent, _)) { sent == wanted } else { wanted.is_empty() }
   }
 
   if run.phase is :recorded { return :recorded(u32(run.samples_received)) }
   wanted = @contacts.ask(name, run.progress.missing, Clock.monotonic())
-  if wanted.is_empty() { none } else { :nack(wanted) }
+  if wanted.is_empty() { none } else { :nack(wanted, as_of) }
 }
 
 // The open runs come from the store, so those from before a restart are timed too.

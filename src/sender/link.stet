@@ -18,6 +18,7 @@ pub type Link {
   buffer: Buffer,
   started_at: MonotonicTime,
   sent_at: MonotonicTime,
+  heartbeats_sent: u32 = 0,
 }
 
 pub fn Link.new(
@@ -115,7 +116,7 @@ fn Link.take_turn(edit self, deadline: MonotonicTime) -> Reply? {
 
   until = min(deadline, @sent_at + heartbeat_interval)
   reply = @receive(if @buffer.has_requests() { 0s } else { until - Clock.monotonic() })
-  if reply is some(:nack(wanted)) {
+  if reply is some(:nack(wanted, _)) {
     for number in wanted { @buffer.request(number) }
   }
 
@@ -133,6 +134,8 @@ fn Link.send(edit self, batch: Batch?) {
       and sent.window == (old @buffer).window()
   }
 
+  if batch is none { @heartbeats_sent += 1 }
+
   // allow(slow-guard): it checks only the 50 samples that are about to be encoded.
   packet = Packet {
     run: @run,
@@ -140,6 +143,7 @@ fn Link.send(edit self, batch: Batch?) {
     window: @buffer.window(),
     batch,
     fingerprint: @fingerprint,
+    beat: if batch is none { @heartbeats_sent } else { 0 },
   }
 
   _ = Udp.write(@socket, wire.encode_packet(packet))

@@ -40,10 +40,10 @@ test "a packet is sent again if it's still in the buffer" {
   with_sender(examples.file(200), () => {
     _ = start_sender("--buffer 2")
     last = packet_after(4)
-    repair = answer(last, :nack([1, 2, 9]))
+    repair = answer(last, :nack([1, 2, 9], none))
     expect repair
       == Packet { ..last, window: Window { oldest: 2, sent: 4 }, batch: examples.batch(200, 2) }
-    expect next_packet() == Packet { ..last, batch: none }
+    expect next_packet() == Packet { ..last, batch: none, beat: 1 }
   })
 }
 
@@ -54,7 +54,7 @@ test "requests don't delay the run" {
     start = checkpoint().at
     while packet.window.sent < 10 {
       wait(5ms)
-      packet = answer(packet, :nack([0])) else panic("the sender has stopped")
+      packet = answer(packet, :nack([0], none)) else panic("the sender has stopped")
 
       // Read on to the repair, so that no packet is seen later than it came.
       while packet.batch?.number != 0 { packet = next_packet() else panic("there was no repair") }
@@ -69,7 +69,7 @@ test "a sender that has fallen behind makes one repair for each new packet, and 
     _ = start_sender()
     fourth = packet_after(4)
     main_host().pause(500ms)
-    var numbers: List<Int?> = [answer(fourth, :nack([0, 1, 2, 3]))?.batch?.number]
+    var numbers: List<Int?> = [answer(fourth, :nack([0, 1, 2, 3], none))?.batch?.number]
     for _ in 0..6 { numbers.push(next_packet()?.batch?.number) }
 
     // The wait that was paused has timed out, so the request is read in the turn before packet 5.
@@ -81,7 +81,9 @@ test "a slow run has heartbeats between its packets" {
   with_sender(examples.file(100), () => {
     _ = start_sender("--rate 1")
     first = packet_after(1)
-    for _ in 0..20 { expect next_packet() == Packet { ..first, batch: none } }
+    for beat in 1..=20 {
+      expect next_packet() == Packet { ..first, batch: none, beat: u32(beat) }
+    }
   })
 }
 
@@ -98,8 +100,8 @@ test "a sender that's waiting for its file still makes repairs, and gives up aft
     _ = packet_after(1)
     main_host().run_function(() => io.open_to_write("in.csv").resize(examples.file(5000).size))
     last = packet_after(100)
-    expect answer(last, :nack([98]))?.batch == examples.batch(10_000, 98)
-    expect next_packet() == Packet { ..last, batch: none }
+    expect answer(last, :nack([98], none))?.batch == examples.batch(10_000, 98)
+    expect next_packet() == Packet { ..last, batch: none, beat: 1 }
     expect sender.wait_for_exit(800ms) is none
     expect sender.wait_for_exit(200ms) == 1
   })
@@ -111,7 +113,9 @@ test "a sender that has waited for its file goes on at its rate, and not in a bu
     _ = packet_after(1)
     main_host().run_function(() => io.open_to_write("in.csv").resize(examples.file(5000).size))
     last = packet_after(100)
-    for _ in 0..5 { expect next_packet() == Packet { ..last, batch: none } }
+    for beat in 1..=5 {
+      expect next_packet() == Packet { ..last, batch: none, beat: u32(beat) }
+    }
 
     main_host().run_function(() => io.open_to_write("in.csv").write_at(0, examples.file(10_000)))
     expect packet_after(101).batch == examples.batch(10_000, 100)
@@ -132,7 +136,7 @@ test "a long stretch of skipped rows isn't silence, and the run then goes on at 
     set_disk_fault(:stalled("in.csv"))
     wait(2s)
     set_disk_fault(:ok)
-    expect next_packet() == Packet { ..first, batch: none }
+    expect next_packet() == Packet { ..first, batch: none, beat: 1 }
     _ = packet_after(3)
     start = checkpoint().at
     _ = packet_after(6)

@@ -21,6 +21,7 @@
 14. A sample never leaves a record, whatever has happened to the data folder. Only a record with all of its run's samples may replace one without being compared with it.
 15. Each row of the sender's file is one line. A file with a line break inside any cell is refused, so no row is ever taken for part of another.
 16. Trouble reading one run's data never ends the receiver, or stops another car's run or fill.
+17. On a link that can carry the run, an outage costs at most as many samples as were sent during it. The link then clears, and the run is confirmed.
 
 ## Other rules
 - The sender's file is a CSV file in UTF-8, with a header. It's read more than once, so a pipe is refused. Columns other than `chainage_m`, `gauge_mm` and `cant_mm` are ignored, and aren't sent, but have to be valid CSV too.

@@ -168,8 +168,31 @@ test "on any link that can carry the run, any outage costs only its own samples"
   set_time_limit(240s)
   outage_ms = (outage_start, outage_start + outage_length)
   outcome = send_over(Line { kbit_per_second, queue_size, delay_ms, outage_ms }, 20_000)
-  expect outcome.lost.difference(outcome.sent_in_outage).is_empty()
+  expect outcome.lost.size <= outcome.sent_in_outage.size
+
+  // If the link has no room for a datagram to wait, a repair that can't wait may take the place of
+  // a new packet.
+  expect outcome.lost.difference(outcome.sent_in_outage).size <= if queue_size == 1 { 1 } else { 0 }
 
   // The link never has to carry a packet twice.
   expect outcome.carried == 400 - outcome.lost.size
+}
+
+type Jittery = Int where 155 <= it <= 300
+type LongQueue = Int where 20 <= it <= 400
+
+// Such a link may drop a new packet whenever it's full, however the repairs are timed.
+test "on a link whose speed varies, any outage costs no more samples than its own" (
+  kbit_per_second: Jittery,
+  queue_size: LongQueue,
+  delay_ms: DelayMs,
+  outage_length: Ms,
+  seed: u16,
+) {
+  set_time_limit(240s)
+  outage_ms = (1000, 1000 + outage_length)
+  line = Line { kbit_per_second, queue_size, delay_ms, outage_ms, has_jitter: true, seed }
+  outcome = send_over(line, 40_000)
+  expect outcome.lost.size <= outcome.sent_in_outage.size
+  expect outcome.carried == 800 - outcome.lost.size
 }

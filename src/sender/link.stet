@@ -1,8 +1,11 @@
 // Sends a run's packets on time, and uses the time between them for repairs and heartbeats.
+//
+// Repairs are released just after a new packet. Even if they fill a narrow link's queue, that then
+// has until the next one to make room for it.
 import net
 import tasks
 import /share/track { Fingerprint, PacketNumber, Plan, RunName }
-import /share/wire { Batch, Packet, Reply }
+import /share/wire { Batch, Packet, Reply, Stamp }
 import ./buffer { Buffer }
 
 pub const heartbeat_interval = 100ms
@@ -18,6 +21,7 @@ pub type Link {
   buffer: Buffer,
   started_at: MonotonicTime,
   sent_at: MonotonicTime,
+  released_at: MonotonicTime,
   heartbeats_sent: u32 = 0,
 }
 
@@ -30,7 +34,17 @@ pub fn Link.new(
   take buffer: Buffer,
 ) -> Link {
   now = Clock.monotonic()
-  Link { socket, run, plan, fingerprint, rate, buffer, started_at: now, sent_at: now }
+  Link {
+    socket,
+    run,
+    plan,
+    fingerprint,
+    rate,
+    buffer,
+    started_at: now,
+    sent_at: now,
+    released_at: now,
+  }
 }
 
 // Sends the run's next batch when it's due. The receiver has no say in that, as the car never
@@ -57,6 +71,17 @@ pub fn Link.stream(edit self, batch: Batch) {
 
   @buffer.push(batch)
   @send(batch)
+  @release_repairs()
+}
+
+fn Link.release_repairs(edit self) {
+  @buffer.release()
+  @released_at = Clock.monotonic()
+}
+
+// With no new packet to follow, repairs are released as often as if there were one, or a heartbeat.
+fn Link.release_due(self) -> MonotonicTime {
+  @released_at + min(1s * track.samples_per_packet / @rate, heartbeat_interval)
 }
 
 fn Link.due_at(self, number: PacketNumber) -> MonotonicTime {
@@ -111,13 +136,15 @@ fn Link.take_turn(edit self, deadline: MonotonicTime) -> Reply? {
     limit <= 0s or (last Clock.monotonic returned now and limit <= deadline - now)
   }
 
-  repair = @buffer.next_repair()
+  if Clock.monotonic() >= @release_due() { @release_repairs() }
+  repair = @buffer.next_repair(Stamp { sent: @batches_sent(), beat: @heartbeats_sent })
   if repair is not none or Clock.monotonic() - @sent_at >= heartbeat_interval { @send(repair) }
 
-  until = min(deadline, @sent_at + heartbeat_interval)
-  reply = @receive(if @buffer.has_requests() { 0s } else { until - Clock.monotonic() })
-  if reply is some(:nack(wanted, _)) {
-    for number in wanted { @buffer.request(number) }
+  var until = min(deadline, @sent_at + heartbeat_interval)
+  if @buffer.has_waiting() { until = min(until, @release_due()) }
+  reply = @receive(if @buffer.has_due() { 0s } else { until - Clock.monotonic() })
+  if reply is some(:nack(wanted, as_of)) {
+    for number in wanted { @buffer.request(number, as_of) }
   }
 
   reply

@@ -53,6 +53,13 @@ pub fn Trouble.save_readable<T: Copy, E>(
 
   var groups: List<List<T>> = [items.filter(item => not @has(run_of(item)))]
   while groups.pop() is some(group) and not group.is_empty() {
+    // `save` is only ever called with some of the items.
+    invariant every part in groups {
+      every item in part {
+        any given in items { identical(given, item) }
+      }
+    }
+
     save(group) catch Unreadable(why) {
       if tasks.is_canceled() { return }
       names = Set.of(group.map(run_of)).keys()

@@ -192,6 +192,11 @@ test "a fill's datagrams are laid out as README.md says" {
   expect encode_fill(Fill { ..fill, request: :heartbeat })
     == padded("52444731 08 04 65617374 0123456789abcdef") + from_hex("73d12410")
 
+  expect encode_fill(Fill { ..fill, id: 9 })
+    == padded("52444731 05 04 65617374 0123456789abcdef 00000009") + from_hex("24a99871")
+  expect encode_answer("east", :recorded(100_000), to: 9)
+    == from_hex("52444731 04 04 65617374 000186a0 00000009 519e7e57")
+
   expect encode_answer("east", :recorded(100_000))
     == from_hex("52444731 04 04 65617374 000186a0 1d1190e3")
   expect encode_answer("east", :accepted(100_000))
@@ -208,10 +213,11 @@ test "a fill's datagrams are laid out as README.md says" {
 test "a fill reads back as it was written, and is never taken for a run's packet" (
   fingerprint: Fingerprint,
   first: PacketNumber,
+  id: FillId,
 ) {
   requests: List<Request> = [:begin, :question(first), :samples(examples.batch(120, 1)), :heartbeat]
   for request in requests {
-    fill = Fill { run: "a".repeat(track.max_name_size), fingerprint, request }
+    fill = Fill { run: "a".repeat(track.max_name_size), fingerprint, request, id }
     datagram = encode_fill(fill)
     expect decode_fill(datagram) == fill
     expect decode_packet(datagram) is none and decode_answer(fill.run, datagram) is none
@@ -238,8 +244,22 @@ test "an answer reads back as it was written, and only for its own run" (
     datagram = encode_answer(name, answer)
     expect decode_answer(name, datagram) == answer
     expect decode_answer("west", datagram) is none
-    expect datagram.size <= min_packet_size
+
+    to_ninth = encode_answer(name, answer, to: 9)
+    expect decode_answer(name, to_ninth, to: 9) == answer
+    expect decode_answer(name, to_ninth, to: 8) is none
+    expect decode_answer(name, datagram, to: 9) == answer
+    expect datagram.size < to_ninth.size <= min_packet_size
   }
+}
+
+test "an older sender's samples are read, however little padding follows them" {
+  fill = Fill { ..examples.fill_with(19, 0), run: "a".repeat(each(8..=14)) }
+  var older = begin(:fill_samples, fill.run)
+  older.put_be64(fill.fingerprint)
+  put_batch(edit older, examples.batch(19, 0))
+  older.grow_to(min_packet_size - checksum_size, 0)
+  expect decode_fill(with_checksum(older)) == fill
 }
 
 test "a fill that's smaller than its answer could be is refused" {

@@ -7,7 +7,7 @@ import tasks
 import server/saved_state
 import server/store
 import /share/track { RunName }
-import /share/wire { Answer, Fill, FillRefusal, Packet, Reply, Stamp }
+import /share/wire { Answer, Fill, FillId, FillRefusal, Packet, Reply, Stamp }
 import ./changes { Trouble }
 import ./contact { Contacts }
 import ./run { Run }

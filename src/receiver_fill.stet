@@ -5,7 +5,7 @@ part of receiver
 data FillArrival { from: net.Peer, fill: Fill }
 
 // Each datagram has its own answer, since several senders may be trying to fill one run.
-data Answered { to: net.Peer, run: RunName, answer: Answer }
+data Answered { to: net.Peer, run: RunName, id: FillId, answer: Answer }
 
 // If they can't be saved, they're as good as lost, and the fill will find that the run lacks them.
 fn Receiver.handle_fills(edit self, arrivals: [FillArrival], edit trouble: Trouble) {
@@ -70,7 +70,7 @@ fn save_fills(edit state: State, arrivals: [FillArrival]) -> List<Answered> {
       state.answer(fill)
     }
 
-    answers.push(Answered { to: from, run: fill.run, answer })
+    answers.push(Answered { to: from, run: fill.run, id: fill.id, answer })
   }
 
   answers
@@ -79,13 +79,18 @@ fn save_fills(edit state: State, arrivals: [FillArrival]) -> List<Answered> {
 // If this is lost, the fill asks again.
 fn Receiver.send_answer(self, answered: Answered) {
   claim before Udp.reply(_, _, datagram) {
-    last wire.encode_answer(name, answer) returned encoded
+    last wire.encode_answer(name, answer, id) returned encoded
       and datagram == encoded
       and name == answered.run
       and answer == answered.answer
+      and id == answered.id
   }
 
-  _ = Udp.reply(@socket, answered.to, wire.encode_answer(answered.run, answered.answer))
+  _ = Udp.reply(
+    @socket,
+    answered.to,
+    wire.encode_answer(answered.run, answered.answer, answered.id),
+  )
 }
 
 fn Receiver.end_silent_fills(edit self, limit: Duration, edit trouble: Trouble) {
@@ -119,6 +124,7 @@ spec fn is_same_survey(state: State, fill: Fill) -> Bool {
 
 spec fn is_truthful(state: State, fill: Fill, answered: Answered) -> Bool {
   answered.run == fill.run
+    and answered.id == fill.id
     and if answered.answer is :recorded(count) {
       state.stored_run(fill.run) is some(run)
         and run.fingerprint == fill.fingerprint

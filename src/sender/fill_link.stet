@@ -2,7 +2,7 @@
 // buffer, since whatever is lost can be read from the file again.
 import net
 import /share/track { Fingerprint, PacketNumber, RunName, SampleCount }
-import /share/wire { Answer, Batch, Fill, FillRefusal, Page, Request }
+import /share/wire { Answer, Batch, Fill, FillId, FillRefusal, Page, Request }
 import ./headway { Headway }
 import ./link { Rate, heartbeat_interval }
 
@@ -35,6 +35,7 @@ pub type FillLink {
   socket: net.Socket,
   pub readonly run: RunName,
   pub readonly fingerprint: Fingerprint,
+  id: FillId,
   rate: Rate,
   linger: Duration,
   sent_at: MonotonicTime,
@@ -51,7 +52,8 @@ pub fn FillLink.new(
   rate: Rate,
   linger: Duration,
 ) -> FillLink {
-  FillLink { socket, run, fingerprint, rate, linger, sent_at: Clock.monotonic() }
+  id = u32(1 + Random.below(u32.max_value()))
+  FillLink { socket, run, fingerprint, id, rate, linger, sent_at: Clock.monotonic() }
 }
 
 // Returns how many samples the run has.
@@ -117,8 +119,8 @@ pub fn FillLink.idle(edit self, time: Duration) {
 // Returns once the receiver has said that the record is on disk with this many samples.
 pub fn FillLink.confirm(edit self, sample_count: SampleCount) {
   claim if succeeds {
-    any wire.decode_answer(run, _) returned some(:recorded(confirmed)) {
-      run == old @run and confirmed == sample_count
+    any wire.decode_answer(run, _, id) returned some(:recorded(confirmed)) {
+      run == old @run and id == old @id and confirmed == sample_count
     }
   }
 
@@ -163,12 +165,13 @@ fn FillLink.send(edit self, request: Request) {
     last wire.encode_fill returned encoded and datagram == encoded
   }
 
-  _ = Udp.write(@socket, wire.encode_fill(Fill { run: @run, fingerprint: @fingerprint, request }))
+  fill = Fill { run: @run, fingerprint: @fingerprint, request, id: @id }
+  _ = Udp.write(@socket, wire.encode_fill(fill))
   @sent_at = Clock.monotonic()
   if @asked_at is none { @asked_at = @sent_at }
   if @probe_due is none or request is not :samples(_) { @probe_due = @sent_at + probe_interval }
 }
 
 fn FillLink.receive(self, limit: Duration) -> Answer? {
-  wire.decode_answer(@run, try link.receive_within(@socket, limit))
+  wire.decode_answer(@run, try link.receive_within(@socket, limit), @id)
 }

@@ -368,6 +368,17 @@ test "a fill succeeds only when the record is confirmed with every sample" {
   })
 }
 
+test "a late answer to an earlier fill isn't taken for this one's" {
+  with_sender(examples.file(220), () => {
+    _ = start_sender("--fill east")
+    first = wire.decode_fill(write_bytes("receiver", [], 1s).bytes()) else panic("a fill begins")
+    for (id, next) in [(first.id ^ 0x8000_0001, Request.begin), (first.id, Request.question(0))] {
+      sent = write_bytes("receiver", wire.encode_answer("east", :recorded(220), id), 1s)
+      expect wire.decode_fill(sent.bytes())?.request == next
+    }
+  })
+}
+
 test "a fill that's slower than --linger goes on for as long as it's answered" {
   with_sender(examples.file(220), () => {
     sender = begin_fill("--rate 1 --linger 2s")

@@ -1,27 +1,19 @@
 # Notes
 
-## Open questions
-- **Is a CR alone, inside a quoted cell, a line break?** Taken as yes, since some programs show it as one, and it could then hide a row. The file is refused.
-- **Is rule 16 meant to outlast a damaged file for good?** It doesn't. Stet's store can't merge a damaged `store/*.table`, and in the end it stops saving for every run, whether or not anyone fills. In a trial that took about 20 million more samples. Only a store of its own for each run would avoid it, which is a new data layout. Taken as no: the log says so at once, and README.md says what to do.
-
 ## Rules that must always hold
-1. Every stretch of a run, from its first row's chainage to its last row's, is shown as either measured or uninspected, even if the very end was lost.
-2. Track is never shown as measured where a sample is missing, or a row had no reading.
+1. Every stretch of a run, from its first row's chainage to its last row's, is shown as either measured or uninspected, even if the very end was lost, and however a fill ends.
+2. Track is never shown as measured where a sample is missing, or a row had no reading, however a fill ends.
 3. The receiver gives up on a gap only when the sender's buffer has moved past it, or the sender has been silent for too long.
 4. A repeated or reordered packet never duplicates or misplaces a sample.
 5. An ordinary run's sender never pauses for the receiver, and keeps only a limited buffer. A fill may wait, but never holds the whole file in memory.
-6. Once the sender is told that its run is recorded, the record is on disk.
-7. Every sample in a record is the one that the file had when the sender checked it at the start.
-8. A sender that was given a run exits with 0 only if the receiver has confirmed that run's record.
-9. A fill never puts another survey's samples in a record, and never changes or removes a sample.
-10. A fill that exits with 0 leaves the very record, byte for byte, that the run would have had with no loss, whatever had become of the record before the fill began.
-11. However a fill ends, rules 1 and 2 hold. A fill that's refused changes no record and no run.
-12. A row with both readings is never skipped, and no reading is ever made up.
-13. A fill doesn't try for ever. It exits with 1 if the run still lacks samples, and has gained none while the fill sent 20 packets or more over `--linger` or longer.
-14. A sample never leaves a record, whatever has happened to the data folder. Only a record with all of its run's samples may replace one without being compared with it.
-15. Each row of the sender's file is one line. A file with a line break inside any cell is refused, so no row is ever taken for part of another.
-16. Trouble reading one run's data never ends the receiver, or stops another car's run or fill.
-17. On a link that can carry the run, an outage costs at most as many samples as were sent during it. The link then clears, and the run is confirmed.
+6. The receiver confirms a run only once its record is on disk, and a sender that was given a run exits with 0 only after that. If it's a fill, the record is then the very one, byte for byte, that the run would have had with no loss, whatever had become of it before the fill began.
+7. Every sample in a record is the one that the file had when the run's first sender checked it at the start. So a fill never adds another survey's samples.
+8. A sample in a record is never changed or removed, by a fill or by whatever has happened to the data folder. Only a record with all of its run's samples may replace one without being compared with it.
+9. No row is hidden, and no reading is made up. A row with both readings is never skipped. Each row is one line, so a file with a line break inside any cell, even a CR alone, is refused.
+10. A fill that's refused changes no record and no run.
+11. A fill doesn't try for ever. It exits with 1 if the run still lacks samples, and has gained none while the fill sent 20 packets or more over `--linger` or longer.
+12. Trouble reading one run's data never ends the receiver, or stops another car's run or fill. The limit is that a damaged file that's left in the data folder may in the end stop all saving, since the store can't merge it.
+13. On a link that can carry the run, an outage costs at most as many samples as were sent during it. The link then clears, and the run is confirmed.
 
 ## Other rules
 - The sender's file is a CSV file in UTF-8, with a header. It's read more than once, so a pipe is refused. Columns other than `chainage_m`, `gauge_mm` and `cant_mm` are ignored, and aren't sent, but have to be valid CSV too.
@@ -39,7 +31,7 @@
 - A gap that ended in silence has that as its reason, even if part of it had already left the buffer.
 - If a sender comes back after the receiver gave up on it, its late samples are accepted and the record is written again.
 - A record appears only when its run or a fill of it has ended, and is replaced whole. If it can't be written, the receiver logs that and tries again every 5 s, and writes other runs' records meanwhile.
-- A record that's left as it is, by rule 14, is compared again and warned of when its run changes, and after a restart. Its run isn't confirmed meanwhile. An edited sample counts as one that the new record lacks, a row that's cut short only has to match as far as it goes, and a record that can't be read counts as one that can't be written.
+- A record that's left as it is, by rule 8, is compared again and warned of when its run changes, and after a restart. Its run isn't confirmed meanwhile. An edited sample counts as one that the new record lacks, a row that's cut short only has to match as far as it goes, and a record that can't be read counts as one that can't be written.
 - Silence is only counted while the receiver is listening. A stall of its own counts as 250 ms at most, since what was sent meanwhile may have been dropped. If 64 datagrams or more were waiting, the socket may have been full, and the time since it was last read counts as 10 ms at most. So an overloaded receiver takes longer than `--silence` to give up.
 - A restarted receiver carries on with its open runs and fills, and gives each sender the whole of `--silence` again.
 - The receiver takes 1,000 open runs at once. It drops a packet that would open another, or that contradicts its run, and logs that at most every 5 s. Of two packets with the same number, the first is kept.

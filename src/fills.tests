@@ -2,14 +2,16 @@
 import io
 import tasks
 import server/scenarios {
-  HostProcess, heal_network, host, kill, partition, power_loss, set_disk_fault, start, wait,
-  wait_for,
+  HostProcess, heal_network, host, kill, main_host, partition, power_loss, set_disk_fault, start,
+  wait, wait_for,
 }
 import /share/track { Meters, Sample }
-import ./scenes {
-  Route, dead_record, delivered_by, expect_filled, file_of, header, measured, record_of, run_of,
-  sample, send_run, start_fill, start_relay, start_sender, stretches_of, survey, tunnel_record,
-  whole_record, with_receiver,
+import ./rig/relay { Route, dead_link, start_relay, tunnel }
+import ./rig/scenes {
+  expect_filled, record_of, run_of, send_run, start_fill, start_sender, stretches_of, with_receiver,
+}
+import ./rig/surveys {
+  dead_record, file_of, header, measured, sample, survey, tunnel_record, whole_record,
 }
 
 with scenarios
@@ -29,35 +31,34 @@ fn expect_refused(run: Str, file: Str, exit_code: Int, reason: Str) {
 test "a fill sends only a tunnel's packets, and a second has nothing to send" {
   set_time_limit(120s)
   with_receiver(() => {
-    car = send_run(:tunnel)
+    car = send_run(tunnel)
     run = run_of(car)
     expect record_of(run) == tunnel_record()
     expect car.stdout().ends_with("{run}: 2550 samples were lost; send them with --fill {run}\n")
 
     network = start_relay(:clear)
-    filler = start_fill(run, route: :clear)
+    filler = start_fill(run, via: network)
     expect filler.wait_for_exit(2500ms) is none and filler.wait_for_exit(500ms) == 0
     expect_filled(filler, run, 2550)
-    expect scenarios.main_host().run_function(() => io.list_names("records")) == ["{run}.csv"]
+    expect main_host().run_function(() => io.list_names("records")) == ["{run}.csv"]
 
-    expect_filled(start_fill(run, route: :clear), run, 0)
-    expect delivered_by(network) == List.filled_by(51, i => 100 + i)
+    expect_filled(start_fill(run, via: network), run, 0)
+    expect network.delivered() == List.filled_by(51, i => 100 + i)
   })
 }
 
 test "a run whose end was lost is filled over a bad link, though the receiver restarts" {
   set_time_limit(120s)
-  (route, lacking) = each((Route.dead, 25_000), (Route.one_heartbeat, 30_000))
+  (route, lacking) = each((dead_link, 25_000), (Route.passes_one_heartbeat, 30_000))
   with_receiver(() => {
     car = send_run(route)
     run = run_of(car)
     expect car.stderr().ends_with("; try --fill {run}\n")
-    if route is :dead { expect record_of(run) == dead_record() }
+    if route == dead_link { expect record_of(run) == dead_record() }
     kill()
     start([])
 
-    _ = start_relay(:lossy)
-    filler = start_fill(run, options: "--buffer 1", route: :lossy)
+    filler = start_fill(run, options: "--buffer 1", via: start_relay(:lossy(0)))
     expect filler.wait_for_exit(15s) is none
     kill()
     wait(3s)
@@ -69,7 +70,7 @@ test "a run whose end was lost is filled over a bad link, though the receiver re
 test "a fill's file may have the same samples written another way" {
   set_time_limit(120s)
   with_receiver(() => {
-    run = run_of(send_run(:tunnel))
+    run = run_of(send_run(tunnel))
     rows = List.filled_by(30_000, sample).map(one => "2,a,{one.gauge},{one.chainage}\n").join("")
     file = "cant_mm,note,gauge_mm,chainage_m\n" + rows.replace("1435.000,", "1435,")
     expect_filled(start_fill(run, file), run, 2550)
@@ -86,7 +87,7 @@ test "a filled run keeps its own --max-spacing" {
   is_wide = each(false, true)
   with_receiver(() => {
     spacing = if is_wide { "--max-spacing 6" } else { "" }
-    run = run_of(send_run(:short_tunnel, file_of(falling), "--buffer 1 {spacing}"))
+    run = run_of(send_run(:drops_packets(1, 2), file_of(falling), "--buffer 1 {spacing}"))
     expect stretches_of(run)[1] == "uninspected,87.750,57.500,,,lost: left the sender's buffer"
 
     expect start_fill(run, file_of(falling)).wait_for_exit(1m) == 0
@@ -125,7 +126,7 @@ test "a fill skips the rows that its run did, whether they're empty or NaN" {
   set_time_limit(120s)
   with_receiver(() => {
     file = blinded(6000, 6040)
-    car = send_run(:long_tunnel, file)
+    car = send_run(:drops_packets(80, 159), file)
     run = run_of(car)
     expect car.stdout().ends_with("{run}: 4000 samples were lost; send them with --fill {run}\n")
     expect stretches_of(run)[1] == "uninspected,999.750,2010.000,,,lost: left the sender's buffer"
@@ -147,7 +148,7 @@ test "a fill can't hide a skipped row by leaving it out, and the run keeps its s
   inner = rows.replace("\n20.000,1435.000,", "\n20.000,,")
   file = inner.replace("\n0.000,", "\n-1,,2\n0.000,") + "50,,2\n"
   with_receiver(() => {
-    run = run_of(send_run(:short_tunnel, file, "--buffer 1"))
+    run = run_of(send_run(:drops_packets(1, 2), file, "--buffer 1"))
     kill()
     start([])
 
@@ -184,7 +185,7 @@ test "a skipped row that gains a reading during the run is a change to the file"
 
 test "a file with any other sample is refused, whether or not the run lacks anything" {
   set_time_limit(120s)
-  route = each(Route.tunnel, Route.clear)
+  route = each(tunnel, Route.clear)
   with_receiver(() => {
     run = run_of(send_run(route))
     file = survey()
@@ -207,7 +208,7 @@ test "a fill of a run that the receiver doesn't have makes no record" {
 test "a run that's still being sent can't be filled, and ends as it would have" {
   set_time_limit(120s)
   with_receiver(() => {
-    car = start_sender("car", survey(), "")
+    car = start_sender("car", survey())
     wait(15s)
     expect_refused(run_of(car), survey(), 1, "still being sent")
     expect car.wait_for_exit(1m) == 0 and record_of(run_of(car)) == whole_record()
@@ -217,7 +218,7 @@ test "a run that's still being sent can't be filled, and ends as it would have" 
 test "a run from a sender that gave no fingerprint has its record, but is too old to fill" {
   set_time_limit(120s)
   with_receiver(() => {
-    run = run_of(send_run(:old_tunnel))
+    run = run_of(send_run(:drops_packets_and_fingerprint(100, 150)))
     expect record_of(run) == tunnel_record()
     expect_refused(run, survey(), 2, "too old to fill")
   })
@@ -238,10 +239,10 @@ test "what a killed fill sent is kept, and the next sends only the rest" {
   set_time_limit(120s)
   waits_for_record = each(true, false)
   with_receiver(() => {
-    run = run_of(send_run(:tunnel))
-    network = start_relay(:cut_off)
-    _ = start_fill(run, route: :cut_off)
-    wait_for(10s, () => delivered_by(network).has(119))
+    run = run_of(send_run(tunnel))
+    network = start_relay(:drops_fill_packets_after(119))
+    _ = start_fill(run, via: network)
+    wait_for(10s, () => network.delivered().has(119))
     host("depot").kill()
     if waits_for_record {
       wait(11s)
@@ -256,7 +257,7 @@ test "what a killed fill sent is kept, and the next sends only the rest" {
 test "a fill stops at the first packet that has changed, and the rest keeps its reason" {
   set_time_limit(120s)
   with_receiver(() => {
-    run = run_of(send_run(:dead))
+    run = run_of(send_run(dead_link))
     filler = start_fill(run)
     _ = run_of(filler)
     changed = survey().replace("\n7000.000,1435.000", "\n7000.000,1436.000")
@@ -271,7 +272,7 @@ test "a fill stops at the first packet that has changed, and the rest keeps its 
 test "a fill that loses its link gives up after --linger" {
   set_time_limit(120s)
   with_receiver(() => {
-    run = run_of(send_run(:dead))
+    run = run_of(send_run(dead_link))
     filler = start_fill(run, options: "--rate 50 --linger 12s")
     wait(2500ms)
     partition([host("depot")])
@@ -283,7 +284,7 @@ test "a fill that loses its link gives up after --linger" {
 test "a fill that loses its link at full rate still says that the receiver didn't answer" {
   set_time_limit(120s)
   with_receiver(() => {
-    filler = start_fill(run_of(send_run(:dead)), options: "--linger 2s")
+    filler = start_fill(run_of(send_run(dead_link)), options: "--linger 2s")
     wait(2500ms)
     partition([host("depot")])
     expect filler.wait_for_exit(1900ms) is none and filler.wait_for_exit(300ms) == 1
@@ -305,9 +306,9 @@ fn expect_nowhere(filler: HostProcess, run: Str, after: Duration) {
 test "a fill over a link that drops long datagrams gives up, and a slow one over a good link doesn't" {
   set_time_limit(120s)
   with_receiver(() => {
-    run = run_of(send_run(:brief_tunnel))
-    _ = start_relay(:narrow)
-    expect_nowhere(start_fill(run, options: "--linger 2s", route: :narrow), run, after: 2s)
+    run = run_of(send_run(:drops_packets(100, 101)))
+    network = start_relay(:drops_datagrams_over(576))
+    expect_nowhere(start_fill(run, options: "--linger 2s", via: network), run, after: 2s)
 
     filler = start_fill(run, options: "--rate 10 --linger 1s")
     expect filler.wait_for_exit(5s) is none and filler.wait_for_exit(500ms) == 0
@@ -320,15 +321,15 @@ test "a fill gives up in the middle of a pass, once it has used both --linger an
   set_time_limit(120s)
   (options, after) = each(("--linger 2s", 2s), ("--linger 2s --rate 50", 19s))
   with_receiver(() => {
-    run = run_of(send_run(:dead))
-    _ = start_relay(:narrow)
-    expect_nowhere(start_fill(run, options: options, route: :narrow), run, after)
+    run = run_of(send_run(dead_link))
+    network = start_relay(:drops_datagrams_over(576))
+    expect_nowhere(start_fill(run, options: options, via: network), run, after)
   })
 }
 
 test "a fill gives up if the receiver's disk is full" {
   set_time_limit(120s)
-  route = each(Route.brief_tunnel, Route.dead)
+  route = each(Route.drops_packets(100, 101), dead_link)
   with_receiver(() => {
     run = run_of(send_run(route))
     set_disk_fault(:full)
@@ -362,7 +363,7 @@ test "a first sender may come back during a fill" {
 test "fills of one run at the same time all succeed, except the one with another survey" {
   set_time_limit(120s)
   with_receiver(() => {
-    run = run_of(send_run(:short_tunnel, survey(200), "--buffer 1"))
+    run = run_of(send_run(:drops_packets(1, 2), survey(200), "--buffer 1"))
     files = [survey(200), survey(200).replace(",2.000", ",2.001"), survey(200)]
     exit_codes = simulate(only: [], () => tasks.map_index(3, i => {
       start_sender("depot{i}", files[i], "--fill {run}").wait_for_exit(1m)
@@ -415,8 +416,7 @@ test "a fill adds just what got through, whenever it's killed, and another compl
   set_time_limit(120s)
   file = survey(sample_count)
   with_receiver(() => {
-    _ = start_relay(:lossy, seed)
-    car = start_sender("car", file, "--buffer {buffer_size}", :lossy)
+    car = start_sender("car", file, "--buffer {buffer_size}", start_relay(:lossy(seed)))
     expect car.wait_for_exit(1m) == 0
     run = run_of(car)
 
@@ -425,17 +425,17 @@ test "a fill adds just what got through, whenever it's killed, and another compl
     wait(1s)
     var packets = packets_in(record_of(run) else "", sample_count)
     host("relay").start()
-    network = start_relay(:lossy, Int(seed) + 1)
-    _ = start_fill(run, file, route: :lossy)
+    network = start_relay(:lossy(Int(seed) + 1))
+    _ = start_fill(run, file, via: network)
     wait(1ms * killed_after)
     host("depot").kill()
     wait(11s)
-    for number in delivered_by(network) { packets.add(number) }
+    for number in network.delivered() { packets.add(number) }
 
     expect without_reasons(record_of(run) else "") == model(sample_count, packets)
 
     host("depot").start()
-    expect start_fill(run, file, route: :lossy).wait_for_exit(5m) == 0
+    expect start_fill(run, file, via: network).wait_for_exit(5m) == 0
     expect record_of(run) == header + measured(0, sample_count)
   })
 }
@@ -443,7 +443,7 @@ test "a fill adds just what got through, whenever it's killed, and another compl
 test "whatever fails during a fill, the record is truthful, and whole if it was confirmed" {
   set_time_limit(120s)
   with_receiver(() => {
-    run = run_of(send_run(:short_tunnel, survey(170), "--buffer 1"))
+    run = run_of(send_run(:drops_packets(1, 2), survey(170), "--buffer 1"))
     filler = start_fill(run, survey(170), "--rate 250 --linger 1m")
     simulate(() => wait(1s))
     exit_code = filler.wait_for_exit(2m)

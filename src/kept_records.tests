@@ -4,10 +4,12 @@ import server/scenarios {
   Checkpoint, checkpoint, kill, main_host, read_file_bytes, remove_file, send_sigterm, start, wait,
   write_file,
 }
-import ./scenes {
-  Route, back_up, expect_filled, header, measured, record_of, restore, run_of, send_run, start_fill,
-  start_relay, start_sender, survey, tunnel_record, whole_record, with_receiver,
+import ./rig/data_folder { back_up, restore }
+import ./rig/relay { Route, start_relay, tunnel }
+import ./rig/scenes {
+  expect_filled, record_of, run_of, send_run, start_fill, start_sender, with_receiver,
 }
+import ./rig/surveys { header, measured, survey, tunnel_record, whole_record }
 
 with scenarios
 
@@ -20,7 +22,7 @@ fn has_warned(since: Checkpoint, run: Str) -> Bool {
 test "a backup that was made in mid-run doesn't shorten the finished record" {
   set_time_limit(120s)
   with_receiver(() => {
-    car = start_sender("car", survey(), "")
+    car = start_sender("car", survey())
     run = run_of(car)
     wait(10s)
     backup = back_up()
@@ -45,14 +47,14 @@ test "a backup that was made in mid-run doesn't shorten the finished record" {
 test "a fill that's cut off after a restore doesn't undo an earlier fill" {
   set_time_limit(120s)
   with_receiver(() => {
-    run = run_of(send_run(:tunnel))
+    run = run_of(send_run(tunnel))
     backup = back_up()
     expect_filled(start_fill(run), run, 2550)
     restore(backup)
 
     since = checkpoint()
-    _ = start_relay(:cut_short)
-    expect start_fill(run, options: "--linger 2s", route: :cut_short).wait_for_exit(1m) == 1
+    network = start_relay(:drops_fill_packets_after(109))
+    expect start_fill(run, options: "--linger 2s", via: network).wait_for_exit(1m) == 1
     wait(15s)
     expect record_of(run) == whole_record() and has_warned(since, run)
     expect_filled(start_fill(run), run, 2050)
@@ -62,7 +64,7 @@ test "a fill that's cut off after a restore doesn't undo an earlier fill" {
 test "data that's cut short after a crash doesn't shorten a record" {
   set_time_limit(120s)
   with_receiver(() => {
-    run = run_of(send_run(:tunnel))
+    run = run_of(send_run(tunnel))
     kill()
     journals = ["data/state.0", "data/state.1"].map(path => (path, read_file_bytes(path) else []))
     (path, bytes) = journals.max_by(journal => journal.1.size) else panic("there are two")
@@ -124,9 +126,9 @@ test "whatever has become of a record, each fill leaves it whole as it exits" (
 ) {
   set_time_limit(120s)
   with_receiver(() => {
-    route: Route = if has_lost_samples { :short_tunnel } else { :clear }
+    route: Route = if has_lost_samples { :drops_packets(1, 2) } else { :clear }
     run = run_of(send_run(route, survey(170), "--buffer 1"))
-    _ = start_relay(:lossy, seed)
+    network = start_relay(:lossy(seed))
     for round in rounds {
       round.mishap.befall("records/{run}.csv")
       if round.has_restart {
@@ -134,7 +136,7 @@ test "whatever has become of a record, each fill leaves it whole as it exits" (
         start([])
       }
 
-      expect start_fill(run, survey(170), route: :lossy).wait_for_exit(1m) == 0
+      expect start_fill(run, survey(170), via: network).wait_for_exit(1m) == 0
       expect record_of(run) == header + measured(0, 170)
     }
   })

@@ -8,7 +8,7 @@ import server/scenarios {
 import /share/examples
 import /share/track { PacketNumber, RunName, SampleCount }
 import /share/wire { Answer, Fill, Packet, Reply, Stamp }
-import ./scenes { Backup, back_up, move_to_tables, restore }
+import ./rig/data_folder { Backup, back_up, move_to_tables, restore }
 
 with scenarios
 

@@ -1,10 +1,12 @@
 // These tests fill a run whose stored data can't be read, while other cars are sending.
 import sim
 import server/scenarios { Checkpoint, checkpoint, main_host, set_disk_fault, wait }
-import ./scenes {
-  expect_filled, move_to_tables, record_of, run_of, send_run, start_fill, start_sender, survey,
-  tunnel_record, whole_record, with_receiver,
+import ./rig/data_folder { move_to_tables }
+import ./rig/relay { tunnel }
+import ./rig/scenes {
+  expect_filled, record_of, run_of, send_run, start_fill, start_sender, with_receiver,
 }
+import ./rig/surveys { survey, tunnel_record, whole_record }
 
 with scenarios
 
@@ -18,9 +20,9 @@ test "a fill of a damaged run fails, and another car's run is recorded" {
   // The store reports damage by a panic in the task that reads it, which is tried once a second.
   sim.allow_panics(60)
   with_receiver(() => {
-    run = run_of(send_run(:tunnel))
+    run = run_of(send_run(tunnel))
     move_to_tables(damaged_at: 500)
-    car = start_sender("other", survey(), "")
+    car = start_sender("other", survey())
     wait(5s)
     for _ in 0..2 {
       since = checkpoint()
@@ -36,7 +38,7 @@ test "a fill of a damaged run fails, and another car's run is recorded" {
 test "the receiver outlasts a read for a fill that stalls for over a minute" {
   set_time_limit(120s)
   with_receiver(() => {
-    run = run_of(send_run(:tunnel))
+    run = run_of(send_run(tunnel))
     move_to_tables()
     since = checkpoint()
     filler = start_fill(run)

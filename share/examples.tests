@@ -11,6 +11,8 @@ pub fn sample(index: Int) -> Sample {
   }
 }
 
+pub fn samples(sample_count: SampleCount) -> List<Sample> { List.filled_by(sample_count, sample) }
+
 pub fn plan(sample_count: SampleCount) -> Plan {
   Plan { start: 1000, end: sample(sample_count - 1).chainage, sample_count, max_spacing: 1 }
 }

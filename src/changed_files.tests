@@ -1,50 +1,19 @@
 // These tests change the sender's file as it's sent, and read the real receiver's record.
 import io
-import server/scenarios { host, read_file, wait }
+import server/scenarios { host, wait }
 import /share/track { Meters, Millimeters, Sample }
-import ./main
-import ./sender/main as sender
+import ./rig/scenes { record_of, run_of, start_sender, with_receiver }
+import ./rig/surveys { cells, dead_record, sample, survey_samples }
 
 with scenarios
 
-// A survey has a sample every 0.25 m, and a wide gauge at 20,000 m.
-fn sample(index: Int) -> Sample {
-  Sample {
-    chainage: Meters.units(250 * index),
-    gauge: if index == 80_000 { 1470 } else { 1435 },
-    cant: 2,
-  }
+// A file with the same note on each row, which sets how far apart the rows are.
+fn with_notes(samples: [Sample], note: Str = "a") -> Text {
+  "chainage_m,gauge_mm,cant_mm,note\n" + samples.map(one => "{cells(one)},{note}\n").join("")
 }
 
-fn cells(of: Sample) -> Text { "{of.chainage},{of.gauge},{of.cant}" }
-
-fn survey_rows(sample_count: Size) -> List<Text> {
-  List.filled_by(sample_count, index => cells(sample(index)))
-}
-
-fn file_with(rows: [Text], note: Str) -> Text {
-  "chainage_m,gauge_mm,cant_mm,note\n" + rows.map(row => "{row},{note}\n").join("")
-}
-
-fn survey(sample_count: Size = 100_000, note: Str = "a") -> Text {
-  file_with(survey_rows(sample_count), note)
-}
-
-// A survey's record, if its sender stops after `sent` samples.
-fn record_with(sent: Int, sample_count: Int) -> Text {
-  reached = sample(sent - 1).chainage
-  var text = "kind,chainage_m,to_chainage_m,gauge_mm,cant_mm,reason\nmeasured,0.000,{reached},,,\n"
-  for index in 0..sent {
-    Sample { chainage, gauge, cant, .. } = sample(index)
-    text.add("sample,{chainage},,{gauge},{cant},\n")
-  }
-
-  end = sample(sample_count - 1).chainage
-  if sent < sample_count {
-    text.add("uninspected,{reached},{end},,,lost: the sender went silent\n")
-  }
-
-  text
+fn noted_survey(sample_count: Size = 100_000, note: Str = "a") -> Text {
+  with_notes(survey_samples(sample_count), note)
 }
 
 // Sends a survey, and calls `change` on the car's machine just after sending begins. Whatever that
@@ -52,26 +21,17 @@ fn record_with(sent: Int, sample_count: Int) -> Text {
 // short has to say why. Returns how many samples that was.
 fn samples_sent(sample_count: Size = 100_000, note: Str = "a", change: fn()) -> Int {
   var sent = 0
-  settings: [Str] = ["--listen", "0.0.0.0:8090", "--data", "data", "--records", "records"]
-  scenarios.run(main.main, settings: settings, other_programs: _ => sender.main(), () => {
-    host("car").write_file("in.csv", survey(sample_count, note))
-
+  with_receiver(() => {
     // At this rate, a run of any size takes 2 s.
-    car = host("car")
-      .start_command("in.csv --to server:8090 --rate {sample_count / 2}", program: "sender")
-    while car.stdout().is_empty() {
-      expect car.exit_code() is none
-      wait(10ms)
-    }
-
+    car = start_sender("car", noted_survey(sample_count, note), "--rate {sample_count / 2}")
+    run = run_of(car)
     host("car").run_function(change)
     exit_code = car.wait_for_exit(1m)
     if exit_code != 0 { wait(11s) }
 
-    run = "{car.stdout().cut(':').0}"
-    record = read_file("records/{run}.csv") else panic("there's no record")
+    record = record_of(run) else panic("there's no record")
     sent = record.count("\nsample,")
-    expect record == record_with(sent, sample_count)
+    expect record == dead_record(sent, sample_count)
     if sent == sample_count {
       expect exit_code == 0 and car.stderr() == ""
     } else {
@@ -92,7 +52,7 @@ fn overwrite(contents: [u8]) {
 
 test "a file that's cut short is said to have changed" {
   set_time_limit(120s)
-  shortened = survey(80_025) + each("", "20006.250,14")
+  shortened = noted_survey(80_025) + each("", "20006.250,14")
   expect samples_sent(() => overwrite(shortened)) == 80_000
 }
 
@@ -117,7 +77,7 @@ fn damaged_survey(index: Unread, damage: Damage) -> List<u8> {
     :endless_line => List.filled(2 << 20, u8(0))
   }
 
-  concat([survey(index, long_note), rest])
+  concat([noted_survey(index, long_note), rest])
 }
 
 test "however a file stops having a sample, the sender says that it changed" (
@@ -131,10 +91,10 @@ test "however a file stops having a sample, the sender says that it changed" (
 
 test "a survey that's written over the one being sent doesn't hide its defect" {
   set_time_limit(120s)
-  var rows = survey_rows(100_000)
-  for index in 80_000..100_000 { rows[index] = cells(Sample { ..sample(index), gauge: 1436 }) }
+  var rows = survey_samples(100_000)
+  for index in 80_000..100_000 { rows[index].gauge = 1436 }
 
-  expect samples_sent(() => overwrite(file_with(rows, "a"))) == 80_000
+  expect samples_sent(() => overwrite(with_notes(rows))) == 80_000
 }
 
 test "the slightest change to a sample ends the run before its packet" {
@@ -144,12 +104,12 @@ test "the slightest change to a sample ends the run before its packet" {
     ("20006.250,", "20006.251,"),
     ("1470.000,2.000,a\n20000.250,1435.000", "1435.000,2.000,a\n20000.250,1470.000"),
   )
-  expect samples_sent(() => overwrite(survey().replace(before, after))) == 80_000
+  expect samples_sent(() => overwrite(noted_survey().replace(before, after))) == 80_000
 }
 
 test "a change to the very last sample holds back the last packet" {
   set_time_limit(120s)
-  changed = survey().replace("24999.750,1435.000", "24999.750,1436.000")
+  changed = noted_survey().replace("24999.750,1435.000", "24999.750,1436.000")
   expect samples_sent(() => overwrite(changed)) == 99_950
 }
 
@@ -157,13 +117,13 @@ test "a change that leaves the samples as they were doesn't stop the run" {
   set_time_limit(120s)
   (note, added) =
     each(("b", ""), ("a", ""), ("a", "25000.000,1435.000,2.000,a\n"), ("a", "25000.000,14"))
-  expect samples_sent(() => overwrite(survey(note: note) + added)) == 100_000
+  expect samples_sent(() => overwrite(noted_survey(note: note) + added)) == 100_000
 }
 
 test "a file that another is renamed over is sent to its end" {
   set_time_limit(120s)
   sent = samples_sent(() => {
-    io.save("other.csv", survey().replace(",1470.000,", ",1436.000,"))
+    io.save("other.csv", noted_survey().replace(",1470.000,", ",1436.000,"))
     io.rename("other.csv", "in.csv")
   })
 
@@ -188,8 +148,8 @@ type Edit =
   | remove
   | repeat
 
-fn edited_rows(index: Size, change: Edit) -> List<Text> {
-  var samples = List.filled_by(short_run, sample)
+fn edited_rows(index: Size, change: Edit) -> List<Sample> {
+  var samples = survey_samples(short_run)
   was = samples[index]
   match change {
     :chainage(step) => samples[index].chainage += Meters.units(step)
@@ -201,12 +161,12 @@ fn edited_rows(index: Size, change: Edit) -> List<Text> {
     :repeat => samples.insert(index, was)
   }
 
-  samples.map(cells)
+  samples
 }
 
 // How many of the run's samples come before the first packet that these rows would change.
-fn samples_before_change(rows: [Text]) -> Int {
-  for index, row in survey_rows(short_run) {
+fn samples_before_change(rows: [Sample]) -> Int {
+  for index, row in survey_samples(short_run) {
     if rows.get(index) != row { return index / 50 * 50 }
   }
 
@@ -220,7 +180,7 @@ test "a record has just the packets before the first that changed" (
 ) {
   set_time_limit(120s)
   rows = edited_rows(index, change)
-  changed = file_with(rows, "b".repeat(note_size else long_note.size))
+  changed = with_notes(rows, "b".repeat(note_size else long_note.size))
   expect samples_sent(short_run, long_note, () => overwrite(changed)) == samples_before_change(rows)
 }
 
@@ -238,7 +198,7 @@ test "whenever and wherever the file changes, its record has only the first surv
   rows = edited_rows(index, change)
   sent = samples_sent(short_run, long_note, () => {
     wait(2ms * after)
-    overwrite(file_with(rows, "b".repeat(note_size else long_note.size)))
+    overwrite(with_notes(rows, "b".repeat(note_size else long_note.size)))
   })
 
   expect sent >= samples_before_change(rows)
@@ -252,7 +212,7 @@ fn samples_sent_despite(rewrites: [Rewrite]) -> Int {
       wait(1ms * rewrite.after)
       overwrite([])
       wait(1ms * rewrite.empty_for)
-      overwrite(survey(short_run, "b".repeat(rewrite.note_size)))
+      overwrite(noted_survey(short_run, "b".repeat(rewrite.note_size)))
 
       // Two rewrites with no time to read the file between them would be one long one.
       wait(100ms)

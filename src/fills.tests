@@ -11,7 +11,8 @@ import ./rig/scenes {
   expect_filled, record_of, run_of, send_run, start_fill, start_sender, stretches_of, with_receiver,
 }
 import ./rig/surveys {
-  dead_record, file_of, header, measured, sample, survey, tunnel_record, whole_record,
+  dead_record, file_of, file_with, header, measured, model, packets_in, sample, survey,
+  survey_samples, tunnel_record, whole_record, without_reasons,
 }
 
 with scenarios
@@ -71,7 +72,7 @@ test "a fill's file may have the same samples written another way" {
   set_time_limit(120s)
   with_receiver(() => {
     run = run_of(send_run(tunnel))
-    rows = List.filled_by(30_000, sample).map(one => "2,a,{one.gauge},{one.chainage}\n").join("")
+    rows = survey_samples(30_000).map(one => "2,a,{one.gauge},{one.chainage}\n").join("")
     file = "cant_mm,note,gauge_mm,chainage_m\n" + rows.replace("1435.000,", "1435,")
     expect_filled(start_fill(run, file), run, 2550)
   })
@@ -109,17 +110,10 @@ test "a filled run keeps its own --max-spacing" {
 
 // The survey, with this in place of the gauge of the rows from `first` up to `end`.
 fn blinded(first: Int, end: Int, gauge: Str = "") -> Text {
-  survey(0)
-    + List
-      .filled_by(30_000, index => {
-        one = sample(index)
-        if first <= index < end {
-          "{one.chainage},{gauge},2\n"
-        } else {
-          "{one.chainage},{one.gauge},2\n"
-        }
-      })
-      .join("")
+  file_with(List.filled_by(30_000, index => {
+    one = sample(index)
+    if first <= index < end { "{one.chainage},{gauge},2" } else { "{one.chainage},{one.gauge},2" }
+  }))
 }
 
 test "a fill skips the rows that its run did, whether they're empty or NaN" {
@@ -379,34 +373,6 @@ type ShortRun = Int where 1 <= it <= 1500
 type SmallBuffer = Int where 1 <= it <= 4
 type Milliseconds = Int where 0 <= it <= 1500
 
-// The record that a run would have with just these packets, apart from its reasons.
-fn model(sample_count: Int, packets: Set<Int>) -> Text {
-  var text = "{header}", first = 0
-  for end in 1..=sample_count {
-    has_arrived = packets.has(first / 50)
-    if end < sample_count and packets.has(end / 50) == has_arrived { continue }
-    from = sample(max(first - 1, 0)).chainage
-    to = sample(min(end, sample_count - 1)).chainage
-    text.add(if has_arrived { measured(first, end) } else { "uninspected,{from},{to},,,\n" })
-    first = end
-  }
-
-  text
-}
-
-fn without_reasons(record: Str) -> Text {
-  record.replace("lost: left the sender's buffer", "").replace("lost: the sender went silent", "")
-}
-
-fn packets_in(record: Str, sample_count: Int) -> Set<Int> {
-  var found = Set<Int>()
-  for index in 0..sample_count by 50 {
-    if record.contains("\nsample,{sample(index).chainage},") { found.add(index / 50) }
-  }
-
-  found
-}
-
 test "a fill adds just what got through, whenever it's killed, and another completes the record" (
   seed: u16,
   sample_count: ShortRun,
@@ -423,7 +389,7 @@ test "a fill adds just what got through, whenever it's killed, and another compl
     // The relay may still hold some of the run's packets, so the fill has another.
     host("relay").kill()
     wait(1s)
-    var packets = packets_in(record_of(run) else "", sample_count)
+    var packets = packets_in(record_of(run) else "", survey_samples(sample_count))
     host("relay").start()
     network = start_relay(:lossy(Int(seed) + 1))
     _ = start_fill(run, file, via: network)
@@ -432,7 +398,8 @@ test "a fill adds just what got through, whenever it's killed, and another compl
     wait(11s)
     for number in network.delivered() { packets.add(number) }
 
-    expect without_reasons(record_of(run) else "") == model(sample_count, packets)
+    expect without_reasons(record_of(run))
+      == model(survey_samples(sample_count), index => packets.has(index / 50))
 
     host("depot").start()
     expect start_fill(run, file, via: network).wait_for_exit(5m) == 0
@@ -454,8 +421,9 @@ test "whatever fails during a fill, the record is truthful, and whole if it was 
     power_loss()
 
     record = record_of(run) else panic("a record is never removed")
-    packets = packets_in(record, 170)
-    expect without_reasons(record) == model(170, packets) and packets.has(0) and packets.has(3)
+    packets = packets_in(record, survey_samples(170))
+    expect without_reasons(record) == model(survey_samples(170), index => packets.has(index / 50))
+    expect packets.has(0) and packets.has(3)
     if not has_failed {
       expect exit_code == 0 and record == header + measured(0, 170)
     }

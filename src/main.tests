@@ -2,58 +2,23 @@
 import file_details
 import sim
 import server/scenarios {
-  DiskFault, becomes_true, checkpoint, main_host, move_clock, power_loss, read_file, send_sigterm,
-  set_disk_fault, start, start_command, udp_connect_to, wait, write_bytes, write_file,
+  DiskFault, becomes_true, checkpoint, main_host, move_clock, power_loss, send_sigterm,
+  set_disk_fault, start, udp_connect_to, wait, write_bytes, write_file,
 }
 import /share/examples
 import /share/track { PacketNumber, RunName, SampleCount }
-import /share/wire { Answer, Fill, Packet, Reply, Stamp }
+import /share/wire { Fill, Packet }
+import ./rig/by_hand { ask, flood_socket, gapped_from, nack, send, send_gapped_run }
 import ./rig/data_folder { Backup, back_up, move_to_tables, restore }
+import ./rig/scenes { record_of, stretches_of, with_receiver }
 
 with scenarios
-
-fn with_receiver(options: [Str] = [], scene: fn()) {
-  settings: [Str] = ["--listen", "127.0.0.1:8090", "--data", "data", "--records", "records"]
-  scenarios.run(main, settings: settings + options, other_programs: _ => busy_car(), () => {
-    udp_connect_to("car", 8090)
-    scene()
-  })
-}
-
-// Sends more at once than the receiver's socket holds. With an argument, none of it is a packet.
-fn busy_car() -> u8 {
-  :ok(socket) = Udp.connect("127.0.0.1", 8090) else panic("the receiver is on this machine")
-  var datagram = wire.encode_packet(Packet { ..examples.heartbeat(120, 0, 0), run: "busy" })
-  if Env.args().size > 0 { datagram.reverse() }
-  for _ in 0..300 { _ = Udp.write(socket, datagram) }
-
-  0
-}
-
-fn fill_socket(is_junk: Bool = false) {
-  expect start_command(if is_junk { "junk" } else { "" }, program: "busy").wait_for_exit(1s) == 0
-}
-
-// Sends a packet, and returns the reply if there is one.
-fn send(packet: Packet, from: Str = "car") -> Reply? {
-  wire.decode_reply(packet.run, write_bytes(from, wire.encode_packet(packet), 50ms).bytes())
-}
-
-fn nack(take wanted: List<PacketNumber>, sent: PacketNumber, beat: u32 = 0) -> Reply {
-  :nack(wanted, Stamp { sent, beat })
-}
-
-// The record's rows, without its header and its samples.
-fn recorded_stretches(name: Str = "east") -> List<Text> {
-  record = read_file("records/{name}.csv") else return []
-  record.lines()[1..].filter(line => not line.starts_with("sample,")).map(line => "{line}")
-}
 
 test "a run is confirmed once its record is written" {
   with_receiver(() => {
     expect send(examples.packet(3, 0)) is none
     expect send(examples.heartbeat(3, 0, 1)) == :recorded(3)
-    expect read_file("records/east.csv") == """
+    expect record_of("east") == """
       kind,chainage_m,to_chainage_m,gauge_mm,cant_mm,reason
       measured,1000.000,1002.000,,,
       sample,1000.000,,1435.000,0.000,
@@ -70,8 +35,8 @@ test "runs whose long names differ only at the end each have their own record" {
       _ = send(Packet { ..examples.packet(count, 0), run: "{"a".repeat(63)}{count}" })
     }
 
-    expect recorded_stretches("{"a".repeat(63)}2") == ["measured,1000.000,1001.000,,,"]
-    expect recorded_stretches("{"a".repeat(63)}3") == ["measured,1000.000,1002.000,,,"]
+    expect stretches_of("{"a".repeat(63)}2") == ["measured,1000.000,1001.000,,,"]
+    expect stretches_of("{"a".repeat(63)}3") == ["measured,1000.000,1002.000,,,"]
   })
 }
 
@@ -79,14 +44,14 @@ test "a packet that left the sender's buffer is uninspected, unless it was only 
   with_receiver(() => {
     _ = send(examples.packet(120, 0))
     expect send(examples.packet(120, 2, oldest: 2)) is none
-    expect recorded_stretches() == [
+    expect stretches_of("east") == [
       "measured,1000.000,1049.000,,,",
       "uninspected,1049.000,1100.000,,,lost: left the sender's buffer",
       "measured,1100.000,1119.000,,,",
     ]
 
     expect send(examples.packet(120, 1)) is none
-    expect recorded_stretches() == ["measured,1000.000,1119.000,,,"]
+    expect stretches_of("east") == ["measured,1000.000,1119.000,,,"]
   })
 }
 
@@ -98,7 +63,7 @@ test "a record has every stored sample, even if they take several turns to read"
     }
 
     expect send(examples.heartbeat(7550, 150, 151)) == :recorded(5050)
-    record = read_file("records/east.csv") else panic("it was confirmed")
+    record = record_of("east") else panic("it was confirmed")
     samples = record.lines().filter(line => line.starts_with("sample,"))
     expect samples.size == 5050 and samples.last() == "sample,8549.000,,1442.549,-7.549,"
   })
@@ -108,9 +73,9 @@ test "the end of a run is uninspected once its sender has been silent for ten se
   with_receiver(() => {
     _ = send(examples.packet(120, 0))
     wait(9500ms)
-    expect recorded_stretches().is_empty()
+    expect stretches_of("east").is_empty()
     wait(1500ms)
-    expect recorded_stretches() == [
+    expect stretches_of("east") == [
       "measured,1000.000,1049.000,,,",
       "uninspected,1049.000,1119.000,,,lost: the sender went silent",
     ]
@@ -121,9 +86,9 @@ test "--silence sets how long a silent sender is waited for" {
   with_receiver(options: ["--silence", "1m"], () => {
     _ = send(examples.packet(120, 0))
     wait(59s)
-    expect recorded_stretches().is_empty()
+    expect stretches_of("east").is_empty()
     wait(2s)
-    expect recorded_stretches().size == 2
+    expect stretches_of("east").size == 2
   })
 }
 
@@ -131,7 +96,7 @@ test "one heartbeat is enough for a record of the whole run" {
   with_receiver(() => {
     _ = send(examples.heartbeat(120, 0, 1))
     wait(11s)
-    expect recorded_stretches() == ["uninspected,1000.000,1119.000,,,lost: the sender went silent"]
+    expect stretches_of("east") == ["uninspected,1000.000,1119.000,,,lost: the sender went silent"]
   })
 }
 
@@ -145,7 +110,7 @@ test "a gap that's still in the buffer is never given up on while the sender is 
       expect send(examples.heartbeat(120, 1, 3)) == nack([1], sent: 3)
     }
 
-    expect recorded_stretches().is_empty()
+    expect stretches_of("east").is_empty()
   })
 }
 
@@ -161,7 +126,7 @@ test "the receiver's own trouble doesn't count as the sender's silence" {
 
     if not is_paused { set_disk_fault(:ok) }
     wait(5s)
-    expect recorded_stretches().is_empty()
+    expect stretches_of("east").is_empty()
   })
 }
 
@@ -171,9 +136,9 @@ test "a stall doesn't count as silence, even if nothing that was sent during it 
     _ = send(examples.packet(120, 0))
     main_host().pause(15s)
     wait(15s + 9s)
-    expect recorded_stretches().is_empty()
+    expect stretches_of("east").is_empty()
     wait(2s)
-    expect recorded_stretches().size == 2
+    expect stretches_of("east").size == 2
   })
 }
 
@@ -182,14 +147,14 @@ test "a slow disk doesn't add up to silence, though a busy car fills the socket 
     _ = send(examples.packet(120, 0))
     set_disk_fault(:slow(400ms))
     for _ in 0..40 {
-      fill_socket()
+      flood_socket()
       _ = send(examples.heartbeat(120, 0, 1))
     }
 
     set_disk_fault(:ok)
     for _ in 0..40 { _ = send(examples.heartbeat(120, 0, 1)) }
 
-    expect recorded_stretches() == []
+    expect stretches_of("east") == []
   })
 }
 
@@ -212,18 +177,18 @@ test "no series of stalls ends the run of a sender whose packets a full socket h
     for stall in stalls {
       end = checkpoint().at + stall.ms
       stall.begin()
-      fill_socket(stall.is_junk)
+      flood_socket(stall.is_junk)
       while checkpoint().at < end - 100 { _ = send(examples.heartbeat(120, 0, 1)) }
 
       wait(Duration.from_ms(end + 10 - checkpoint().at))
     }
 
     wait(300ms)
-    expect recorded_stretches() == []
+    expect stretches_of("east") == []
 
     // Now the sender really is silent.
     wait(1s)
-    expect recorded_stretches().size == 2
+    expect stretches_of("east").size == 2
   })
 }
 
@@ -231,10 +196,10 @@ test "a sender that comes back after its silence carries on with its run" {
   with_receiver(() => {
     _ = send(examples.packet(170, 0))
     wait(11s)
-    expect recorded_stretches().size == 2
+    expect stretches_of("east").size == 2
     expect send(examples.packet(170, 3, oldest: 2)) == nack([2], sent: 4)
     _ = send(examples.packet(170, 2))
-    expect recorded_stretches() == [
+    expect stretches_of("east") == [
       "measured,1000.000,1049.000,,,",
       "uninspected,1049.000,1100.000,,,lost: left the sender's buffer",
       "measured,1100.000,1169.000,,,",
@@ -247,9 +212,9 @@ test "a sender that comes back too late has its record's reason put right" {
     _ = send(examples.packet(120, 1))
     _ = send(examples.packet(120, 2))
     wait(11s)
-    expect recorded_stretches()[0] == "uninspected,1000.000,1050.000,,,lost: the sender went silent"
+    expect stretches_of("east")[0] == "uninspected,1000.000,1050.000,,,lost: the sender went silent"
     expect send(examples.heartbeat(120, 1, 3)) is none
-    expect recorded_stretches()[0]
+    expect stretches_of("east")[0]
       == "uninspected,1000.000,1050.000,,,lost: left the sender's buffer"
   })
 }
@@ -261,9 +226,9 @@ test "a run that was open at a power cut still gets its record" {
     wait(1m)
     start([])
     wait(9s)
-    expect recorded_stretches().is_empty()
+    expect stretches_of("east").is_empty()
     wait(2s)
-    expect recorded_stretches() == [
+    expect stretches_of("east") == [
       "uninspected,1000.000,1050.000,,,lost: the sender went silent",
       "measured,1050.000,1099.000,,,",
       "uninspected,1099.000,1119.000,,,lost: the sender went silent",
@@ -279,7 +244,7 @@ test "a run isn't confirmed while its record can't be written" {
 
     _ = send(Packet { ..examples.packet(3, 0), run: "west" })
     wait(6s)
-    expect recorded_stretches("west") == ["measured,1000.000,1002.000,,,"]
+    expect stretches_of("west") == ["measured,1000.000,1002.000,,,"]
     expect send(examples.heartbeat(3, 0, 1)) is none
   })
 }
@@ -355,46 +320,27 @@ test "the receiver outlasts a failing disk, and then asks for what it couldn't s
     expect becomes_true(1m, () => send(examples.heartbeat(120, 0, 3)) is some(:nack(_, _)))
     for number in 1..3 { _ = send(examples.packet(120, number)) }
 
-    expect recorded_stretches() == ["measured,1000.000,1119.000,,,"]
+    expect stretches_of("east") == ["measured,1000.000,1119.000,,,"]
     expect since.exit_codes().is_empty()
   })
 }
 
 // ## Fills
 
-fn ask(fill: Fill, from: Str = "car") -> Answer? {
-  wire.decode_answer(fill.run, write_bytes(from, wire.encode_fill(fill), 50ms).bytes())
-}
-
-// Sends the first and the last of five packets, so that those between have left the buffer.
-fn send_tunnel_run() {
-  _ = send(examples.fillable(examples.packet(220, 0)))
-  _ = send(examples.fillable(examples.packet(220, 4, oldest: 4)))
-  expect recorded_stretches() == tunnel_from(1049)
-}
-
-fn tunnel_from(chainage: Int) -> List<Text> {
-  [
-    "measured,1000.000,{chainage}.000,,,",
-    "uninspected,{chainage}.000,1200.000,,,lost: left the sender's buffer",
-    "measured,1200.000,1219.000,,,",
-  ]
-}
-
 test "a fill is confirmed once the record has been written with every sample" {
   with_receiver(() => {
-    send_tunnel_run()
+    send_gapped_run()
     expect ask(examples.fill(:begin)) == :accepted(70)
     expect ask(examples.fill_with(220, 3)) == :accepted(120)
     expect ask(examples.fill_with(220, 1)) == :accepted(170)
-    expect recorded_stretches() == tunnel_from(1049)
+    expect stretches_of("east") == gapped_from(1049)
 
     expect ask(examples.fill_with(220, 2)) == :accepted(220)
 
     // That answer didn't wait for the record.
     wait(50ms)
     expect ask(examples.fill(:heartbeat)) == :recorded(220)
-    expect recorded_stretches() == ["measured,1000.000,1219.000,,,"]
+    expect stretches_of("east") == ["measured,1000.000,1219.000,,,"]
   })
 }
 
@@ -410,26 +356,26 @@ test "a fill isn't confirmed while the record can't be written" {
 
 test "what a fill sent is recorded once it has been silent, whatever is refused meanwhile" {
   with_receiver(() => {
-    send_tunnel_run()
+    send_gapped_run()
     _ = ask(examples.fill_with(220, 1))
     wait(9s)
     _ = ask(examples.fill(:heartbeat))
     wait(9s)
     expect ask(Fill { ..examples.fill(:begin), fingerprint: 8 }) == :refused(:other_survey)
-    expect recorded_stretches() == tunnel_from(1049)
+    expect stretches_of("east") == gapped_from(1049)
     wait(2s)
-    expect recorded_stretches() == tunnel_from(1099)
+    expect stretches_of("east") == gapped_from(1099)
   })
 }
 
 test "what a fill sent before a power cut still gets into the record" {
   with_receiver(() => {
-    send_tunnel_run()
+    send_gapped_run()
     _ = ask(examples.fill_with(220, 1))
     power_loss()
     start([])
     wait(11s)
-    expect recorded_stretches() == tunnel_from(1099)
+    expect stretches_of("east") == gapped_from(1099)
   })
 }
 
@@ -440,24 +386,24 @@ test "no fill makes the receiver wait longer for a run's first sender" {
     expect ask(examples.fill(:begin)) == :refused(:still_being_sent)
     expect ask(examples.fill(:heartbeat)) == :accepted(50)
     wait(2s)
-    expect recorded_stretches().size == 2
+    expect stretches_of("east").size == 2
     expect ask(examples.fill(:begin)) == :accepted(50)
   })
 }
 
 test "a first sender that's still waiting is confirmed with what a fill has added" {
   with_receiver(() => {
-    send_tunnel_run()
+    send_gapped_run()
     _ = ask(examples.fill_with(220, 1))
     expect send(examples.heartbeat(220, 4, 5)) is none
     expect send(examples.heartbeat(220, 4, 5)) == :recorded(120)
-    expect recorded_stretches() == tunnel_from(1099)
+    expect stretches_of("east") == gapped_from(1099)
   })
 }
 
 test "fills of one run that are saved together each get their own answer" {
   with_receiver(() => {
-    send_tunnel_run()
+    send_gapped_run()
     for address in ["right", "wrong"] { udp_connect_to(address, 8090) }
 
     main_host().pause(1s)
@@ -481,7 +427,7 @@ type Event =
   | restored(u8)  // any of the backups so far
 
 fn recorded_samples() -> Set<Text> {
-  record = read_file("records/east.csv") else ""
+  record = record_of("east") else ""
   Set.of(record.lines().filter(line => line.starts_with("sample,")).map(line => "{line}"))
 }
 
@@ -497,15 +443,15 @@ table Alteration | from: Str             | to: Str                  | is_kept: B
 test "a record that was altered is only replaced by part of a run if that has all of its samples" {
   alteration = each(Alteration.all)
   with_receiver(() => {
-    send_tunnel_run()
-    altered = (read_file("records/east.csv") else "").replace(alteration.from, alteration.to)
+    send_gapped_run()
+    altered = (record_of("east") else "").replace(alteration.from, alteration.to)
     write_file("records/east.csv", altered)
     _ = ask(examples.fill_with(220, 1))
     wait(11s)
     if alteration.is_kept {
-      expect read_file("records/east.csv") == altered
+      expect record_of("east") == altered
     } else {
-      expect recorded_stretches() == tunnel_from(1099)
+      expect stretches_of("east") == gapped_from(1099)
     }
   })
 }
@@ -513,7 +459,7 @@ test "a record that was altered is only replaced by part of a run if that has al
 test "a run whose record is left as it is isn't confirmed, and is warned of just once" {
   with_receiver(() => {
     backup = back_up()
-    send_tunnel_run()
+    send_gapped_run()
     restore(backup)
     since = checkpoint()
     for _ in 0..20 {
@@ -522,17 +468,17 @@ test "a run whose record is left as it is isn't confirmed, and is warned of just
     }
 
     expect since.log_lines().count(line => line.contains("WARNING")) == 1
-    expect recorded_stretches() == tunnel_from(1049)
+    expect stretches_of("east") == gapped_from(1049)
   })
 }
 
 test "a record that can't be read isn't replaced by part of a run" {
   with_receiver(() => {
-    send_tunnel_run()
+    send_gapped_run()
     main_host().run_function(() => file_details.chmod("records/east.csv", 0o200))
     _ = ask(examples.fill_with(220, 1))
     wait(11s)
-    expect recorded_stretches() == tunnel_from(1049)
+    expect stretches_of("east") == gapped_from(1049)
   })
 }
 
@@ -608,7 +554,7 @@ test "a damaged run's record is tried every 5 s, and no other record waits for t
     for turn in 0..14 {
       wait(1s)
       post("west-{turn}", 3, 0, is_fill: false)
-      expect becomes_true(100ms, () => not recorded_stretches("west-{turn}").is_empty())
+      expect becomes_true(100ms, () => not stretches_of("west-{turn}").is_empty())
     }
 
     expect since.log_lines().count(line => line.contains("east") and line.contains("damaged")) == 3
@@ -631,7 +577,7 @@ test "wherever a run is damaged and whoever sends to it, others that are saved w
     for name in ["north", "west"] { post(name, 100, 0, is_fill: false) }
 
     wait(3s)
-    record = read_file("records/east.csv")
+    record = record_of("east")
     move_to_tables(damaged_at)
     since = checkpoint()
 
@@ -644,11 +590,11 @@ test "wherever a run is damaged and whoever sends to it, others that are saved w
       }
 
       wait(1200ms)
-      expect recorded_stretches(name) == ["measured,1000.000,1099.000,,,"]
+      expect stretches_of(name) == ["measured,1000.000,1099.000,,,"]
     }
 
     wait(3s)
-    expect read_file("records/east.csv") == record and since.exit_codes().is_empty()
+    expect record_of("east") == record and since.exit_codes().is_empty()
     expect since.log_lines().any(line => line.contains("east") and line.contains("damaged"))
   })
 }

@@ -1,14 +1,24 @@
 // Starts the real receiver and real senders on simulated machines, and reads the records.
-import server/scenarios { HostProcess, host, read_file }
+import server/scenarios { HostProcess, host, read_file, udp_connect_to }
 import /src/main
 import /src/sender/main as sender
+import ./by_hand
 import ./narrow_link
 import ./relay { Relay, Route, first_line, start_relay }
 import ./surveys { survey, whole_record }
 
-pub fn with_receiver(scene: fn()) {
+// The scene can also send datagrams of its own, as "car".
+pub fn with_receiver(options: [Str] = [], scene: fn()) {
   settings: [Str] = ["--listen", "0.0.0.0:8090", "--data", "data", "--records", "records"]
-  scenarios.run(main.main, settings: settings, other_programs: name => run_program(name), scene)
+  scenarios.run(
+    main.main,
+    settings: settings + options,
+    other_programs: name => run_program(name),
+    () => {
+      udp_connect_to("car", 8090)
+      scene()
+    },
+  )
 }
 
 fn run_program(name: Str) -> u8 {
@@ -16,6 +26,7 @@ fn run_program(name: Str) -> u8 {
     "sender" => sender.main()
     "relay" => relay.relay_main()
     "narrow_link" => narrow_link.narrow_link_main()
+    "busy_car" => by_hand.busy_car_main()
     else => panic("there's no such program")
   }
 }

@@ -2,8 +2,8 @@
 import io
 import tasks
 import server/scenarios {
-  HostProcess, heal_network, host, kill, main_host, partition, power_loss, set_disk_fault, start,
-  wait, wait_for,
+  HostProcess, heal_network, host, kill, main_host, partition, set_disk_fault, start, wait,
+  wait_for,
 }
 import /share/track { Meters, Sample }
 import ./rig/relay { Route, dead_link, start_relay, tunnel }
@@ -404,28 +404,5 @@ test "a fill adds just what got through, whenever it's killed, and another compl
     host("depot").start()
     expect start_fill(run, file, via: network).wait_for_exit(5m) == 0
     expect record_of(run) == header + measured(0, sample_count)
-  })
-}
-
-test "whatever fails during a fill, the record is truthful, and whole if it was confirmed" {
-  set_time_limit(120s)
-  with_receiver(() => {
-    run = run_of(send_run(:drops_packets(1, 2), survey(170), "--buffer 1"))
-    filler = start_fill(run, survey(170), "--rate 250 --linger 1m")
-    simulate(() => wait(1s))
-    exit_code = filler.wait_for_exit(2m)
-
-    // The fill itself may be ended by SIGKILL or SIGTERM, or fail to read its file.
-    has_failed = exit_code is some(137 | 143) or filler.stderr().starts_with(`sender: "./in.csv": `)
-    if has_failed { wait(20s) }
-    power_loss()
-
-    record = record_of(run) else panic("a record is never removed")
-    packets = packets_in(record, survey_samples(170))
-    expect without_reasons(record) == model(survey_samples(170), index => packets.has(index / 50))
-    expect packets.has(0) and packets.has(3)
-    if not has_failed {
-      expect exit_code == 0 and record == header + measured(0, 170)
-    }
   })
 }

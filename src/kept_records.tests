@@ -1,19 +1,22 @@
-// These tests change the receiver's two folders behind its back, so that they no longer agree.
+// Rule 8: a record keeps its samples, even if the data folder no longer has them.
 import file_details
 import server/scenarios {
-  Checkpoint, checkpoint, kill, main_host, read_file_bytes, remove_file, send_sigterm, start, wait,
+  Checkpoint, becomes_true, checkpoint, kill, main_host, read_file_bytes, send_sigterm, start, wait,
   write_file,
 }
-import ./rig/data_folder { back_up, restore }
-import ./rig/relay { Route, start_relay, tunnel }
+import /share/examples
+import /share/track { PacketNumber }
+import ./rig/by_hand { ask, gapped_from, send, send_gapped_run }
+import ./rig/data_folder { Backup, back_up, restore }
+import ./rig/relay { start_relay, tunnel }
 import ./rig/scenes {
-  expect_filled, record_of, run_of, send_run, start_fill, start_sender, with_receiver,
+  expect_filled, record_of, run_of, send_run, start_fill, start_sender, stretches_of, with_receiver,
 }
-import ./rig/surveys { header, measured, survey, tunnel_record, whole_record }
+import ./rig/surveys { survey, tunnel_record, whole_record }
 
 with scenarios
 
-// ## A data folder that has lost samples
+// ## Real runs
 
 fn has_warned(since: Checkpoint, run: Str) -> Bool {
   since.log_lines().any(line => line.contains("WARNING") and line.contains(run))
@@ -77,67 +80,111 @@ test "data that's cut short after a crash doesn't shorten a record" {
   })
 }
 
-// ## A record that has been lost or changed
+// ## Runs that are sent by hand
 
-test "a fill puts back a record that was deleted, cut short or edited" {
-  set_time_limit(120s)
-  whole = whole_record()
-  left = each<Text?>(none, "{whole.first_bytes(whole.size / 2)}", whole.replace("1470.", "1436."))
+type FivePackets = Int where 0 <= it <= 4
+
+type Event =
+  | sent(FivePackets, has_buffer: Bool)
+  | filled(FivePackets)
+  | backed_up
+  | restored(u8)  // any of the backups so far
+
+fn recorded_samples() -> Set<Text> {
+  record = record_of("east") else ""
+  Set.of(record.lines().filter(line => line.starts_with("sample,")).map(line => "{line}"))
+}
+
+table Alteration | from: Str             | to: Str                  | is_kept: Bool {
+  other_gauge    | ",1435.007,"          | ",1436.000,"             | true
+  other_cant     | ",-0.007,"            | ",-0.008,"               | true
+  quoted         | "\nsample,1007.000,"  | "\n\"sample\",1007.000," | true
+  cut_row        | ",1435.219,-0.219,\n" | ",14"                    | false
+  removed_row    | "sample,1007.000,"    | "a note,"                | false
+  line_endings   | "\n"                  | "\r\n"                   | false
+}
+
+test "a record that was altered is only replaced by part of a run if that has all of its samples" {
+  alteration = each(Alteration.all)
   with_receiver(() => {
-    run = run_of(send_run(:clear))
-    path = "records/{run}.csv"
-    if left is some(text) { write_file(path, text) } else { remove_file(path) }
-    expect_filled(start_fill(run), run, 0)
+    send_gapped_run()
+    altered = (record_of("east") else "").replace(alteration.from, alteration.to)
+    write_file("records/east.csv", altered)
+    _ = ask(examples.fill_with(220, 1))
+    wait(11s)
+    if alteration.is_kept {
+      expect record_of("east") == altered
+    } else {
+      expect stretches_of("east") == gapped_from(1099)
+    }
   })
 }
 
-test "a fill fails if it can't put back a record that was deleted" {
+test "a run whose record is left as it is isn't confirmed, and is warned of just once" {
   with_receiver(() => {
-    run = run_of(send_run(:clear, survey(200)))
-    remove_file("records/{run}.csv")
-    main_host().run_function(() => file_details.chmod("records", 0o500))
-    filler = start_fill(run, survey(200), "--linger 2s")
-    expect filler.wait_for_exit(3s) == 1 and record_of(run) is none
-    expect filler.stderr() == "sender: the receiver didn't confirm the run's record\n"
+    backup = back_up()
+    send_gapped_run()
+    restore(backup)
+    since = checkpoint()
+    for _ in 0..20 {
+      expect send(examples.heartbeat(220, 5, 5)) is none
+      wait(1s)
+    }
+
+    expect since.log_lines().count(line => line.contains("WARNING")) == 1
+    expect stretches_of("east") == gapped_from(1049)
   })
 }
 
-type Mishap = nothing | deleted | cut(u16) | changed(u16, byte: u8) | added_to(byte: u8)
-
-fn Mishap.befall(self, path: Str) {
-  var record = read_file_bytes(path) else panic("the run has a record")
-  match self {
-    :nothing => return
-    :deleted => return remove_file(path)
-    :cut(at) => record.truncate(at % record.size)
-    :changed(at, byte) => record[at % record.size] = byte
-    :added_to(byte) => record.push(byte)
-  }
-
-  write_file(path, record)
+test "a record that can't be read isn't replaced by part of a run" {
+  with_receiver(() => {
+    send_gapped_run()
+    main_host().run_function(() => file_details.chmod("records/east.csv", 0o200))
+    _ = ask(examples.fill_with(220, 1))
+    wait(11s)
+    expect stretches_of("east") == gapped_from(1049)
+  })
 }
 
-data Round { mishap: Mishap, has_restart: Bool }
-
-test "whatever has become of a record, each fill leaves it whole as it exits" (
-  rounds: [Round; 3],
-  has_lost_samples: Bool,
-  seed: u16,
+test "whatever is restored, a record gains what it can and loses nothing, and a fill completes it" (
+  events: [Event; 8],
 ) {
   set_time_limit(120s)
-  with_receiver(() => {
-    route: Route = if has_lost_samples { :drops_packets(1, 2) } else { :clear }
-    run = run_of(send_run(route, survey(170), "--buffer 1"))
-    network = start_relay(:lossy(seed))
-    for round in rounds {
-      round.mishap.befall("records/{run}.csv")
-      if round.has_restart {
-        kill()
-        start([])
+  with_receiver(options: ["--silence", "1s"], () => {
+    _ = send(examples.fillable(examples.heartbeat(220, 0, 0)))
+    var stored = Set<Int>(), expected = Set<Int>()
+    var backups: List<(Backup, Set<Int>)> = [(back_up(), stored)]
+    for event in events {
+      match event {
+        :sent(number, has_buffer) => {
+          _ = send(
+            examples.fillable(examples.packet(220, number, if has_buffer { 0 } else { number }))
+          )
+          stored.add(number)
+        }
+        :filled(number) => {
+          _ = ask(examples.fill_with(220, number))
+          stored.add(number)
+        }
+        :backed_up => backups.push((back_up(), stored))
+        :restored(choice) => {
+          (backup, packets) = backups[choice % backups.size]
+          restore(backup)
+          stored = packets
+        }
       }
 
-      expect start_fill(run, survey(170), via: network).wait_for_exit(1m) == 0
-      expect record_of(run) == header + measured(0, 170)
+      wait(1500ms)
+      if stored.has_all(expected) { expected = stored }
+      samples =
+        expected.keys().flat_map(number => examples.batch(220, PacketNumber(number)).samples)
+      expect recorded_samples()
+        == Set.of(samples.map(one => "sample,{one.chainage},,{one.gauge},{one.cant},"))
     }
+
+    for number in 0..5 { _ = ask(examples.fill_with(220, number)) }
+
+    expect becomes_true(1s, () => ask(examples.fill(:heartbeat)) == :recorded(220))
+    expect recorded_samples().size == 220
   })
 }

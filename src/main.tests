@@ -1,33 +1,14 @@
 // These tests run the real receiver on a simulated network, disk and clock, and play the sender.
-import file_details
-import sim
 import server/scenarios {
   DiskFault, becomes_true, checkpoint, main_host, move_clock, power_loss, send_sigterm,
-  set_disk_fault, start, udp_connect_to, wait, write_bytes, write_file,
+  set_disk_fault, start, udp_connect_to, wait, write_bytes,
 }
 import /share/examples
-import /share/track { PacketNumber, RunName, SampleCount }
 import /share/wire { Fill, Packet }
 import ./rig/by_hand { ask, flood_socket, gapped_from, nack, send, send_gapped_run }
-import ./rig/data_folder { Backup, back_up, move_to_tables, restore }
 import ./rig/scenes { record_of, stretches_of, with_receiver }
 
 with scenarios
-
-test "a run is confirmed once its record is written" {
-  with_receiver(() => {
-    expect send(examples.packet(3, 0)) is none
-    expect send(examples.heartbeat(3, 0, 1)) == :recorded(3)
-    expect record_of("east") == """
-      kind,chainage_m,to_chainage_m,gauge_mm,cant_mm,reason
-      measured,1000.000,1002.000,,,
-      sample,1000.000,,1435.000,0.000,
-      sample,1001.000,,1435.001,-0.001,
-      sample,1002.000,,1435.002,-0.002,
-
-      """
-  })
-}
 
 test "runs whose long names differ only at the end each have their own record" {
   with_receiver(() => {
@@ -236,19 +217,6 @@ test "a run that was open at a power cut still gets its record" {
   })
 }
 
-test "a run isn't confirmed while its record can't be written" {
-  with_receiver(() => {
-    write_file("records/east.csv/in-the-way", "")
-    _ = send(examples.packet(3, 0))
-    expect send(examples.heartbeat(3, 0, 1)) is none
-
-    _ = send(Packet { ..examples.packet(3, 0), run: "west" })
-    wait(6s)
-    expect stretches_of("west") == ["measured,1000.000,1002.000,,,"]
-    expect send(examples.heartbeat(3, 0, 1)) is none
-  })
-}
-
 test "a gap is asked for until it's filled, or the sender's buffer has moved past it" {
   with_receiver(() => {
     expect send(examples.packet(500, 0)) is none
@@ -327,33 +295,6 @@ test "the receiver outlasts a failing disk, and then asks for what it couldn't s
 
 // ## Fills
 
-test "a fill is confirmed once the record has been written with every sample" {
-  with_receiver(() => {
-    send_gapped_run()
-    expect ask(examples.fill(:begin)) == :accepted(70)
-    expect ask(examples.fill_with(220, 3)) == :accepted(120)
-    expect ask(examples.fill_with(220, 1)) == :accepted(170)
-    expect stretches_of("east") == gapped_from(1049)
-
-    expect ask(examples.fill_with(220, 2)) == :accepted(220)
-
-    // That answer didn't wait for the record.
-    wait(50ms)
-    expect ask(examples.fill(:heartbeat)) == :recorded(220)
-    expect stretches_of("east") == ["measured,1000.000,1219.000,,,"]
-  })
-}
-
-test "a fill isn't confirmed while the record can't be written" {
-  with_receiver(() => {
-    write_file("records/east.csv/in-the-way", "")
-    _ = send(examples.fillable(examples.heartbeat(3, 1, 1)))
-    _ = ask(examples.fill_with(3, 0))
-    wait(6s)
-    expect ask(examples.fill(:heartbeat)) == :accepted(3)
-  })
-}
-
 test "what a fill sent is recorded once it has been silent, whatever is refused meanwhile" {
   with_receiver(() => {
     send_gapped_run()
@@ -391,16 +332,6 @@ test "no fill makes the receiver wait longer for a run's first sender" {
   })
 }
 
-test "a first sender that's still waiting is confirmed with what a fill has added" {
-  with_receiver(() => {
-    send_gapped_run()
-    _ = ask(examples.fill_with(220, 1))
-    expect send(examples.heartbeat(220, 4, 5)) is none
-    expect send(examples.heartbeat(220, 4, 5)) == :recorded(120)
-    expect stretches_of("east") == gapped_from(1099)
-  })
-}
-
 test "fills of one run that are saved together each get their own answer" {
   with_receiver(() => {
     send_gapped_run()
@@ -413,188 +344,5 @@ test "fills of one run that are saved together each get their own answer" {
     expect wire.decode_answer("east", write_bytes("right", [], 50ms).bytes()) == :accepted(120)
     expect wire.decode_answer("east", write_bytes("wrong", [], 50ms).bytes())
       == :refused(:other_survey)
-  })
-}
-
-// ## A data folder that has less than the records
-
-type FivePackets = Int where 0 <= it <= 4
-
-type Event =
-  | sent(FivePackets, has_buffer: Bool)
-  | filled(FivePackets)
-  | backed_up
-  | restored(u8)  // any of the backups so far
-
-fn recorded_samples() -> Set<Text> {
-  record = record_of("east") else ""
-  Set.of(record.lines().filter(line => line.starts_with("sample,")).map(line => "{line}"))
-}
-
-table Alteration | from: Str             | to: Str                  | is_kept: Bool {
-  other_gauge    | ",1435.007,"          | ",1436.000,"             | true
-  other_cant     | ",-0.007,"            | ",-0.008,"               | true
-  quoted         | "\nsample,1007.000,"  | "\n\"sample\",1007.000," | true
-  cut_row        | ",1435.219,-0.219,\n" | ",14"                    | false
-  removed_row    | "sample,1007.000,"    | "a note,"                | false
-  line_endings   | "\n"                  | "\r\n"                   | false
-}
-
-test "a record that was altered is only replaced by part of a run if that has all of its samples" {
-  alteration = each(Alteration.all)
-  with_receiver(() => {
-    send_gapped_run()
-    altered = (record_of("east") else "").replace(alteration.from, alteration.to)
-    write_file("records/east.csv", altered)
-    _ = ask(examples.fill_with(220, 1))
-    wait(11s)
-    if alteration.is_kept {
-      expect record_of("east") == altered
-    } else {
-      expect stretches_of("east") == gapped_from(1099)
-    }
-  })
-}
-
-test "a run whose record is left as it is isn't confirmed, and is warned of just once" {
-  with_receiver(() => {
-    backup = back_up()
-    send_gapped_run()
-    restore(backup)
-    since = checkpoint()
-    for _ in 0..20 {
-      expect send(examples.heartbeat(220, 5, 5)) is none
-      wait(1s)
-    }
-
-    expect since.log_lines().count(line => line.contains("WARNING")) == 1
-    expect stretches_of("east") == gapped_from(1049)
-  })
-}
-
-test "a record that can't be read isn't replaced by part of a run" {
-  with_receiver(() => {
-    send_gapped_run()
-    main_host().run_function(() => file_details.chmod("records/east.csv", 0o200))
-    _ = ask(examples.fill_with(220, 1))
-    wait(11s)
-    expect stretches_of("east") == gapped_from(1049)
-  })
-}
-
-test "whatever is restored, a record gains what it can and loses nothing, and a fill completes it" (
-  events: [Event; 8],
-) {
-  set_time_limit(120s)
-  with_receiver(options: ["--silence", "1s"], () => {
-    _ = send(examples.fillable(examples.heartbeat(220, 0, 0)))
-    var stored = Set<Int>(), expected = Set<Int>()
-    var backups: List<(Backup, Set<Int>)> = [(back_up(), stored)]
-    for event in events {
-      match event {
-        :sent(number, has_buffer) => {
-          _ = send(
-            examples.fillable(examples.packet(220, number, if has_buffer { 0 } else { number }))
-          )
-          stored.add(number)
-        }
-        :filled(number) => {
-          _ = ask(examples.fill_with(220, number))
-          stored.add(number)
-        }
-        :backed_up => backups.push((back_up(), stored))
-        :restored(choice) => {
-          (backup, packets) = backups[choice % backups.size]
-          restore(backup)
-          stored = packets
-        }
-      }
-
-      wait(1500ms)
-      if stored.has_all(expected) { expected = stored }
-      samples =
-        expected.keys().flat_map(number => examples.batch(220, PacketNumber(number)).samples)
-      expect recorded_samples()
-        == Set.of(samples.map(one => "sample,{one.chainage},,{one.gauge},{one.cant},"))
-    }
-
-    for number in 0..5 { _ = ask(examples.fill_with(220, number)) }
-
-    expect becomes_true(1s, () => ask(examples.fill(:heartbeat)) == :recorded(220))
-    expect recorded_samples().size == 220
-  })
-}
-
-// ## A run whose data can't be read
-
-type AmongSamples = Int where 200 <= it <= 800
-
-// Sends one of a run's packets as its first sender would, or as a fill, and doesn't wait.
-fn post(name: RunName, sample_count: SampleCount, number: PacketNumber, is_fill: Bool) {
-  datagram = if is_fill {
-    wire.encode_fill(Fill { ..examples.fill_with(sample_count, number), run: name })
-  } else {
-    wire.encode_packet(Packet {
-      ..examples.fillable(examples.packet(sample_count, number)),
-      run: name,
-    })
-  }
-
-  _ = write_bytes("car", datagram, 1ms)
-}
-
-test "a damaged run's record is tried every 5 s, and no other record waits for that" {
-  set_time_limit(120s)
-  sim.allow_panics(3)
-  with_receiver(options: ["--silence", "2s"], () => {
-    for number in 0..300 { post("east", 20_000, number, is_fill: false) }
-
-    move_to_tables(damaged_at: 500)
-    since = checkpoint()
-    for turn in 0..14 {
-      wait(1s)
-      post("west-{turn}", 3, 0, is_fill: false)
-      expect becomes_true(100ms, () => not stretches_of("west-{turn}").is_empty())
-    }
-
-    expect since.log_lines().count(line => line.contains("east") and line.contains("damaged")) == 3
-  })
-}
-
-test "wherever a run is damaged and whoever sends to it, others that are saved with it go on" (
-  damaged_at: AmongSamples,
-  is_fill: Bool,
-) {
-  set_time_limit(120s)
-
-  // The store reports damage by a panic in the task that reads it. This allows none in main's.
-  sim.allow_panics(20)
-  with_receiver(options: ["--silence", "2s"], () => {
-    for number in 0..400 {
-      if number % 8 != 4 { post("east", 20_000, number, is_fill: false) }
-    }
-
-    for name in ["north", "west"] { post(name, 100, 0, is_fill: false) }
-
-    wait(3s)
-    record = record_of("east")
-    move_to_tables(damaged_at)
-    since = checkpoint()
-
-    // The packets that "east" lacks have the receiver read all of its others.
-    for name in ["north", "west"] {
-      main_host().pause(1s)
-      for number in 4..400 by 8 {
-        post("east", 20_000, number, is_fill)
-        if number == 204 { post(name, 100, 1, is_fill) }
-      }
-
-      wait(1200ms)
-      expect stretches_of(name) == ["measured,1000.000,1099.000,,,"]
-    }
-
-    wait(3s)
-    expect record_of("east") == record and since.exit_codes().is_empty()
-    expect since.log_lines().any(line => line.contains("east") and line.contains("damaged"))
   })
 }

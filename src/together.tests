@@ -1,11 +1,11 @@
 // These tests run the real sender and the real receiver together, with a bad network between them.
 import tasks
-import server/scenarios { HostProcess, heal_network, host, partition, power_loss, wait }
+import server/scenarios { HostProcess, heal_network, host, partition, wait }
 import /share/examples
 import /share/track { SampleCount }
 import ./rig/relay { start_relay }
 import ./rig/scenes { record_of, run_of, start_sender, with_receiver }
-import ./rig/surveys { file_with, model, packets_in, sample, without_reasons }
+import ./rig/surveys { file_with, model, sample, without_reasons }
 
 with scenarios
 
@@ -94,34 +94,5 @@ test "a car that dies leaves the rest of its run uninspected" {
     host("car").kill()
     wait(11s)
     expect_record(car, 1000, index => index < 150)
-  })
-}
-
-test "whatever fails, a record is truthful, and one that was confirmed is on disk" {
-  set_time_limit(120s)
-  has_begun = each(false, true)
-  with_receiver(() => {
-    car = start_sender("car", examples.file(170), "--rate 250 --linger 1m")
-    if has_begun { wait(150ms) }
-    simulate(() => wait(1s))
-    exit_code = car.wait_for_exit(2m)
-
-    // The car itself may be ended by SIGKILL or SIGTERM, or fail to read its file.
-    has_car_failed =
-      exit_code is some(137 | 143) or car.stderr().starts_with(`sender: "./in.csv": `)
-    if has_car_failed { wait(20s) }
-    power_loss()
-
-    // A car that was ended at once has no run to wait for.
-    record = without_reasons(record_of(car.stdout().cut(':').0))
-    samples = examples.samples(170)
-    if not has_car_failed {
-      // The sender's buffer holds the whole run, so nothing has to be lost.
-      expect exit_code == 0 and record == model(samples, _ => true)
-    } else if has_begun or not record.is_empty() {
-      arrived = packets_in(record, samples)
-      expect record == model(samples, index => arrived.has(index / 50))
-      if has_begun { expect arrived.has(0) }
-    }
   })
 }

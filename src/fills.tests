@@ -2,10 +2,13 @@
 import io
 import tasks
 import server/scenarios {
-  HostProcess, heal_network, host, kill, main_host, partition, set_disk_fault, start, wait,
-  wait_for,
+  HostProcess, heal_network, host, kill, main_host, partition, power_loss, set_disk_fault, start,
+  udp_connect_to, wait, wait_for, write_bytes,
 }
+import /share/examples
 import /share/track { Meters, Sample }
+import /share/wire { Fill }
+import ./rig/by_hand { ask, gapped_from, send_gapped_run }
 import ./rig/relay { Route, dead_link, start_relay, tunnel }
 import ./rig/scenes {
   expect_filled, record_of, run_of, send_run, start_fill, start_sender, stretches_of, with_receiver,
@@ -248,6 +251,17 @@ test "what a killed fill sent is kept, and the next sends only the rest" {
   })
 }
 
+test "what a fill sent before a power cut still gets into the record" {
+  with_receiver(() => {
+    send_gapped_run()
+    _ = ask(examples.fill_with(220, 1))
+    power_loss()
+    start([])
+    wait(11s)
+    expect stretches_of("east") == gapped_from(1099)
+  })
+}
+
 test "a fill stops at the first packet that has changed, and the rest keeps its reason" {
   set_time_limit(120s)
   with_receiver(() => {
@@ -367,7 +381,22 @@ test "fills of one run at the same time all succeed, except the one with another
   })
 }
 
-// ## Any loss and any failure
+test "fills of one run that are saved together each get their own answer" {
+  with_receiver(() => {
+    send_gapped_run()
+    for address in ["right", "wrong"] { udp_connect_to(address, 8090) }
+
+    main_host().pause(1s)
+    _ = ask(examples.fill_with(220, 1), from: "right")
+    _ = ask(Fill { ..examples.fill_with(220, 2), fingerprint: 8 }, from: "wrong")
+    wait(1s)
+    expect wire.decode_answer("east", write_bytes("right", [], 50ms).bytes()) == :accepted(120)
+    expect wire.decode_answer("east", write_bytes("wrong", [], 50ms).bytes())
+      == :refused(:other_survey)
+  })
+}
+
+// ## Any loss
 
 type ShortRun = Int where 1 <= it <= 1500
 type SmallBuffer = Int where 1 <= it <= 4

@@ -1,13 +1,17 @@
-// These tests run the real sender and the real receiver together, with a bad network between them.
+// Rules 1, 2 and 4: a record has each sample that arrived, once, and the rest is uninspected.
 import tasks
-import server/scenarios { HostProcess, heal_network, host, partition, wait }
+import server/scenarios { HostProcess, heal_network, host, partition, power_loss, start, wait }
 import /share/examples
 import /share/track { SampleCount }
+import /share/wire { Packet }
+import ./rig/by_hand { send }
 import ./rig/relay { start_relay }
-import ./rig/scenes { record_of, run_of, start_sender, with_receiver }
+import ./rig/scenes { record_of, run_of, start_sender, stretches_of, with_receiver }
 import ./rig/surveys { file_with, model, sample, without_reasons }
 
 with scenarios
+
+// ## Real runs
 
 // The record of an example run has to have just the samples that `has_arrived` says.
 fn expect_record(car: HostProcess, sample_count: SampleCount, has_arrived: fn(Int) -> Bool) {
@@ -94,5 +98,72 @@ test "a car that dies leaves the rest of its run uninspected" {
     host("car").kill()
     wait(11s)
     expect_record(car, 1000, index => index < 150)
+  })
+}
+
+// ## Runs that are sent by hand
+
+test "runs whose long names differ only at the end each have their own record" {
+  with_receiver(() => {
+    for count in [2, 3] {
+      _ = send(Packet { ..examples.packet(count, 0), run: "{"a".repeat(63)}{count}" })
+    }
+
+    expect stretches_of("{"a".repeat(63)}2") == ["measured,1000.000,1001.000,,,"]
+    expect stretches_of("{"a".repeat(63)}3") == ["measured,1000.000,1002.000,,,"]
+  })
+}
+
+test "a packet that left the sender's buffer is uninspected, unless it was only delayed" {
+  with_receiver(() => {
+    _ = send(examples.packet(120, 0))
+    expect send(examples.packet(120, 2, oldest: 2)) is none
+    expect stretches_of("east") == [
+      "measured,1000.000,1049.000,,,",
+      "uninspected,1049.000,1100.000,,,lost: left the sender's buffer",
+      "measured,1100.000,1119.000,,,",
+    ]
+
+    expect send(examples.packet(120, 1)) is none
+    expect stretches_of("east") == ["measured,1000.000,1119.000,,,"]
+  })
+}
+
+test "a record has every stored sample, even if they take several turns to read" {
+  with_receiver(() => {
+    // Two packets in three arrive, which is one more than a turn reads.
+    for number in 0..151 {
+      if number % 3 != 1 { _ = send(examples.packet(7550, number, oldest: number)) }
+    }
+
+    expect send(examples.heartbeat(7550, 150, 151)) == :recorded(5050)
+    record = record_of("east") else panic("it was confirmed")
+    samples = record.lines().filter(line => line.starts_with("sample,"))
+    expect samples.size == 5050 and samples.last() == "sample,8549.000,,1442.549,-7.549,"
+  })
+}
+
+test "one heartbeat is enough for a record of the whole run" {
+  with_receiver(() => {
+    _ = send(examples.heartbeat(120, 0, 1))
+    wait(11s)
+    expect stretches_of("east") == ["uninspected,1000.000,1119.000,,,lost: the sender went silent"]
+  })
+}
+
+test "a run that was open at a power cut still gets its record" {
+  with_receiver(() => {
+    _ = send(examples.packet(120, 1))
+    power_loss()
+    wait(1m)
+    start([])
+    wait(9s)
+    expect stretches_of("east").is_empty()
+    wait(2s)
+    expect stretches_of("east") == [
+      "uninspected,1000.000,1050.000,,,lost: the sender went silent",
+      "measured,1050.000,1099.000,,,",
+      "uninspected,1099.000,1119.000,,,lost: the sender went silent",
+    ]
   })
 }

@@ -1,9 +1,10 @@
-// These tests change the sender's file as it's sent, and read the real receiver's record.
+// Rule 7: a record has only the first survey, however the file changes as it's sent.
 import io
 import server/scenarios { host, wait }
 import /share/track { Meters, Millimeters, Sample }
-import ./rig/scenes { record_of, run_of, start_sender, with_receiver }
-import ./rig/surveys { cells, dead_record, sample, survey_samples }
+import ./rig/relay { dead_link }
+import ./rig/scenes { record_of, run_of, send_run, start_fill, start_sender, with_receiver }
+import ./rig/surveys { blinded, cells, dead_record, sample, survey, survey_samples }
 
 with scenarios
 
@@ -233,4 +234,36 @@ test "a rewrite has its whole second, even if the sender had just lost its place
     Rewrite { after: 0, empty_for: 998, note_size: 0 },
   ]
   expect samples_sent_despite(rewrites) == short_run
+}
+
+// ## Skipped rows and fills
+
+test "a skipped row that gains a reading during the run is a change to the file" {
+  set_time_limit(120s)
+  with_receiver(() => {
+    file = blinded(28_000, 28_040)
+    car = start_sender("car", file, "")
+    run = run_of(car)
+    changed = file.replace("\n7005.000,,", "\n7005.000,1435.000,")
+    host("car").run_function(() => overwrite(changed))
+    expect car.wait_for_exit(1m) == 1
+    expect car.stderr() == "sender: the file changed while it was being sent; try --fill {run}\n"
+    wait(11s)
+    expect record_of(run) == dead_record(before_gap: 28_000)
+  })
+}
+
+test "a fill stops at the first packet that has changed, and the rest keeps its reason" {
+  set_time_limit(120s)
+  with_receiver(() => {
+    run = run_of(send_run(dead_link))
+    filler = start_fill(run)
+    _ = run_of(filler)
+    changed = survey().replace("\n7000.000,1435.000", "\n7000.000,1436.000")
+    host("depot").run_function(() => overwrite(changed))
+    expect filler.wait_for_exit(1m) == 1
+    expect filler.stderr() == "sender: the file changed while it was being sent\n"
+    wait(11s)
+    expect record_of(run) == dead_record(before_gap: 28_000)
+  })
 }

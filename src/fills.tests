@@ -1,4 +1,4 @@
-// These tests lose parts of real runs, fill them with the real sender, and read the record.
+// Rules 7, 10 and 11: a fill completes a run from its own survey, or is refused, or gives up.
 import io
 import tasks
 import server/scenarios {
@@ -11,24 +11,15 @@ import /share/wire { Fill }
 import ./rig/by_hand { ask, gapped_from, send_gapped_run }
 import ./rig/relay { Route, dead_link, start_relay, tunnel }
 import ./rig/scenes {
-  expect_filled, record_of, run_of, send_run, start_fill, start_sender, stretches_of, with_receiver,
+  expect_filled, expect_refused, record_of, run_of, send_run, start_fill, start_sender,
+  stretches_of, with_receiver,
 }
 import ./rig/surveys {
-  dead_record, file_of, file_with, header, measured, model, packets_in, sample, survey,
-  survey_samples, tunnel_record, whole_record, without_reasons,
+  dead_record, file_of, header, measured, model, packets_in, survey, survey_samples, tunnel_record,
+  whole_record, without_reasons,
 }
 
 with scenarios
-
-// Long after a refusal, the record is still as it was.
-fn expect_refused(run: Str, file: Str, exit_code: Int, reason: Str) {
-  before = record_of(run)
-  filler = start_fill(run, file)
-  expect filler.wait_for_exit(10s) == exit_code
-  expect filler.stdout() == "" and filler.stderr() == "sender: {reason}\n"
-  wait(11s)
-  expect record_of(run) == before
-}
 
 // ## Fills that succeed
 
@@ -106,75 +97,6 @@ test "a filled run keeps its own --max-spacing" {
     }
 
     expect record_of(run) == record_of(run_of(send_run(:clear, file_of(falling), spacing)))
-  })
-}
-
-// ## Rows with no reading
-
-// The survey, with this in place of the gauge of the rows from `first` up to `end`.
-fn blinded(first: Int, end: Int, gauge: Str = "") -> Text {
-  file_with(List.filled_by(30_000, index => {
-    one = sample(index)
-    if first <= index < end { "{one.chainage},{gauge},2" } else { "{one.chainage},{one.gauge},2" }
-  }))
-}
-
-test "a fill skips the rows that its run did, whether they're empty or NaN" {
-  set_time_limit(120s)
-  with_receiver(() => {
-    file = blinded(6000, 6040)
-    car = send_run(:drops_packets(80, 159), file)
-    run = run_of(car)
-    expect car.stdout().ends_with("{run}: 4000 samples were lost; send them with --fill {run}\n")
-    expect stretches_of(run)[1] == "uninspected,999.750,2010.000,,,lost: left the sender's buffer"
-
-    other = file.replace("\n1505.000,,", "\n1505.000,1435.000,")
-    expect_refused(run, other, 2, "not the survey that this run was sent from")
-
-    filler = start_fill(run, blinded(6000, 6040, "NaN"))
-    expect filler.wait_for_exit(1m) == 0
-    expect filler.stdout()
-      == "{run}: filling 4000 of 29960 samples\n{run}: 29960 of 29960 samples were recorded\n"
-    gap = "uninspected,1499.750,1510.000,,,not sampled\n"
-    expect record_of(run) == header + measured(0, 6000) + gap + measured(6040, 30_000)
-  })
-}
-
-test "a fill can't hide a skipped row by leaving it out, and the run keeps its skipped ends" {
-  rows = survey(200)
-  inner = rows.replace("\n20.000,1435.000,", "\n20.000,,")
-  file = inner.replace("\n0.000,", "\n-1,,2\n0.000,") + "50,,2\n"
-  with_receiver(() => {
-    run = run_of(send_run(:drops_packets(1, 2), file, "--buffer 1"))
-    kill()
-    start([])
-
-    cleaned = file.replace("\n20.000,,2.000", "")
-    expect_refused(run, cleaned, 2, "not the survey that this run was sent from")
-
-    expect start_fill(run, each(file, inner)).wait_for_exit(1m) == 0
-    expect record_of(run)
-      == header
-        + "uninspected,-1.000,0.000,,,not sampled\n"
-        + measured(0, 80)
-        + "uninspected,19.750,20.250,,,not sampled\n"
-        + measured(81, 200)
-        + "uninspected,49.750,50.000,,,not sampled\n"
-  })
-}
-
-test "a skipped row that gains a reading during the run is a change to the file" {
-  set_time_limit(120s)
-  with_receiver(() => {
-    file = blinded(28_000, 28_040)
-    car = start_sender("car", file, "")
-    run = run_of(car)
-    changed = file.replace("\n7005.000,,", "\n7005.000,1435.000,")
-    host("car").run_function(() => io.open_to_write("in.csv").write_at(0, changed))
-    expect car.wait_for_exit(1m) == 1
-    expect car.stderr() == "sender: the file changed while it was being sent; try --fill {run}\n"
-    wait(11s)
-    expect record_of(run) == dead_record(before_gap: 28_000)
   })
 }
 
@@ -259,21 +181,6 @@ test "what a fill sent before a power cut still gets into the record" {
     start([])
     wait(11s)
     expect stretches_of("east") == gapped_from(1099)
-  })
-}
-
-test "a fill stops at the first packet that has changed, and the rest keeps its reason" {
-  set_time_limit(120s)
-  with_receiver(() => {
-    run = run_of(send_run(dead_link))
-    filler = start_fill(run)
-    _ = run_of(filler)
-    changed = survey().replace("\n7000.000,1435.000", "\n7000.000,1436.000")
-    host("depot").run_function(() => io.open_to_write("in.csv").write_at(0, changed))
-    expect filler.wait_for_exit(1m) == 1
-    expect filler.stderr() == "sender: the file changed while it was being sent\n"
-    wait(11s)
-    expect record_of(run) == dead_record(before_gap: 28_000)
   })
 }
 

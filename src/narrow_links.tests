@@ -1,4 +1,4 @@
-// These tests send real runs over a link that has a rate, a queue, a delay and an outage.
+// Rule 13: on a link that can carry the run, an outage costs only its own samples.
 import server/scenarios
 import ./rig/narrow_link { Line, start_narrow_link }
 import ./rig/scenes { record_of, run_of, start_sender, with_receiver }

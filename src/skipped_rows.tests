@@ -1,8 +1,11 @@
-// These tests send files that have rows with no reading, and read the real receiver's record.
-import server/scenarios
+// Rules 2 and 9: a row with no reading is skipped, and its track is never shown as measured.
+import server/scenarios { kill, start }
 import /share/track { Meters }
-import ./rig/scenes { record_of, run_of, start_sender, stretches_of, with_receiver }
-import ./rig/surveys { file_with, header, measured, model, survey_samples }
+import ./rig/scenes {
+  expect_refused, record_of, run_of, send_run, start_fill, start_sender, stretches_of,
+  with_receiver,
+}
+import ./rig/surveys { blinded, file_with, header, measured, model, survey, survey_samples }
 
 with scenarios
 
@@ -101,4 +104,50 @@ test "the record has every row with both readings, and the rest is not sampled" 
   expect outcome.record
     == model(survey_samples(has_reading.size), "not sampled", at => has_reading[at])
   expect outcome.said.last() == "{count} of {count} samples were recorded"
+}
+
+// ## Fills
+
+test "a fill skips the rows that its run did, whether they're empty or NaN" {
+  set_time_limit(120s)
+  with_receiver(() => {
+    file = blinded(6000, 6040)
+    car = send_run(:drops_packets(80, 159), file)
+    run = run_of(car)
+    expect car.stdout().ends_with("{run}: 4000 samples were lost; send them with --fill {run}\n")
+    expect stretches_of(run)[1] == "uninspected,999.750,2010.000,,,lost: left the sender's buffer"
+
+    other = file.replace("\n1505.000,,", "\n1505.000,1435.000,")
+    expect_refused(run, other, 2, "not the survey that this run was sent from")
+
+    filler = start_fill(run, blinded(6000, 6040, "NaN"))
+    expect filler.wait_for_exit(1m) == 0
+    expect filler.stdout()
+      == "{run}: filling 4000 of 29960 samples\n{run}: 29960 of 29960 samples were recorded\n"
+    gap = "uninspected,1499.750,1510.000,,,not sampled\n"
+    expect record_of(run) == header + measured(0, 6000) + gap + measured(6040, 30_000)
+  })
+}
+
+test "a fill can't hide a skipped row by leaving it out, and the run keeps its skipped ends" {
+  rows = survey(200)
+  inner = rows.replace("\n20.000,1435.000,", "\n20.000,,")
+  file = inner.replace("\n0.000,", "\n-1,,2\n0.000,") + "50,,2\n"
+  with_receiver(() => {
+    run = run_of(send_run(:drops_packets(1, 2), file, "--buffer 1"))
+    kill()
+    start([])
+
+    cleaned = file.replace("\n20.000,,2.000", "")
+    expect_refused(run, cleaned, 2, "not the survey that this run was sent from")
+
+    expect start_fill(run, each(file, inner)).wait_for_exit(1m) == 0
+    expect record_of(run)
+      == header
+        + "uninspected,-1.000,0.000,,,not sampled\n"
+        + measured(0, 80)
+        + "uninspected,19.750,20.250,,,not sampled\n"
+        + measured(81, 200)
+        + "uninspected,49.750,50.000,,,not sampled\n"
+  })
 }

@@ -1,5 +1,5 @@
 // Starts the real receiver and real senders on simulated machines, and reads the records.
-import server/scenarios { HostProcess, host, read_file, udp_connect_to }
+import server/scenarios { HostProcess, host, read_file, udp_connect_to, wait }
 import /src/main
 import /src/sender/main as sender
 import ./by_hand
@@ -65,6 +65,16 @@ pub fn expect_filled(filler: HostProcess, run: Str, lacking: Int) {
   expect filler.stdout()
     == "{run}: filling {lacking} of 30000 samples\n{run}: 30000 of 30000 samples were recorded\n"
   expect record_of(run) == whole_record()
+}
+
+// Long after a refusal, the record is still as it was.
+pub fn expect_refused(run: Str, file: Str, exit_code: Int, reason: Str) {
+  before = record_of(run)
+  filler = start_fill(run, file)
+  expect filler.wait_for_exit(10s) == exit_code
+  expect filler.stdout() == "" and filler.stderr() == "sender: {reason}\n"
+  wait(11s)
+  expect record_of(run) == before
 }
 
 pub fn record_of(run: Str) -> Text? { read_file("records/{run}.csv") }

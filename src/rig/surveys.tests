@@ -16,6 +16,14 @@ pub fn survey_samples(sample_count: Size) -> List<Sample> { List.filled_by(sampl
 
 pub fn survey(sample_count: Size = 30_000) -> Text { file_of(survey_samples(sample_count)) }
 
+// The survey, with this in place of the gauge of the rows from `first` up to `end`.
+pub fn blinded(first: Int, end: Int, gauge: Str = "") -> Text {
+  file_with(List.filled_by(30_000, index => {
+    one = sample(index)
+    if first <= index < end { "{one.chainage},{gauge},2" } else { "{one.chainage},{one.gauge},2" }
+  }))
+}
+
 pub fn file_of(samples: [Sample]) -> Text { file_with(samples.map(cells)) }
 
 pub fn file_with(rows: [Text]) -> Text {

@@ -262,6 +262,37 @@ test "an older sender's samples are read, however little padding follows them" {
   expect decode_fill(with_checksum(older)) == fill
 }
 
+// The datagram with this many bytes cut from the end of its body.
+fn cut_short(datagram: [u8], count: Int) -> List<u8> {
+  with_checksum(copy datagram[..datagram.size - checksum_size - count])
+}
+
+test "part of a stamp or a fingerprint spoils its datagram, but part of an id is no id" {
+  nack = encode_reply("east", :nack([7], Stamp { sent: 9, beat: 9 }))
+  packet = encode_packet(examples.fillable(examples.packet(120, 0)))
+  for count in 1..8 {
+    expect decode_reply("east", cut_short(nack, count)) is none
+    expect decode_packet(cut_short(packet, count)) is none
+  }
+
+  expect decode_reply("east", cut_short(nack, 8)) == :nack([7], none)
+  expect decode_packet(cut_short(packet, 9)) == examples.packet(120, 0)
+
+  fill = examples.fill_with(120, 0)
+  for count in 1..=4 {
+    expect decode_fill(cut_short(encode_fill(Fill { ..fill, id: 0x0101_0101 }), count)) == fill
+    expect decode_answer("east", cut_short(encode_answer("east", :accepted(1), 8), count), 9)
+      == :accepted(1)
+  }
+}
+
+test "an answer isn't padded, so one that ends with zeros is for another fill" {
+  answer = encode_answer("east", :accepted(1), 9)
+  var body = copy answer[..answer.size - checksum_size]
+  body[body.size - 1] = 0
+  expect decode_answer("east", with_checksum(body), 9) is none
+}
+
 test "a fill that's smaller than its answer could be is refused" {
   datagram = encode_fill(Fill { run: "east", fingerprint: 7, request: :question(0) })
   expect decode_fill(with_checksum(copy datagram[..335])) is none

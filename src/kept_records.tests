@@ -1,18 +1,18 @@
 // Rule 8: a record keeps its samples, even if the data folder no longer has them.
 import file_details
 import server/scenarios {
-  Checkpoint, becomes_true, checkpoint, kill, main_host, read_file_bytes, send_sigterm, start, wait,
-  write_file,
+  Checkpoint, becomes_true, checkpoint, kill, main_host, send_sigterm, start, wait, write_file,
 }
 import /share/examples
 import /share/track { PacketNumber }
 import ./rig/by_hand { ask, gapped_from, send, send_gapped_run }
-import ./rig/data_folder { Backup, back_up, restore }
+import ./rig/data_folder { Backup, back_up, cut_journal, restore }
 import ./rig/relay { start_relay, tunnel }
 import ./rig/scenes {
-  expect_filled, record_of, run_of, send_run, start_fill, start_sender, stretches_of, with_receiver,
+  expect_filled, expect_refused, record_of, run_of, send_run, start_fill, start_sender,
+  stretches_of, with_receiver,
 }
-import ./rig/surveys { survey, tunnel_record, whole_record }
+import ./rig/surveys { plain, survey, tunnel_record, whole_record }
 
 with scenarios
 
@@ -69,14 +69,21 @@ test "data that's cut short after a crash doesn't shorten a record" {
   with_receiver(() => {
     run = run_of(send_run(tunnel))
     kill()
-    journals = ["data/state.0", "data/state.1"].map(path => (path, read_file_bytes(path) else []))
-    (path, bytes) = journals.max_by(journal => journal.1.size) else panic("there are two")
-    write_file(path, bytes[..bytes.size / 3])
+    cut_journal()
 
     since = checkpoint()
     start([])
     wait(15s)
     expect record_of(run) == tunnel_record() and has_warned(since, run)
+  })
+}
+
+test "with an empty data folder, a run can't be filled, and its record stays" {
+  set_time_limit(120s)
+  with_receiver(() => {
+    run = run_of(send_run(tunnel, plain(30_000)))
+    restore([])
+    expect_refused(run, plain(30_000), 2, "no such run")
   })
 }
 

@@ -1,13 +1,16 @@
 // Rules 1, 2 and 4: a record has each sample that arrived, once, and the rest is uninspected.
+import io
 import tasks
-import server/scenarios { HostProcess, heal_network, host, partition, power_loss, start, wait }
+import server/scenarios {
+  HostProcess, checkpoint, heal_network, host, main_host, partition, power_loss, start, wait,
+}
 import /share/examples
 import /share/track { SampleCount }
 import /share/wire { Packet }
 import ./rig/by_hand { send }
-import ./rig/relay { start_relay }
-import ./rig/scenes { record_of, run_of, start_sender, stretches_of, with_receiver }
-import ./rig/surveys { file_with, model, sample, without_reasons }
+import ./rig/relay { start_relay, tunnel }
+import ./rig/scenes { record_of, run_of, send_run, start_sender, stretches_of, with_receiver }
+import ./rig/surveys { file_with, header, measured, model, plain, sample, without_reasons }
 
 with scenarios
 
@@ -98,6 +101,51 @@ test "a car that dies leaves the rest of its run uninspected" {
     host("car").kill()
     wait(11s)
     expect_record(car, 1000, index => index < 150)
+  })
+}
+
+test "each record's totals are logged" {
+  set_time_limit(120s)
+  (file, totals) = each(
+    (plain(30_000), "27450 of 30000 samples; uninspected: 637.750 m, stretches: 1"),
+    (
+      file_with(["10,1435,2", "9.75,1435,2", "5,1435,2", "4.75,,2"]),
+      "3 of 3 samples; uninspected: 5.000 m, stretches: 2",
+    ),
+  )
+  with_receiver(() => {
+    since = checkpoint()
+    run = run_of(send_run(tunnel, file))
+    expect since.was_logged("\"{run}\": recorded {totals}")
+  })
+}
+
+test "a records folder that was removed is made again" {
+  with_receiver(() => {
+    main_host().run_function(() => io.remove("records"))
+    expect record_of(run_of(send_run(:clear, plain(4)))) == header + measured(0, 4)
+  })
+}
+
+test "the largest numbers are recorded as they are" {
+  file = file_with(["1000000000,1000000,-1000000", "-1000000000,-1000000,1000000"])
+  with_receiver(() => {
+    expect record_of(run_of(send_run(:clear, file, "--max-spacing 1000000"))) == """
+      kind,chainage_m,to_chainage_m,gauge_mm,cant_mm,reason
+      measured,1000000000.000,1000000000.000,,,
+      sample,1000000000.000,,1000000.000,-1000000.000,
+      uninspected,1000000000.000,-1000000000.000,,,not sampled
+      measured,-1000000000.000,-1000000000.000,,,
+      sample,-1000000000.000,,-1000000.000,1000000.000,
+
+      """
+  })
+}
+
+test "a run is recorded with the longest --name, or the largest --buffer" {
+  options = each("--name {"a".repeat(40)}", "--buffer 4096")
+  with_receiver(() => {
+    expect record_of(run_of(send_run(:clear, plain(4), options))) == header + measured(0, 4)
   })
 }
 

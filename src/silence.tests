@@ -1,9 +1,11 @@
 // Rule 3: the receiver only gives up on a sender that has been silent for too long.
-import server/scenarios { checkpoint, main_host, move_clock, set_disk_fault, wait }
+import server/scenarios { becomes_true, checkpoint, main_host, move_clock, set_disk_fault, wait }
 import /share/examples
-import /share/wire { Fill, Packet }
+import /share/track { PacketNumber, Plan, SampleCount }
+import /share/wire { Batch, Fill, Packet }
 import ./rig/by_hand { ask, flood_socket, gapped_from, nack, send, send_gapped_run }
-import ./rig/scenes { stretches_of, with_receiver }
+import ./rig/scenes { record_of, stretches_of, with_receiver }
+import ./rig/surveys { dead_record, sample }
 
 with scenarios
 
@@ -68,6 +70,32 @@ test "a sender that comes back too late has its record's reason put right" {
     expect send(examples.heartbeat(120, 1, 3)) is none
     expect stretches_of("east")[0]
       == "uninspected,1000.000,1050.000,,,lost: left the sender's buffer"
+  })
+}
+
+// A packet of a run "east" that has this many of the survey's samples.
+fn survey_packet(sample_count: SampleCount, number: PacketNumber) -> Packet {
+  Packet {
+    ..examples.packet(sample_count, number),
+    plan: Plan { start: 0, end: sample(sample_count - 1).chainage, sample_count, max_spacing: 1 },
+    batch: Batch { number, samples: List.filled_by(50, at => sample(number * 50 + at)) },
+  }
+}
+
+test "a refused packet ends its sender's silence, and is logged only every 5 s" {
+  with_receiver(options: ["--silence", "1s"], () => {
+    since = checkpoint()
+    _ = send(survey_packet(120, 0))
+    for _ in 0..70 {
+      _ = send(survey_packet(121, 1))  // This waits 50 ms for a reply.
+      wait(50ms)
+    }
+
+    refusal = `"east": refused a packet, because its plan isn't the one that the run began with`
+    expect since.log_lines().count(line => line.contains(refusal)) == 2
+    expect record_of("east") is none
+    wait(2s)
+    expect record_of("east") == dead_record(before_gap: 50, sample_count: 120)
   })
 }
 
@@ -152,6 +180,25 @@ test "no series of stalls ends the run of a sender whose packets a full socket h
 }
 
 // ## Fills
+
+test "a fill isn't silent while what it sends can't be saved" {
+  with_receiver(options: ["--silence", "2s"], () => {
+    send_gapped_run()
+    _ = ask(examples.fill_with(220, 1))
+    set_disk_fault(:full)
+    for _ in 0..20 {
+      _ = ask(examples.fill_with(220, 2))
+      wait(250ms)
+    }
+
+    set_disk_fault(:ok)
+    expect becomes_true(1m, () => ask(examples.fill(:heartbeat)) is not none)
+    wait(1500ms)
+    expect stretches_of("east") == gapped_from(1049)
+    wait(1s)
+    expect stretches_of("east") != gapped_from(1049)
+  })
+}
 
 test "what a fill sent is recorded once it has been silent, whatever is refused meanwhile" {
   with_receiver(() => {

@@ -1,7 +1,7 @@
 // Backs up, restores and damages the receiver's data folder.
 import server/saved_state
 import server/saved_state_disk
-import server/scenarios { main_host, send_sigterm, start }
+import server/scenarios { main_host, read_file_bytes, send_sigterm, start, write_file }
 import /src/state { database }
 
 pub type Backup = List<(Text, List<u8>)>
@@ -47,6 +47,13 @@ pub fn move_to_tables(damaged_at: Int? = none) {
   }
 
   start([])
+}
+
+// Cuts the larger of the store's two journals to a third. The receiver has to be stopped.
+pub fn cut_journal() {
+  journals = ["data/state.0", "data/state.1"].map(path => (path, read_file_bytes(path) else []))
+  (path, bytes) = journals.max_by(journal => journal.1.size) else panic("there are two")
+  write_file(path, bytes[..bytes.size / 3])
 }
 
 fn is_data(path: Str) -> Bool { path.starts_with("data/") }

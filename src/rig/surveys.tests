@@ -16,6 +16,11 @@ pub fn survey_samples(sample_count: Size) -> List<Sample> { List.filled_by(sampl
 
 pub fn survey(sample_count: Size = 30_000) -> Text { file_of(survey_samples(sample_count)) }
 
+// The survey without its wide gauge.
+pub fn plain(sample_count: Size) -> Text {
+  survey(sample_count).replace(",1470.000,", ",1435.000,")
+}
+
 // The survey, with this in place of the gauge of the rows from `first` up to `end`.
 pub fn blinded(first: Int, end: Int, gauge: Str = "") -> Text {
   file_with(List.filled_by(30_000, index => {

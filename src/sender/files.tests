@@ -92,3 +92,11 @@ test "a column that's missing isn't taken for an empty one" {
     expect outcome.stderr == "sender: \"{missing}: there's no column with this name, on line 2\"\n"
   })
 }
+
+test "a chainage that's out of range is refused by its column and its line" {
+  with_sender("chainage_m,gauge_mm,cant_mm\n1000000000.001,1435,2\n", () => {
+    outcome = run_command("in.csv --to 127.0.0.1:9000")
+    expect outcome.exit_code == 2
+    expect outcome.stderr.contains("chainage_m") and outcome.stderr.contains("line 2")
+  })
+}

@@ -196,6 +196,16 @@ test "of the command lines that send nothing, only a request for help succeeds" 
   })
 }
 
+test "an option that's out of range is named, and nothing is sent" {
+  option =
+    each("--name {"a".repeat(41)}", "--name a.b", "--buffer 4097", "--buffer 0", "--max-spacing 0")
+  with_sender(examples.file(4), () => {
+    outcome = run_command("in.csv --to 127.0.0.1:9000 {option}")
+    expect outcome.exit_code == 2 and outcome.stderr.starts_with("sender: {option.cut(' ').0}")
+    expect next_packet() is none
+  })
+}
+
 test "the samples are sent in order, at the rate that was asked for" {
   with_sender(examples.file(120), () => {
     _ = start_alone("--rate 1000")

@@ -14,11 +14,11 @@ import ./state { State, database }
 
 // There's one way to give up on a run, and it claims that the sender has been silent.
 claim never uses Run.give_up except [State.give_up]
-claim never uses State.give_up except [receiver.Receiver.end_silent_runs]
+claim never uses State.give_up except [receiver.Receiver.end_silent]
 
 // The same goes for a fill. There's also one way to take in its samples, which checks their survey.
 claim never uses Run.end_fill except [State.end_fill]
-claim never uses State.end_fill except [receiver.Receiver.end_silent_fills]
+claim never uses State.end_fill except [receiver.Receiver.end_silent]
 claim never uses Run.fill except [State.fill]
 
 // There's one way to mark a run as recorded, and it claims that the record has been saved.

@@ -9,9 +9,10 @@ import server/store
 import /share/track { RunName }
 import /share/wire { Answer, Fill, FillId, FillRefusal, Packet, Reply, Stamp }
 import ./changes { Trouble }
-import ./contact { Contacts }
-import ./run { Run }
+import ./rounds { Rounds }
+import ./run { Phase, Run }
 import ./state { Refusal, State, database }
+import ./timers { Sender, Timers }
 
 // The datagrams that are waiting are saved in one change, so that they share one sync.
 const max_datagrams_per_change = 2048
@@ -45,53 +46,50 @@ data Saved {
 
 type Receiver {
   socket: read net.Socket,
-  contacts: Contacts,
-  fill_contacts: Contacts,
+  timers: Timers,
+  rounds: Rounds = Rounds.new(),
   complained_at: MonotonicTime? = none,
 }
 
 // Returns when it's canceled.
 pub fn serve(socket: net.Socket, silence_limit: Duration) {
   // Silence is judged by the whole limit, and only once what has just been read has been heard.
-  claim before Receiver.end_silent_runs(_, limit, _) {
+  claim before Receiver.end_silent(_, _, limit, _) {
     limit == silence_limit
       and last Receiver.read_socket returned some(intake)
       and last Receiver.handle(_, handled, _) returned _
       and handled == intake.arrivals
   }
 
-  claim before Receiver.end_silent_fills(_, limit, _) { limit == silence_limit }
-
-  claim before Contacts.pass_time(_, now, datagram_count) {
+  claim before Timers.pass_time(_, now, datagram_count) {
     (any Clock.monotonic returned time { time == now })
       and last Receiver.read_socket returned some(intake)
       and datagram_count == intake.datagram_count
   }
 
   var checked_at = Clock.monotonic(), trouble = Trouble.new()
-  var receiver = Receiver {
-    socket,
-    contacts: Contacts.new(checked_at),
-    fill_contacts: Contacts.new(checked_at),
-  }
+  var receiver = Receiver { socket, timers: Timers.new(checked_at) }
 
   loop {
     intake = receiver.read_socket() else return
     now = Clock.monotonic()
-    receiver.contacts.pass_time(now, intake.datagram_count)
-    receiver.fill_contacts.pass_time(now, intake.datagram_count)
+    receiver.timers.pass_time(now, intake.datagram_count)
     receiver.handle(intake.arrivals, edit trouble)
     receiver.handle_fills(intake.fills, edit trouble)
     if now - checked_at < silence_check_interval { continue }
     checked_at = now
-    receiver.end_silent_runs(silence_limit, edit trouble) catch e {
-      receiver.complain("couldn't end the runs whose senders are silent: {e}")
-    }
-
-    receiver.end_silent_fills(silence_limit, edit trouble) catch e {
-      receiver.complain("couldn't end the fills that are silent: {e}")
+    receiver.rounds.forget_finished(now)
+    for sender in Sender.all {
+      receiver.end_silent(sender, silence_limit, edit trouble) catch e {
+        receiver.complain("couldn't end {silent_ones(sender)}: {e}")
+      }
     }
   }
+}
+
+table silent_ones(sender: Sender) -> LogLine {
+  :run  => "the runs whose senders are silent"
+  :fill => "the fills that are silent"
 }
 
 // Waits a short while for a datagram, and returns what has arrived by then. Returns none if it's
@@ -99,7 +97,7 @@ pub fn serve(socket: net.Socket, silence_limit: Duration) {
 fn Receiver.read_socket(self) -> Intake? {
   var intake = Intake {}, datagram = List<u8>()
   first = tasks.limit_waits(
-    contact.max_wait,
+    timers.max_wait,
     () => Udp.receive(@socket, edit datagram, wire.max_datagram_size),
   )
   match first {
@@ -130,10 +128,10 @@ fn Intake.add(edit self, from: net.Peer, datagram: [u8]) {
 // If they can't be saved, they're as good as lost, and later packets will show the gap.
 fn Receiver.handle(edit self, arrivals: [Arrival], edit trouble: Trouble) {
   // Any packet ends its sender's silence, even if it's refused or can't be saved.
-  claim every arrival in arrivals { @contacts.silence(arrival.packet.run) == 0s }
+  claim every arrival in arrivals { @timers.silence(:run, arrival.packet.run) == 0s }
 
   trouble.save_readable(arrivals, arrival => arrival.packet.run, group => @save_and_reply(group))
-  for arrival in arrivals { @contacts.hear(arrival.packet.run) }
+  for arrival in arrivals { @timers.hear(:run, arrival.packet.run) }
 }
 
 fn Receiver.save_and_reply(edit self, arrivals: [Arrival]) {
@@ -162,6 +160,7 @@ fn Receiver.save_and_reply(edit self, arrivals: [Arrival]) {
   }
 
   for name, (run, stamp, address) in saved.runs {
+    @timers.start(:run, name)
     reply = @reply_to(name, run, stamp) else continue
 
     // If this is lost, the sender's next packet brings another.
@@ -198,28 +197,49 @@ fn save(edit state: State, arrivals: [Arrival]) -> Saved {
 fn Receiver.reply_to(edit self, name: RunName, run: Run, as_of: Stamp) -> Reply? {
   // Until a run is recorded, its own gaps are what's asked for.
   claim if run.phase is not :recorded {
-    last Contacts.ask(_, asked, missing, _) returned wanted
+    last Rounds.ask(_, asked, missing, _) returned wanted
       and asked == name
       and missing == run.progress.missing
       and if result is some(:nack(sent, _)) { sent == wanted } else { wanted.is_empty() }
   }
 
   if run.phase is :recorded { return :recorded(u32(run.samples_received)) }
-  wanted = @contacts.ask(name, run.progress.missing, Clock.monotonic())
+  wanted = @rounds.ask(name, run.progress.missing, Clock.monotonic())
   if wanted.is_empty() { none } else { :nack(wanted, as_of) }
 }
 
 // The open runs come from the store, so those from before a restart are timed too.
-fn Receiver.end_silent_runs(edit self, limit: Duration, edit trouble: Trouble) {
-  claim before State.give_up(_, name) { (old @contacts).silence(name) >= limit }
+fn Receiver.end_silent(edit self, sender: Sender, limit: Duration, edit trouble: Trouble) {
+  claim before State.give_up(_, name) {
+    sender is :run and (old @timers).silence(:run, name) >= limit
+  }
 
-  open = Set.of(store.read_state(database.state(), state => state.runs_in(:receiving)))
-  silent = @contacts.find_silent(open, limit)
-  trouble.save_readable(silent, name => name, names => give_up_on(names))
+  claim before State.end_fill(_, name) {
+    sender is :fill and (old @timers).silence(:fill, name) >= limit
+  }
+
+  // Looking for silent fills makes no run's sender seem less silent.
+  claim if sender is :fill {
+    every name: RunName {
+      @timers.silence(:run, name) == (old @timers).silence(:run, name)
+    }
+  }
+
+  claim identical(@rounds, old @rounds)
+
+  open = Set.of(store.read_state(database.state(), state => state.runs_in(waiting_for(sender))))
+  silent = @timers.find_silent(sender, open, limit)
+  trouble.save_readable(silent, name => name, names => stop_waiting(sender, names))
 }
 
-fn give_up_on(names: [RunName]) {
-  claim before State.give_up(_, name) { names.has(name) }
+table waiting_for(sender: Sender) -> Phase {
+  :run  => :receiving
+  :fill => :filling
+}
+
+fn stop_waiting(sender: Sender, names: [RunName]) {
+  claim before State.give_up(_, name) { sender is :run and names.has(name) }
+  claim before State.end_fill(_, name) { sender is :fill and names.has(name) }
 
   changes.make((state, _) => {
     spec before = state
@@ -227,7 +247,10 @@ fn give_up_on(names: [RunName]) {
       invariant state.has_only_ended_runs_since(before)
       invariant if before.is_valid() { state.is_valid() }
 
-      state.give_up(name)
+      match sender {
+        :run => state.give_up(name)
+        :fill => state.end_fill(name)
+      }
     }
   })
 }

@@ -9,18 +9,26 @@ data Answered { to: net.Peer, run: RunName, id: FillId, answer: Answer }
 
 // If they can't be saved, they're as good as lost, and the fill will find that the run lacks them.
 fn Receiver.handle_fills(edit self, arrivals: [FillArrival], edit trouble: Trouble) {
-  claim identical(@contacts, old @contacts)
+  claim every name: RunName {
+    @timers.silence(:run, name) == (old @timers).silence(:run, name)
+  }
+
+  claim identical(@rounds, old @rounds)
 
   trouble.save_readable(arrivals, arrival => arrival.fill.run, group => @save_and_answer(group))
 
   // The receiver's own trouble isn't a fill's silence.
   for arrival in arrivals {
-    if trouble.has(arrival.fill.run) { @fill_contacts.hear(arrival.fill.run) }
+    if trouble.has(arrival.fill.run) { @timers.hear(:fill, arrival.fill.run) }
   }
 }
 
 fn Receiver.save_and_answer(edit self, arrivals: [FillArrival]) {
-  claim identical(@contacts, old @contacts)
+  claim every name: RunName {
+    @timers.silence(:run, name) == (old @timers).silence(:run, name)
+  }
+
+  claim identical(@rounds, old @rounds)
 
   // Every answer comes from a change that has been synced, and is sent as it was made.
   claim before Receiver.send_answer(_, answered) {
@@ -31,13 +39,13 @@ fn Receiver.save_and_answer(edit self, arrivals: [FillArrival]) {
 
   answers = changes.make((state, _) => save_fills(edit state, arrivals)) catch error.Error(e) {
     // Nor is this a fill's silence.
-    for arrival in arrivals { @fill_contacts.hear(arrival.fill.run) }
+    for arrival in arrivals { @timers.hear(:fill, arrival.fill.run) }
 
     return @complain("couldn't save what a fill sent: {e}")
   }
 
   for answered in answers {
-    if answered.answer is not :refused(_) { @fill_contacts.hear(answered.run) }
+    if answered.answer is not :refused(_) { @timers.hear(:fill, answered.run) }
     @send_answer(answered)
   }
 }
@@ -91,29 +99,6 @@ fn Receiver.send_answer(self, answered: Answered) {
     answered.to,
     wire.encode_answer(answered.run, answered.answer, answered.id),
   )
-}
-
-fn Receiver.end_silent_fills(edit self, limit: Duration, edit trouble: Trouble) {
-  claim before State.end_fill(_, name) { (old @fill_contacts).silence(name) >= limit }
-  claim identical(@contacts, old @contacts)
-
-  open = Set.of(store.read_state(database.state(), state => state.runs_in(:filling)))
-  silent = @fill_contacts.find_silent(open, limit)
-  trouble.save_readable(silent, name => name, names => end_fills_of(names))
-}
-
-fn end_fills_of(names: [RunName]) {
-  claim before State.end_fill(_, name) { names.has(name) }
-
-  changes.make((state, _) => {
-    spec before = state
-    for name in names {
-      invariant state.has_only_ended_runs_since(before)
-      invariant if before.is_valid() { state.is_valid() }
-
-      state.end_fill(name)
-    }
-  })
 }
 
 // ## Terms for the claims

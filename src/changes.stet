@@ -37,7 +37,7 @@ pub type Trouble { met_at: Map<RunName, MonotonicTime> = Map() }
 
 pub fn Trouble.new() -> Trouble { Trouble {} }
 
-pub fn Trouble.has(self, name: RunName) -> Bool { @met_at.has(name) }
+fn Trouble.has(self, name: RunName) -> Bool { @met_at.has(name) }
 
 // Calls `save` with all of the items, so that they share one sync. If it can't read something, it's
 // called with those of half of their runs, and then with the rest, and so on. A run that can't be

@@ -9,6 +9,7 @@ import server/saved_state_disk
 import ./changes
 import ./receiver
 import ./recorder
+import ./responder
 import ./run { Run }
 import ./state { State, database }
 
@@ -26,8 +27,12 @@ claim never uses Run.mark_recorded except [State.mark_recorded]
 claim never uses State.mark_recorded except [recorder.write_record]
 
 // There's one way to reply to a run and one to a fill, and each claims when it may be confirmed.
-claim never uses Udp.reply except [receiver.Receiver.save_and_reply, receiver.Receiver.send_answer]
-claim never uses receiver.Receiver.send_answer except [receiver.Receiver.save_and_answer]
+claim never uses Udp.reply except [
+  responder.Responder.save_and_reply,
+  responder.Responder.send_answer,
+]
+
+claim never uses responder.Responder.send_answer except [responder.Responder.save_and_answer]
 
 // There's one way to change the stored data, and it outlasts a row that can't be read.
 claim never uses saved_state.Database.change except [changes.make]

@@ -1,17 +1,13 @@
-// The loop that reads the socket, saves what arrives and replies.
-part receiver_fill
-
-import error
+// The loop that reads the socket, has what arrives saved and answered, and gives up on the silent.
 import net
 import tasks
-import server/saved_state
 import server/store
 import /share/track { RunName }
-import /share/wire { Answer, Fill, FillId, FillRefusal, Packet, Reply, Stamp }
+import /share/wire
 import ./changes { Trouble }
-import ./rounds { Rounds }
-import ./run { Phase, Run }
-import ./state { Refusal, State, database }
+import ./responder { Arrival, FillArrival, Responder }
+import ./run { Phase }
+import ./state { State, database }
 import ./timers { Sender, Timers }
 
 // The datagrams that are waiting are saved in one change, so that they share one sync.
@@ -19,16 +15,11 @@ const max_datagrams_per_change = 2048
 
 const silence_check_interval = 250ms
 
-// Anyone can send a datagram, so what's wrong with them is logged no more often than this.
-const complaint_interval = 5s
-
 pub data SocketFailed {}
 
 SocketFailed is Shown {
   fn text(self) -> LogLine { "the socket failed" }
 }
-
-data Arrival { from: net.Peer, packet: Packet }
 
 // What one reading of the socket found. The count includes the datagrams that weren't packets.
 data Intake {
@@ -37,27 +28,15 @@ data Intake {
   datagram_count: Size = 0,
 }
 
-// What became of some arrivals. `runs` has those that any were accepted for, as they now are, each
-// with the stamp and the address of its latest packet, since a car's can change on the way.
-data Saved {
-  runs: Map<RunName, (Run, Stamp, net.Peer)> = Map(),
-  last_refusal: (RunName, Refusal)? = none,
-}
-
-type Receiver {
-  socket: read net.Socket,
-  timers: Timers,
-  rounds: Rounds = Rounds.new(),
-  complained_at: MonotonicTime? = none,
-}
+type Receiver { socket: read net.Socket, responder: Responder, timers: Timers, trouble: Trouble }
 
 // Returns when it's canceled.
 pub fn serve(socket: net.Socket, silence_limit: Duration) {
   // Silence is judged by the whole limit, and only once what has just been read has been heard.
-  claim before Receiver.end_silent(_, _, limit, _) {
+  claim before Receiver.end_silent(_, _, limit) {
     limit == silence_limit
       and last Receiver.read_socket returned some(intake)
-      and last Receiver.handle(_, handled, _) returned _
+      and last Receiver.handle(_, handled) returned _
       and handled == intake.arrivals
   }
 
@@ -67,21 +46,26 @@ pub fn serve(socket: net.Socket, silence_limit: Duration) {
       and datagram_count == intake.datagram_count
   }
 
-  var checked_at = Clock.monotonic(), trouble = Trouble.new()
-  var receiver = Receiver { socket, timers: Timers.new(checked_at) }
+  var checked_at = Clock.monotonic()
+  var receiver = Receiver {
+    socket,
+    responder: Responder.new(socket),
+    timers: Timers.new(checked_at),
+    trouble: Trouble.new(),
+  }
 
   loop {
     intake = receiver.read_socket() else return
     now = Clock.monotonic()
     receiver.timers.pass_time(now, intake.datagram_count)
-    receiver.handle(intake.arrivals, edit trouble)
-    receiver.handle_fills(intake.fills, edit trouble)
+    receiver.handle(intake.arrivals)
+    receiver.handle_fills(intake.fills)
     if now - checked_at < silence_check_interval { continue }
     checked_at = now
-    receiver.rounds.forget_finished(now)
+    receiver.responder.rounds.forget_finished(now)
     for sender in Sender.all {
-      receiver.end_silent(sender, silence_limit, edit trouble) catch e {
-        receiver.complain("couldn't end {silent_ones(sender)}: {e}")
+      receiver.end_silent(sender, silence_limit) catch e {
+        receiver.responder.complain("couldn't end {silent_ones(sender)}: {e}")
       }
     }
   }
@@ -125,91 +109,44 @@ fn Intake.add(edit self, from: net.Peer, datagram: [u8]) {
   }
 }
 
-// If they can't be saved, they're as good as lost, and later packets will show the gap.
-fn Receiver.handle(edit self, arrivals: [Arrival], edit trouble: Trouble) {
+fn Receiver.handle(edit self, arrivals: [Arrival]) {
   // Any packet ends its sender's silence, even if it's refused or can't be saved.
   claim every arrival in arrivals { @timers.silence(:run, arrival.packet.run) == 0s }
 
-  trouble.save_readable(arrivals, arrival => arrival.packet.run, group => @save_and_reply(group))
+  @trouble.save_readable(
+    arrivals,
+    arrival => arrival.packet.run,
+    group => {
+      for name in @responder.save_and_reply(group) { @timers.start(:run, name) }
+    },
+  )
+
   for arrival in arrivals { @timers.hear(:run, arrival.packet.run) }
 }
 
-fn Receiver.save_and_reply(edit self, arrivals: [Arrival]) {
-  // A run is only confirmed if the change that was just synced left it recorded, with that count.
-  claim before wire.encode_reply(name, reply) {
-    if reply is :recorded(count) {
-      any saved_state.Database<State>.change<Saved>(_, _) returned saved {
-        (any save(_, _) returned made { identical(made, saved) })
-          and saved.runs.get(name) is some((run, _, _))
-          and run.phase is :recorded
-          and count == run.samples_received
-      }
-    }
+// A datagram ends its fill's silence unless it's refused. So one that can't be saved does too,
+// since that's the receiver's own trouble.
+fn Receiver.handle_fills(edit self, arrivals: [FillArrival]) {
+  claim every name: RunName {
+    @timers.silence(:run, name) == (old @timers).silence(:run, name)
   }
 
-  claim before Udp.reply(_, _, datagram) {
-    last wire.encode_reply returned encoded and datagram == encoded
+  claim identical(@responder.rounds, old @responder.rounds)
+
+  var refused = Set<RunName>()
+  @trouble.save_readable(
+    arrivals,
+    arrival => arrival.fill.run,
+    group => refused.add_all(@responder.save_and_answer(group)),
+  )
+
+  for arrival in arrivals {
+    if not refused.has(arrival.fill.run) { @timers.hear(:fill, arrival.fill.run) }
   }
-
-  saved = changes.make((state, _) => save(edit state, arrivals)) catch error.Error(e) {
-    return @complain("couldn't save what arrived: {e}")
-  }
-
-  if saved.last_refusal is some((name, refusal)) {
-    @complain("{name}: refused a packet, because {refusal.message}")
-  }
-
-  for name, (run, stamp, address) in saved.runs {
-    @timers.start(:run, name)
-    reply = @reply_to(name, run, stamp) else continue
-
-    // If this is lost, the sender's next packet brings another.
-    _ = Udp.reply(@socket, address, wire.encode_reply(name, reply))
-  }
-}
-
-fn save(edit state: State, arrivals: [Arrival]) -> Saved {
-  claim state.has_only_heard_since(old state)
-  claim if (old state).is_valid() { state.is_valid() }
-
-  // Replies are made from the runs as this change leaves them.
-  claim every name, (run, _, _) in result.runs { state.stored_run(name) == run }
-
-  var saved = Saved {}
-  for Arrival { from, packet } in arrivals {
-    // What each packet keeps true, so do any number of them in one change.
-    invariant state.has_only_heard_since(old state)
-    invariant if (old state).is_valid() { state.is_valid() }
-    invariant every name, (run, _, _) in saved.runs { state.stored_run(name) == run }
-
-    match state.receive(packet) {
-      some(refusal) => saved.last_refusal = (packet.run, refusal)
-      none => {
-        run = state.run(packet.run) else panic("an accepted packet's run is stored")
-        saved.runs[packet.run] = (run, packet.stamp(), from)
-      }
-    }
-  }
-
-  saved
-}
-
-fn Receiver.reply_to(edit self, name: RunName, run: Run, as_of: Stamp) -> Reply? {
-  // Until a run is recorded, its own gaps are what's asked for.
-  claim if run.phase is not :recorded {
-    last Rounds.ask(_, asked, missing, _) returned wanted
-      and asked == name
-      and missing == run.progress.missing
-      and if result is some(:nack(sent, _)) { sent == wanted } else { wanted.is_empty() }
-  }
-
-  if run.phase is :recorded { return :recorded(u32(run.samples_received)) }
-  wanted = @rounds.ask(name, run.progress.missing, Clock.monotonic())
-  if wanted.is_empty() { none } else { :nack(wanted, as_of) }
 }
 
 // The open runs come from the store, so those from before a restart are timed too.
-fn Receiver.end_silent(edit self, sender: Sender, limit: Duration, edit trouble: Trouble) {
+fn Receiver.end_silent(edit self, sender: Sender, limit: Duration) {
   claim before State.give_up(_, name) {
     sender is :run and (old @timers).silence(:run, name) >= limit
   }
@@ -225,11 +162,11 @@ fn Receiver.end_silent(edit self, sender: Sender, limit: Duration, edit trouble:
     }
   }
 
-  claim identical(@rounds, old @rounds)
+  claim identical(@responder.rounds, old @responder.rounds)
 
   open = Set.of(store.read_state(database.state(), state => state.runs_in(waiting_for(sender))))
   silent = @timers.find_silent(sender, open, limit)
-  trouble.save_readable(silent, name => name, names => stop_waiting(sender, names))
+  @trouble.save_readable(silent, name => name, names => stop_waiting(sender, names))
 }
 
 table waiting_for(sender: Sender) -> Phase {
@@ -253,11 +190,4 @@ fn stop_waiting(sender: Sender, names: [RunName]) {
       }
     }
   })
-}
-
-fn Receiver.complain(edit self, line: LogLine) {
-  now = Clock.monotonic()
-  if @complained_at is some(then) and now - then < complaint_interval { return }
-  @complained_at = now
-  Log.line(line)
 }

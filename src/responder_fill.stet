@@ -1,53 +1,44 @@
-// Saves and answers what fills send. A fill is timed apart from the run's first sender, so neither
-// makes the receiver wait longer for the other.
-part of receiver
+// Saves and answers what fills send.
+part of responder
 
-data FillArrival { from: net.Peer, fill: Fill }
+pub data FillArrival { from: net.Peer, fill: Fill }
 
 // Each datagram has its own answer, since several senders may be trying to fill one run.
 data Answered { to: net.Peer, run: RunName, id: FillId, answer: Answer }
 
-// If they can't be saved, they're as good as lost, and the fill will find that the run lacks them.
-fn Receiver.handle_fills(edit self, arrivals: [FillArrival], edit trouble: Trouble) {
-  claim every name: RunName {
-    @timers.silence(:run, name) == (old @timers).silence(:run, name)
-  }
-
-  claim identical(@rounds, old @rounds)
-
-  trouble.save_readable(arrivals, arrival => arrival.fill.run, group => @save_and_answer(group))
-
-  // The receiver's own trouble isn't a fill's silence.
-  for arrival in arrivals {
-    if trouble.has(arrival.fill.run) { @timers.hear(:fill, arrival.fill.run) }
-  }
-}
-
-fn Receiver.save_and_answer(edit self, arrivals: [FillArrival]) {
-  claim every name: RunName {
-    @timers.silence(:run, name) == (old @timers).silence(:run, name)
-  }
-
+// Returns the runs for which every one of them was refused. If they can't be saved, they're as good
+// as lost, and the fill will find that the run lacks them.
+pub fn Responder.save_and_answer(edit self, arrivals: [FillArrival]) -> Set<RunName> {
   claim identical(@rounds, old @rounds)
 
   // Every answer comes from a change that has been synced, and is sent as it was made.
-  claim before Receiver.send_answer(_, answered) {
+  claim before Responder.send_answer(_, answered) {
     any saved_state.Database<State>.change<List<Answered>>(_, _) returned answers {
       (any save_fills(_, _) returned made { identical(made, answers) }) and answers.has(answered)
     }
   }
 
   answers = changes.make((state, _) => save_fills(edit state, arrivals)) catch error.Error(e) {
-    // Nor is this a fill's silence.
-    for arrival in arrivals { @timers.hear(:fill, arrival.fill.run) }
+    @complain("couldn't save what a fill sent: {e}")
+    return Set()
+  }
 
-    return @complain("couldn't save what a fill sent: {e}")
+  for answered in answers { @send_answer(answered) }
+
+  only_refused(answers)
+}
+
+fn only_refused(answers: [Answered]) -> Set<RunName> {
+  var refused = Set<RunName>()
+  for answered in answers {
+    if answered.answer is :refused(_) { refused.add(answered.run) }
   }
 
   for answered in answers {
-    if answered.answer is not :refused(_) { @timers.hear(:fill, answered.run) }
-    @send_answer(answered)
+    if answered.answer is not :refused(_) { _ = refused.swap_remove(answered.run) }
   }
+
+  refused
 }
 
 fn save_fills(edit state: State, arrivals: [FillArrival]) -> List<Answered> {
@@ -85,7 +76,7 @@ fn save_fills(edit state: State, arrivals: [FillArrival]) -> List<Answered> {
 }
 
 // If this is lost, the fill asks again.
-fn Receiver.send_answer(self, answered: Answered) {
+fn Responder.send_answer(self, answered: Answered) {
   claim before Udp.reply(_, _, datagram) {
     last wire.encode_answer(name, answer, id) returned encoded
       and datagram == encoded

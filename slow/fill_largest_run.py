@@ -7,20 +7,11 @@ It takes about two minutes, so the gate doesn't run it. From the project's top:
     stet build src/sender/main.stet -o tmp/sender
     slow/fill_largest_run.py tmp/receiver tmp/sender
 """
-import os, socket, struct, subprocess, sys, tempfile, time, zlib
+import os, struct, tempfile, time, zlib
 
-RECEIVER, SENDER = map(os.path.abspath, sys.argv[1:3])
+from rig import chainage, finish, local_socket, receiver_in, start_sender, write_survey
+
 COUNT, PACKETS, RUN = 10_000_000, 200_000, b"east"
-
-
-def chainage(index):
-    return f"{index // 4}.{index % 4 * 250:03}"
-
-
-def write_survey(path, count):
-    with open(path, "w") as file:
-        file.write("chainage_m,gauge_mm,cant_mm\n")
-        file.writelines(f"{chainage(index)},1435,2\n" for index in range(count))
 
 
 def check_whole_record(name, count):
@@ -32,18 +23,10 @@ def check_whole_record(name, count):
         assert next(record, None) is None
 
 
-def local_socket():
-    made = socket.socket(socket.AF_INET, socket.SOCK_DGRAM)
-    made.bind(("127.0.0.1", 0))
-    made.settimeout(60)
-    return made
-
-
 def read_fingerprint():
     """Takes it from the end of the real sender's first packet."""
-    with local_socket() as listener:
-        command = [SENDER, "large.csv", "--to", "%s:%d" % listener.getsockname()]
-        with subprocess.Popen(command, stdout=subprocess.DEVNULL) as sender:
+    with local_socket(timeout=60) as listener:
+        with start_sender("large.csv", listener.getsockname()[1]) as sender:
             try:
                 return listener.recv(2000)[-12:-4]
             finally:
@@ -58,7 +41,7 @@ def datagram(kind, body):
 def send_even_packets(port, fingerprint):
     """Plays a sender with a buffer of one packet. It waits for the receiver, so that no others are lost."""
     plan = struct.pack(">qqII", 0, 250 * (COUNT - 1), COUNT, 1000)
-    with local_socket() as car:
+    with local_socket(timeout=60) as car:
         car.connect(("127.0.0.1", port))
         for number in range(0, PACKETS, 2):
             samples = (struct.pack(">qii", 250 * (number * 50 + i), 1_435_000, 2000) for i in range(50))
@@ -79,17 +62,16 @@ def send_even_packets(port, fingerprint):
 
 
 def fill_beside_an_ordinary_run(port):
-    to = ["--to", f"127.0.0.1:{port}"]
     began = time.monotonic()
 
     # This lasts 70 s, so that it's still going as the large record is written.
-    with subprocess.Popen([SENDER, "small.csv", *to], stdout=subprocess.PIPE, text=True) as ordinary:
-        command = [SENDER, "large.csv", *to, "--fill", "east", "--rate", "100000"]
-        output = subprocess.run(command, check=True, stdout=subprocess.PIPE, text=True, timeout=300).stdout
+    with start_sender("small.csv", port) as ordinary:
+        code, output = finish(start_sender("large.csv", port, "--fill", "east", "--rate", "100000"))
         seconds = time.monotonic() - began
         name = ordinary.communicate(timeout=120)[0].split(":")[0]
 
     print(f"the fill took {seconds:.1f} s")
+    assert code == 0
     assert output == "east: filling 5000000 of 10000000 samples\neast: 10000000 of 10000000 samples were recorded\n"
     assert 50 <= seconds <= 120
     assert ordinary.returncode == 0
@@ -101,14 +83,6 @@ with tempfile.TemporaryDirectory() as folder:
     os.chdir(folder)
     write_survey("large.csv", COUNT)
     write_survey("small.csv", 70_000)
-    with local_socket() as free:
-        port = free.getsockname()[1]
-
-    command = [RECEIVER, "--listen", f"127.0.0.1:{port}", "--data", "data", "--records", "records"]
-    with subprocess.Popen(command, stdout=subprocess.PIPE, text=True) as receiver:
-        try:
-            assert receiver.stdout.readline().startswith("listening on")
-            send_even_packets(port, read_fingerprint())
-            fill_beside_an_ordinary_run(port)
-        finally:
-            receiver.kill()
+    with receiver_in(".") as (_, port):
+        send_even_packets(port, read_fingerprint())
+        fill_beside_an_ordinary_run(port)

@@ -7,41 +7,13 @@ It takes about six minutes, so the gate doesn't run it. From the project's top:
     stet build src/sender/main.stet -o tmp/sender
     slow/unreadable_run.py tmp/receiver tmp/sender
 """
-import contextlib, filecmp, glob, os, shutil, signal, socket, struct, subprocess, sys, tempfile, threading, time
+import contextlib, filecmp, glob, os, shutil, signal, struct, tempfile, threading, time
 from concurrent.futures import ThreadPoolExecutor
 
-RECEIVER, SENDER = map(os.path.abspath, sys.argv[1:3])
+from rig import finish, local_socket, receiver_in, start_sender, write_survey
+
 PAUSES = 24
 ONE_AT_A_TIME = threading.Lock()
-
-
-def write_survey(path, count):
-    with open(path, "w") as file:
-        file.write("chainage_m,gauge_mm,cant_mm\n")
-        file.writelines(f"{index / 4:.3f},1435.000,2.000\n" for index in range(count))
-
-
-def local_socket():
-    made = socket.socket(socket.AF_INET, socket.SOCK_DGRAM)
-    made.bind(("127.0.0.1", 0))
-    return made
-
-
-@contextlib.contextmanager
-def receiver_in(folder):
-    with local_socket() as free:
-        port = free.getsockname()[1]
-    command = [RECEIVER, "--listen", f"127.0.0.1:{port}", "--data", "data", "--records", "records"]
-    with open(f"{folder}/log", "w") as log:
-        receiver = subprocess.Popen(command, cwd=folder, stdout=subprocess.PIPE, stderr=log, text=True)
-    try:
-        assert receiver.stdout.readline().startswith("listening on")
-        yield receiver, port
-        assert receiver.poll() is None, f"the receiver ended with {receiver.returncode}"
-        receiver.terminate()
-        assert receiver.wait(30) == 0
-    finally:
-        receiver.kill()
 
 
 def start_relay(port, passes):
@@ -59,15 +31,6 @@ def start_relay(port, passes):
 
     threading.Thread(target=run, daemon=True).start()
     return relay.getsockname()[1]
-
-
-def start_sender(file, port, *options):
-    return subprocess.Popen([SENDER, file, "--to", f"127.0.0.1:{port}", *options], stdout=subprocess.PIPE, text=True)
-
-
-def finish(sender):
-    output = sender.communicate(timeout=300)[0]
-    return sender.returncode, output
 
 
 def send_tunnel_run():

@@ -3,8 +3,8 @@
 import net
 import /share/track { Fingerprint, PacketNumber, RunName, SampleCount }
 import /share/wire { Answer, Batch, Fill, FillId, FillRefusal, Page, Request }
+import ./channel { Rate, heartbeat_interval, receive_within }
 import ./headway { Headway }
-import ./link { Rate, heartbeat_interval }
 
 // A batch that's later than this puts off the rest, or they'd be sent in a burst.
 const max_lateness = 10ms
@@ -173,5 +173,5 @@ fn FillLink.send(edit self, request: Request) {
 }
 
 fn FillLink.receive(self, limit: Duration) -> Answer? {
-  wire.decode_answer(@run, try link.receive_within(@socket, limit), @id)
+  wire.decode_answer(@run, try receive_within(@socket, limit), @id)
 }

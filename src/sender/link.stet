@@ -3,14 +3,10 @@
 // Repairs are released just after a new packet. Even if they fill a narrow link's queue, that then
 // has until the next one to make room for it.
 import net
-import tasks
 import /share/track { Fingerprint, PacketNumber, Plan, RunName }
 import /share/wire { Batch, Packet, Reply, Stamp }
 import ./buffer { Buffer }
-
-pub const heartbeat_interval = 100ms
-
-pub type Rate = Int where 1 <= it <= 10_000_000  // samples a second
+import ./channel { Rate, heartbeat_interval, receive_within }
 
 pub type Link {
   socket: net.Socket,
@@ -179,16 +175,4 @@ fn Link.send(edit self, batch: Batch?) {
 
 fn Link.receive(self, limit: Duration) -> Reply? {
   wire.decode_reply(@run, try receive_within(@socket, limit))
-}
-
-pub fn receive_within(socket: net.Socket, limit: Duration) -> List<u8>? {
-  var datagram = List<u8>()
-  has_arrived = if limit > 0s {
-    tasks.limit_waits(limit, () => Udp.receive(socket, edit datagram, wire.max_datagram_size))
-      is :ok(_, _)
-  } else {
-    Udp.receive_now(socket, edit datagram, wire.max_datagram_size) is :ok(_, _)
-  }
-
-  if has_arrived { datagram } else { none }
 }

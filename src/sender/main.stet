@@ -11,6 +11,7 @@ import tasks
 import /share/track { RunName, Spacing }
 import /share/wire
 import ./buffer { Buffer }
+import ./channel
 import ./fill
 import ./fill_link { FillLink, Stop }
 import ./link { Link }
@@ -47,7 +48,7 @@ data Options {
   file: cli.File,                 // a CSV file with the columns chainage_m, gauge_mm and cant_mm
   to: settings.Peer,              // the receiver
   name: Label?,                   // what the record's name begins with (run by default)
-  rate: link.Rate = 1000,         // samples a second
+  rate: channel.Rate = 1000,      // samples a second
   buffer: buffer.Capacity = 256,  // how many packets to keep for repairs, of 50 samples each
   linger: Duration = 30s,         // how long to wait for confirmation, or a fill for any answer
   max_spacing: Spacing?,          // a step of more meters than this is uninspected (1 by default)

@@ -64,26 +64,17 @@ fn checksum(samples: [Sample]) -> u64 {
 
 // Checks the whole file.
 pub fn survey(file: io.File, max_spacing: Spacing) -> Survey {
-  var extent: (Chainage, Chainage)? = none, count = 0
-  var rows_skipped = 0, is_start_skipped = false, is_end_skipped = false
-  var samples = List<Sample>(), checksums = List<u64>()
-  each_row(file, (next, found, line) => {
+  var extent: (Chainage, Chainage)? = none, samples = List<Sample>(), checksums = List<u64>()
+  last = each_row(file, (next, found, place) => {
     if extent is some((start, end)) {
-      if not goes_on(start, end, next) { fail BadFile.turns_back(line) }
+      if not goes_on(start, end, next) { fail BadFile.turns_back(place.line) }
       extent = (start, next)
     } else {
       extent = (next, next)
-      is_start_skipped = found is none
     }
 
-    is_end_skipped = found is none
-    sample = found else {
-      rows_skipped += 1
-      return
-    }
-
-    count += 1
-    if count > track.max_samples { fail BadFile.too_long }
+    sample = found else return
+    if place.samples > track.max_samples { fail BadFile.too_long }
 
     samples.push(sample)
     if samples.size == track.samples_per_packet {
@@ -94,9 +85,17 @@ pub fn survey(file: io.File, max_spacing: Spacing) -> Survey {
 
   if not samples.is_empty() { checksums.push(checksum(samples)) }
   (start, end) = extent else fail BadFile.empty
-  if count == 0 { fail BadFile.empty }
-  plan = Plan { start, end, sample_count: count, max_spacing, is_start_skipped, is_end_skipped }
-  Survey { plan, rows_skipped, checksums }
+  if last.samples == 0 { fail BadFile.empty }
+  plan = Plan {
+    start,
+    end,
+    sample_count: last.samples,
+    max_spacing,
+    is_start_skipped: last.is_start_skipped,
+    is_end_skipped: last.skipped_since_sample > 0,
+  }
+
+  Survey { plan, rows_skipped: last.rows_skipped, checksums }
 }
 
 // Whether a car that has come from `start` to `end` can reach `next` without stopping or turning.
@@ -128,23 +127,21 @@ pub fn read_batches<E>(
   f: fn(Batch?) -> Bool fails E | BadFile,
 ) {
   sample_count = surveyed.plan.sample_count
-  var samples = List<Sample>(), count = 0, skipped = 0
-  each_row(file, (_, found, _) => {
-    number = count / track.samples_per_packet
+  var samples = List<Sample>()
+  _ = each_row(file, (_, found, place) => {
     sample = found else {
-      skipped += 1
-      is_turn_due = number >= first and skipped % track.samples_per_packet == 0
+      is_turn_due = place.samples / track.samples_per_packet >= first
+        and place.skipped_since_sample % track.samples_per_packet == 0
       if is_turn_due and not f(none) { fail Finished {} }
       return
     }
 
-    skipped = 0
-    count += 1
+    number = (place.samples - 1) / track.samples_per_packet
     if number < first { return }
     samples.push(sample)
-    if samples.size < track.samples_per_packet and count < sample_count { return }
+    if samples.size < track.samples_per_packet and place.samples < sample_count { return }
     wants_more = f(Batch { number, samples: replace(edit samples, []) })
-    if not wants_more or count == sample_count { fail Finished {} }
+    if not wants_more or place.samples == sample_count { fail Finished {} }
   }) catch e {
     match e {
       Finished(_) => return
@@ -159,22 +156,25 @@ pub fn read_batches<E>(
 
 data Finished {}
 
-// Calls `f` with each row's chainage, its sample unless it has no reading, and the number of its
-// line.
-fn each_row<E>(file: io.File, f: fn(Chainage, Sample?, Int) fails E | BadFile) {
-  var rows = csv.named_line_reader(','), place: Place = :before_samples, line_number = 0
+// Calls `f` with each row's chainage, its sample unless it has no reading, and the place just after
+// it. Returns the place after the last.
+fn each_row<E>(file: io.File, f: fn(Chainage, Sample?, Place) fails E | BadFile) -> Place {
+  var rows = csv.named_line_reader(','), place = Place {}
   before = file.stat()
   file.each_line(rows.max_row_bytes, line => {
-    line_number += 1
-    if add_line(edit rows, line, line_number) {
+    place.line += 1
+    if add_line(edit rows, line, place.line) {
       found = row.decode(rows)
-      f(found.chainage, place.pass(found), line_number)
+      sample = place.pass(found)
+      f(found.chainage, sample, place)
     }
   }) catch io.Error { reason: :busy, .. } {
     // The library says this of a file that has become shorter, as well as of a read that times out.
     if file.stat() != before { fail BadFile.changed }
     fail file.error(:busy)
   }
+
+  place
 }
 
 // Returns whether the line is a row, and not the header or an empty one. CSV lets a quoted cell go
@@ -191,8 +191,14 @@ fn add_line(edit rows: csv.LineReader, line: [u8], line_number: Int) -> Bool {
   outcome is :row
 }
 
-// What the rows so far end with. Those that are skipped before the first sample are in the plan.
-type Place = before_samples | after_sample | after_skip
+// How far a reading has got, and what it has passed.
+type Place {
+  line: Int = 0,
+  samples: Int = 0,
+  rows_skipped: Int = 0,
+  skipped_since_sample: Int = 0,
+  is_start_skipped: Bool = false,
+}
 
 // Moves past a row, and returns its sample if it has one.
 fn Place.pass(edit self, next: row.Row) -> Sample? {
@@ -203,11 +209,15 @@ fn Place.pass(edit self, next: row.Row) -> Sample? {
   }
 
   (gauge, cant) = next.readings else {
-    if self is :after_sample { self = :after_skip }
+    if @samples == 0 { @is_start_skipped = true }
+    @rows_skipped += 1
+    @skipped_since_sample += 1
     return none
   }
 
-  follows_skip = self is :after_skip
-  self = :after_sample
+  // Rows that are skipped before the first sample are marked in the plan instead.
+  follows_skip = @samples > 0 and @skipped_since_sample > 0
+  @samples += 1
+  @skipped_since_sample = 0
   Sample { chainage: next.chainage, gauge, cant, follows_skip }
 }

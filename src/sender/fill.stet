@@ -1,9 +1,9 @@
 // Sends the packets that an earlier run lacks.
 import io
 import /share/track { PacketNumber }
+import ./feed
 import ./fill_link { FillLink }
-import ./rewrite
-import ./source { BadFile, Survey }
+import ./source { Survey }
 
 // Returns once the run's record is on disk with every sample. Each pass over the file sends what
 // the run lacks, and the next sends what was lost from that.
@@ -30,24 +30,20 @@ pub fn complete_run(edit connection: FillLink, file: io.File, survey: Survey) {
 // Sends each of these batches once, or fails with `changed` at the first that the file no longer
 // has. The numbers have to rise. It stops early if the fill seems to be getting nowhere.
 fn send_batches(edit connection: FillLink, file: io.File, survey: Survey, numbers: [PacketNumber]) {
-  var allowance = rewrite.Allowance.new(), sent = 0
-  while sent < numbers.size and not connection.seems_stalled() {
-    sent_before = sent
-    allowance.begin_reading()
-    source.read_batches(file, survey, 0, found => {
-      if found is some(batch) and batch.number == numbers[sent] {
-        if not survey.has(batch) { fail BadFile.changed }
+  require not numbers.is_empty()
+
+  var sent = 0
+  feed.batches(file, survey, numbers[0], step => {
+    match step {
+      :send(batch, _) => {
         connection.stream(batch)
         sent += 1
-      } else {
-        // The next gap may be seconds of reading away, which mustn't pass for silence.
-        connection.idle(0s)
       }
-
-      sent < numbers.size and not connection.seems_stalled()
-    }) catch BadFile.changed {
-      allowance.see_change(has_sent_more: sent > sent_before)
-      connection.idle(rewrite.reread_interval)
+      // The next gap may be seconds of reading away, which mustn't pass for silence.
+      :keep_alive(_) => connection.keep_alive()
+      :idle(time) => connection.idle(time)
     }
-  }
+
+    if connection.seems_stalled() { none } else { numbers.get(sent) }
+  })
 }

@@ -116,6 +116,9 @@ pub fn FillLink.idle(edit self, time: Duration) {
   }
 }
 
+// Sends a heartbeat if one is due, while the next batch is still being looked for.
+pub fn FillLink.keep_alive(edit self) { @idle(0s) }
+
 // Returns once the receiver has said that the record is on disk with this many samples.
 pub fn FillLink.confirm(edit self, sample_count: SampleCount) {
   claim if succeeds {

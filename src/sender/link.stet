@@ -84,7 +84,12 @@ fn Link.due_at(self, number: PacketNumber) -> MonotonicTime {
   @started_at + 1s * (number * track.samples_per_packet) / @rate
 }
 
-pub fn Link.batches_sent(self) -> PacketNumber { @buffer.window().sent }
+fn Link.batches_sent(self) -> PacketNumber { @buffer.window().sent }
+
+// It's none once they've all been sent.
+pub fn Link.next_batch(self) -> PacketNumber? {
+  if @batches_sent() < @plan.packet_count() { @batches_sent() } else { none }
+}
 
 // Sends only repairs and heartbeats for this long.
 pub fn Link.idle(edit self, time: Duration) {

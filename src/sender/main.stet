@@ -12,11 +12,11 @@ import /share/track { RunName, Spacing }
 import /share/wire
 import ./buffer { Buffer }
 import ./channel
+import ./feed
 import ./fill
 import ./fill_link { FillLink, Stop }
 import ./link { Link }
-import ./rewrite
-import ./source { BadFile, Survey }
+import ./source { Survey }
 
 // A batch is only sent if it matches the one survey that's made of the file.
 claim before Link.stream(_, batch) {
@@ -73,24 +73,20 @@ fn connect(receiver: settings.Peer) -> net.Socket {
 
 // Sends each batch in turn, or fails with `changed` at the first that the file no longer has.
 fn send_batches(edit connection: Link, file: io.File, survey: Survey) {
-  var allowance = rewrite.Allowance.new()
-  loop {
-    first = connection.batches_sent()
-    allowance.begin_reading()
-    source.each_batch(file, survey, first, found => {
-      batch = found else return connection.keep_alive()
-
-      // Sending all that fell due meanwhile at once would overrun the receiver, and lose samples.
-      if batch.number == first { connection.reschedule() }
-      connection.stream(batch)
-    }) catch BadFile.changed {
-      allowance.see_change(has_sent_more: connection.batches_sent() > first)
-      connection.idle(rewrite.reread_interval)
-      continue
+  feed.batches(file, survey, 0, step => {
+    match step {
+      :send(batch, is_first_of_reading) => {
+        // Sending all that fell due meanwhile at once would overrun the receiver, and lose samples.
+        if is_first_of_reading { connection.reschedule() }
+        connection.stream(batch)
+      }
+      // A run sends nothing while the file is read again, until it's back at its place.
+      :keep_alive(has_found_place) => if has_found_place { connection.keep_alive() }
+      :idle(time) => connection.idle(time)
     }
 
-    return
-  }
+    connection.next_batch()
+  })
 }
 
 fn send_run(take socket: net.Socket, file: io.File, survey: Survey, options: Options) -> u8 {

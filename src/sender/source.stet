@@ -103,45 +103,47 @@ fn goes_on(start: Chainage, end: Chainage, next: Chainage) -> Bool {
   start <= end < next or start >= end > next
 }
 
-// Reads the file from its top, and calls `f` with each of the run's batches from number `first` on.
-// Fails with `changed` at the first that isn't as it was surveyed. Samples that have been added
-// since aren't part of the run. Like `read_batches`, it may pass none.
-pub fn each_batch(file: io.File, surveyed: Survey, first: PacketNumber, f: fn(Batch?)) {
-  read_batches(file, surveyed, first, found => {
-    if found is some(batch) and not surveyed.has(batch) { fail BadFile.changed }
-    f(found)
-    true
-  })
-}
+// What a reading has come to. There may be any number of rows before the batch that's wanted, and
+// the time that they take mustn't pass for silence. So each packet's worth of them is reported.
+pub type Found =
+  | batch(Batch)  // the one that's wanted, as it was surveyed
+  | earlier_rows  // which come before its place in the file
+  | skipped_rows  // among its own, or just before them
 
-// Reads the file from its top, and calls `f` with each of the run's batches from number `first` on,
-// while that returns true. They're as the file has them now, so check any that's to be sent. Fails
-// with `changed` if the file has a bad row, or ends, before then.
-//
-// Any number of rows may be skipped between two samples, and the time that takes mustn't pass for
-// silence. So `f` is called with none for each packet's worth of them.
+// Reads the file from its top, looking for batch number `first`. `f` returns the number to look for
+// next, which can't fall, or none to stop. Fails with `changed` if a batch that's wanted isn't as
+// it was surveyed, or the file has a bad row or ends before then. Samples that have been added
+// since aren't part of the run.
 pub fn read_batches<E>(
   file: io.File,
   surveyed: Survey,
   first: PacketNumber,
-  f: fn(Batch?) -> Bool fails E | BadFile,
+  f: fn(Found) -> PacketNumber? fails E | BadFile,
 ) {
   sample_count = surveyed.plan.sample_count
-  var samples = List<Sample>()
-  _ = each_row(file, (_, found, place) => {
-    sample = found else {
-      is_turn_due = place.samples / track.samples_per_packet >= first
-        and place.skipped_since_sample % track.samples_per_packet == 0
-      if is_turn_due and not f(none) { fail Finished {} }
+  var samples = List<Sample>(), wanted = first
+  _ = each_row(file, (_, row_sample, place) => {
+    sample = row_sample else {
+      if place.skipped_since_sample % track.samples_per_packet != 0 { return }
+      is_early = place.samples / track.samples_per_packet < wanted
+      wanted = f(if is_early { :earlier_rows } else { :skipped_rows }) else fail Finished {}
       return
     }
 
     number = (place.samples - 1) / track.samples_per_packet
-    if number < first { return }
-    samples.push(sample)
-    if samples.size < track.samples_per_packet and place.samples < sample_count { return }
-    wants_more = f(Batch { number, samples: replace(edit samples, []) })
-    if not wants_more or place.samples == sample_count { fail Finished {} }
+    if number == wanted { samples.push(sample) }
+    is_last = place.samples == sample_count
+    if place.samples % track.samples_per_packet != 0 and not is_last { return }
+
+    if number == wanted {
+      batch = Batch { number, samples: replace(edit samples, []) }
+      if not surveyed.has(batch) { fail BadFile.changed }
+      wanted = f(:batch(batch)) else fail Finished {}
+    } else {
+      wanted = f(:earlier_rows) else fail Finished {}
+    }
+
+    if is_last { fail Finished {} }
   }) catch e {
     match e {
       Finished(_) => return

@@ -16,7 +16,11 @@ fn batches_after_change(before: Str, after: Str, first: PacketNumber = 0) -> Lis
   surveyed = survey(io.open("in.csv"), 1)
   Fs.files["in.csv"] = copy after.bytes
   var batches = List<Batch>()
-  each_batch(io.open("in.csv"), surveyed, first, found => batches.push(found else return))
+  read_batches(io.open("in.csv"), surveyed, first, found => {
+    if found is :batch(batch) { batches.push(batch) }
+    first + batches.size
+  })
+
   batches
 }
 

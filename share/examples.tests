@@ -33,7 +33,7 @@ pub fn batch(sample_count: SampleCount, number: PacketNumber) -> Batch {
   Batch { number, samples: List.filled_by(min(50, sample_count - first), i => sample(first + i)) }
 }
 
-// These packets have no fingerprint, like those of a sender from before --fill.
+// These packets have no fingerprint, like those of a sender from before fills.
 pub fn heartbeat(sample_count: SampleCount, oldest: PacketNumber, sent: PacketNumber) -> Packet {
   Packet {
     run: "east",

@@ -1,5 +1,5 @@
 // The layout of the datagrams, which README.md describes.
-part wire_fill
+part wire_added, wire_fill
 
 import crc
 import cursor { Cursor }
@@ -18,8 +18,8 @@ const min_packet_size = 340
 const checksum_size = 4
 const magic = "RDG1"
 
-// These are set in a run's count of samples, and in a batch's. A receiver from before rows were
-// skipped finds the count too large and drops the datagram, so it never shows one as measured.
+// These are set in a run's count of samples, and in a batch's. A receiver from before skipped rows
+// finds the count too large and drops the datagram, so it never shows one as measured.
 const start_skipped_bit: u32 = 0x8000_0000
 const end_skipped_bit: u32 = 0x4000_0000
 const has_skips_bit: u8 = 0x80
@@ -45,24 +45,23 @@ pub data Window { oldest: PacketNumber, sent: PacketNumber }
 pub data Batch { number: PacketNumber, samples: List<Sample> }
 
 // What a sender sends. Each one has the whole plan, so whichever arrives tells the receiver where
-// the run ends. One with no batch is a heartbeat. Senders from before --fill give no fingerprint.
-// Heartbeats are numbered from 1, except by older senders. Any other packet has 0 there.
+// the run ends. One with no batch is a heartbeat.
 pub data Packet {
   run: RunName,
   plan: Plan,
   window: Window,
   batch: Batch?,
   fingerprint: Fingerprint?,
-  beat: u32 = 0,
+  beat: Beat? = none,
 } where is_consistent(plan, window, batch)
 
 // How far a sender has got, by its new packets and its heartbeats. Each of those has a greater
-// stamp than any datagram before it.
+// stamp than any datagram before it. `beat` is 0 in the stamp of a packet that has none.
 pub data Stamp { sent: PacketNumber, beat: u32 }
 
 pub Stamp is Ordered
 
-pub fn Packet.stamp(self) -> Stamp { Stamp { sent: @window.sent, beat: @beat } }
+pub fn Packet.stamp(self) -> Stamp { Stamp { sent: @window.sent, beat: @beat else 0 } }
 
 fn is_consistent(plan: Plan, window: Window, batch: Batch?) -> Bool {
   if window.sent > plan.packet_count() { return false }
@@ -73,8 +72,8 @@ fn is_consistent(plan: Plan, window: Window, batch: Batch?) -> Bool {
 type Wanted = List<PacketNumber> where it.size <= max_nack_size
 
 // What the receiver sends. A `nack` asks for packets again, which were still missing when the one
-// with that stamp arrived. Older receivers give no stamp. `recorded` says that the run's record is
-// on disk, and how many samples are in it.
+// with that stamp arrived. `recorded` says that the run's record is on disk,
+// and how many samples are in it.
 pub type Reply = nack(Wanted, as_of: Stamp?) | recorded(u32)
 
 data Malformed {}
@@ -88,13 +87,8 @@ pub fn encode_packet(packet: Packet) -> List<u8> {
   out.put_be32(u32(packet.window.sent))
   if packet.batch is some(batch) { put_batch(edit out, batch) }
 
-  // These come last, where an older sender has zeros or nothing, and an older receiver doesn't
-  // look.
-  if packet.fingerprint is some(fingerprint) {
-    out.push(1)
-    out.put_be64(fingerprint)
-    if packet.batch is none { out.put_be32(packet.beat) }
-  }
+  put_fingerprint(edit out, packet.fingerprint)
+  if carries_beat(packet.batch, packet.fingerprint) { put_beat(edit out, packet.beat) }
 
   out.grow_to(min_packet_size - checksum_size, 0)
   with_checksum(out)
@@ -122,10 +116,14 @@ fn read_packet(edit input: Cursor) -> Packet {
   }
 
   if not is_consistent(plan, window, batch) { fail Malformed {} }
-  has_fingerprint = not input.is_at_end() and input.u8() == 1
-  fingerprint: Fingerprint? = if has_fingerprint { input.be64() } else { none }
-  beat = if has_fingerprint and batch is none { input.be32() } else { 0 }
+  fingerprint = read_fingerprint(edit input)
+  beat = if carries_beat(batch, fingerprint) { read_beat(edit input) } else { none }
   Packet { run, plan, window, batch, fingerprint, beat }
+}
+
+// Only a heartbeat has one, and its place is after the fingerprint.
+fn carries_beat(batch: Batch?, fingerprint: Fingerprint?) -> Bool {
+  batch is none and fingerprint is not none
 }
 
 fn put_plan(edit out: List<u8>, plan: Plan) {
@@ -195,11 +193,7 @@ pub fn encode_reply(run: RunName, reply: Reply) -> List<u8> {
       out.push(u8(wanted.size))
       for number in wanted { out.put_be32(u32(number)) }
 
-      if as_of is some(stamp) {
-        out.put_be32(u32(stamp.sent))
-        out.put_be32(stamp.beat)
-      }
-
+      put_stamp(edit out, as_of)
       with_checksum(out)
     }
     :recorded(sample_count) => {
@@ -224,12 +218,7 @@ fn read_reply(run: RunName, edit input: Cursor) -> Reply {
       var wanted = List<PacketNumber>()
       for _ in 0..input.u8() { wanted.push(read_number(edit input)) }
 
-      as_of: Stamp? = if input.is_at_end() {
-        none
-      } else {
-        Stamp { sent: read_number(edit input), beat: input.be32() }
-      }
-
+      as_of = read_stamp(edit input)
       :nack(Wanted.of(wanted) else fail Malformed {}, as_of)
     }
     :recorded => :recorded(input.be32())

@@ -194,7 +194,7 @@ test "a fill's datagrams are laid out as README.md says" {
 
   expect encode_fill(Fill { ..fill, id: 9 })
     == padded("52444731 05 04 65617374 0123456789abcdef 00000009") + from_hex("24a99871")
-  expect encode_answer("east", :recorded(100_000), to: 9)
+  expect encode_answer("east", :recorded(100_000), id: 9)
     == from_hex("52444731 04 04 65617374 000186a0 00000009 519e7e57")
 
   expect encode_answer("east", :recorded(100_000))
@@ -213,7 +213,7 @@ test "a fill's datagrams are laid out as README.md says" {
 test "a fill reads back as it was written, and is never taken for a run's packet" (
   fingerprint: Fingerprint,
   first: PacketNumber,
-  id: FillId,
+  id: FillId?,
 ) {
   requests: List<Request> = [:begin, :question(first), :samples(examples.batch(120, 1)), :heartbeat]
   for request in requests {
@@ -245,15 +245,15 @@ test "an answer reads back as it was written, and only for its own run" (
     expect decode_answer(name, datagram) == answer
     expect decode_answer("west", datagram) is none
 
-    to_ninth = encode_answer(name, answer, to: 9)
-    expect decode_answer(name, to_ninth, to: 9) == answer
-    expect decode_answer(name, to_ninth, to: 8) is none
-    expect decode_answer(name, datagram, to: 9) == answer
+    to_ninth = encode_answer(name, answer, id: 9)
+    expect decode_answer(name, to_ninth, id: 9) == answer
+    expect decode_answer(name, to_ninth, id: 8) is none
+    expect decode_answer(name, datagram, id: 9) == answer
     expect datagram.size < to_ninth.size <= min_packet_size
   }
 }
 
-test "an older sender's samples are read, however little padding follows them" {
+test "samples from before fill ids are read, however little padding follows them" {
   fill = Fill { ..examples.fill_with(19, 0), run: "a".repeat(each(8..=14)) }
   var older = begin(:fill_samples, fill.run)
   older.put_be64(fill.fingerprint)

@@ -5,11 +5,8 @@ part of wire
 // How many packets one reply describes. Any more would make it larger than the question.
 pub const page_size = 2048
 
-// A random number that tells a fill from others of its run. An older sender's is 0.
-pub type FillId = u32
-
 // Each one has the fingerprint, so the receiver needs to remember nothing about a fill.
-pub data Fill { run: RunName, fingerprint: Fingerprint, request: Request, id: FillId = 0 }
+pub data Fill { run: RunName, fingerprint: Fingerprint, request: Request, id: FillId? = none }
 
 // A `question` asks which packets are stored, from this one on.
 pub type Request = begin | question(PacketNumber) | samples(Batch) | heartbeat
@@ -46,7 +43,7 @@ pub fn encode_fill(fill: Fill) -> List<u8> {
     :begin | :heartbeat => {}
   }
 
-  out.put_be32(fill.id)
+  put_id(edit out, fill.id)
   out.grow_to(min_packet_size - checksum_size, 0)
   with_checksum(out)
 }
@@ -71,12 +68,12 @@ fn read_fill(edit input: Cursor) -> Fill {
     else => fail Malformed {}
   }
 
-  Fill { run, fingerprint, request, id: input.be32() catch _ { 0 } }
+  Fill { run, fingerprint, request, id: read_id(edit input) }
 }
 
 // ## From the receiver
 
-pub fn encode_answer(run: RunName, answer: Answer, to: FillId = 0) -> List<u8> {
+pub fn encode_answer(run: RunName, answer: Answer, id: FillId? = none) -> List<u8> {
   kind: Kind = match answer {
     :accepted(_) => :accepted
     :page(_) => :page
@@ -91,17 +88,19 @@ pub fn encode_answer(run: RunName, answer: Answer, to: FillId = 0) -> List<u8> {
     :refused(refusal) => out.push(refusal.code)
   }
 
-  if to != 0 { out.put_be32(to) }
+  put_id(edit out, id)
   with_checksum(out)
 }
 
-// Returns none for a datagram that's damaged, isn't an answer about this run, or is to another
-// fill. An older receiver doesn't say which fill it's answering.
-pub fn decode_answer(run: RunName, datagram: [u8], to: FillId = 0) -> Answer? {
+// Returns none for a datagram that's damaged, isn't an answer about this run, or is to another fill
+// than the one with this id.
+pub fn decode_answer(run: RunName, datagram: [u8], id: FillId? = none) -> Answer? {
   var input = cursor.new(try checked_body(datagram))
-  answer = read_answer(run, edit input) catch _ { return none }
-  answered = input.be32() catch _ { to }
-  if answered == to { answer } else { none }
+  (answer, answered_id) = (read_answer(run, edit input), read_answered_id(edit input)) catch _ {
+    return none
+  }
+
+  if answered_id is none or answered_id == id { answer } else { none }
 }
 
 fn read_answer(run: RunName, edit input: Cursor) -> Answer {

@@ -4,7 +4,7 @@ part of responder
 pub data FillArrival { from: net.Peer, fill: Fill }
 
 // Each datagram has its own answer, since several senders may be trying to fill one run.
-data Answered { to: net.Peer, run: RunName, id: FillId, answer: Answer }
+data Answered { to: net.Peer, run: RunName, id: FillId?, answer: Answer }
 
 // Returns the runs for which every one of them was refused. If they can't be saved, they're as good
 // as lost, and the fill will find that the run lacks them.

@@ -13,7 +13,7 @@ pub type Run {
   pub readonly progress: Progress,
   pub readonly phase: Phase = :receiving,
   pub readonly samples_received: Size = 0,
-  pub readonly fingerprint: Fingerprint? = none,  // A run from before --fill has none.
+  pub readonly fingerprint: Fingerprint? = none,  // A run from before fills has none.
 }
   // Unless its sender is given up on, a run goes on receiving until it's settled.
   claim every method except [give_up] {

@@ -1,5 +1,5 @@
 #!/usr/bin/env python3
-"""Fills a run in a data folder from before rows were skipped.
+"""Fills a run in a data folder from before skipped rows.
 
 older_data.tar.xz is that version's folder. Its sender had sent the file below, and packets 100 to 150 never arrived.
 """

@@ -66,7 +66,9 @@ test "a late answer to an earlier fill isn't taken for this one's" {
   with_sender(examples.file(220), () => {
     _ = start_alone("--fill east")
     first = wire.decode_fill(write_bytes("receiver", [], 1s).bytes()) else panic("a fill begins")
-    for (id, next) in [(first.id ^ 0x8000_0001, Request.begin), (first.id, Request.question(0))] {
+    own = first.id else panic("a fill has an id")
+    other = wire.FillId(if own == 1 { 2 } else { own - 1 })
+    for (id, next) in [(other, Request.begin), (own, Request.question(0))] {
       sent = write_bytes("receiver", wire.encode_answer("east", :recorded(220), id), 1s)
       expect wire.decode_fill(sent.bytes())?.request == next
     }

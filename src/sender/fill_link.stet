@@ -52,7 +52,7 @@ pub fn FillLink.new(
   rate: Rate,
   linger: Duration,
 ) -> FillLink {
-  id = u32(1 + Random.below(u32.max_value()))
+  id = FillId(1 + Random.below(u32.max_value()))
   FillLink { socket, run, fingerprint, id, rate, linger, sent_at: Clock.monotonic() }
 }
 

@@ -4,7 +4,7 @@
 // has until the next one to make room for it.
 import net
 import /share/track { Fingerprint, PacketNumber, Plan, RunName }
-import /share/wire { Batch, Packet, Reply, Stamp }
+import /share/wire { Batch, Beat, Packet, Reply, Stamp }
 import ./buffer { Buffer }
 import ./channel { Rate, heartbeat_interval, receive_within }
 
@@ -171,7 +171,7 @@ fn Link.send(edit self, batch: Batch?) {
     window: @buffer.window(),
     batch,
     fingerprint: @fingerprint,
-    beat: if batch is none { @heartbeats_sent } else { 0 },
+    beat: if batch is none { Beat(@heartbeats_sent) } else { none },
   }
 
   _ = Udp.write(@socket, wire.encode_packet(packet))

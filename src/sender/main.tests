@@ -4,7 +4,7 @@ import server/scenarios {
   CommandResult, checkpoint, main_host, run_command, set_disk_fault, wait, write_bytes,
 }
 import /share/examples
-import /share/wire { Packet, Reply, Window }
+import /share/wire { Beat, Packet, Reply, Window }
 import /src/rig/sender_alone { next_packet, start_alone, with_sender }
 
 with scenarios
@@ -68,7 +68,7 @@ test "a slow run has heartbeats between its packets" {
     _ = start_alone("--rate 1")
     first = packet_after(1)
     for beat in 1..=20 {
-      expect next_packet() == Packet { ..first, batch: none, beat: u32(beat) }
+      expect next_packet() == Packet { ..first, batch: none, beat: Beat(beat) }
     }
   })
 }
@@ -100,7 +100,7 @@ test "a sender that has waited for its file goes on at its rate, and not in a bu
     main_host().run_function(() => io.open_to_write("in.csv").resize(examples.file(5000).size))
     last = packet_after(100)
     for beat in 1..=5 {
-      expect next_packet() == Packet { ..last, batch: none, beat: u32(beat) }
+      expect next_packet() == Packet { ..last, batch: none, beat: Beat(beat) }
     }
 
     main_host().run_function(() => io.open_to_write("in.csv").write_at(0, examples.file(10_000)))

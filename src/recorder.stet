@@ -15,17 +15,21 @@ const retry_interval = 5s
 // A run's samples are read this many packets at a time, so that other runs are served meanwhile.
 const packets_per_turn = 100
 
-// Why a run that has ended isn't tried again yet. If its record couldn't be written, it waits a
-// while. If that would have lost samples, it waits until the run is no longer as it was.
-type Hold = until(MonotonicTime) | unchanged(Run)
-type Holds = Map<RunName, Hold>
+// What came of trying to write a run's record.
+type Outcome =
+  | written
+  | no_longer_due  // The run has been heard from since it ended.
+  | withheld(Run)  // It would have lost samples, so the run has to change first.
+  | failed(retry_at: MonotonicTime)
 
-data WouldLoseSamples {}
+// The runs that aren't to be tried again yet, each with the outcome that says until when.
+type Holds = Map<RunName, Outcome>
 
 // Returns when it's canceled.
 pub fn write_records(folder: Path) {
   // Saving one is all that's ever done to a record.
   claim never uses files except [files.read, save_record, saved_state.Store]
+  claim never uses save_record except [write_record]
 
   var holds: Holds = Map()
   while not tasks.is_canceled() {
@@ -39,63 +43,87 @@ pub fn write_records(folder: Path) {
 // Waits until a record is due or a hold runs out, and writes those that are due.
 fn write_next_records(folder: Path, edit holds: Holds) {
   now = Clock.monotonic()
-  holds.retain((_, hold) => not (hold is :until(time) and time <= now))
-  waits = holds.filter_map((_, hold) => if hold is :until(time) { time - now } else { none })
+  holds.retain((_, hold) => not (hold is :failed(time) and time <= now))
+  waits = holds.filter_map((_, hold) => if hold is :failed(time) { time - now } else { none })
   news = database.watch(state => not due_runs(state, holds).is_empty())
   if not news.key.wait_until(waits.min() else forever, () => news.is_due()) { return }
 
   for name in store.read_state(database.state(), state => due_runs(state, holds)) {
-    withheld = tasks.isolated(() => write_record(folder, name)) catch e {
+    outcome = tasks.isolated(() => write_record(folder, name)) catch e {
       if tasks.is_canceled() { return }
       Log.line("{name}: couldn't write its record, and will try again: {e}")
-      holds[name] = :until(Clock.monotonic() + retry_interval)
-      continue
+      Outcome.failed(Clock.monotonic() + retry_interval)
     }
 
-    if withheld is some(run) { holds[name] = :unchanged(run) } else { _ = holds.swap_remove(name) }
+    match outcome {
+      :written | :no_longer_due => _ = holds.swap_remove(name)
+      :withheld(_) | :failed(_) => holds[name] = outcome
+    }
   }
 }
 
 fn due_runs(state: State, holds: Holds) -> List<RunName> {
-  state.runs_in(:ended).filter(name => match holds.get(name) {
-    none => true
-    some(:until(_)) => false
-    some(:unchanged(run)) => state.run(name) != run
+  state.runs_in(:ended).filter(name => {
+    hold = holds.get(name) else return true
+    hold is :withheld(run) and state.run(name) != run
   })
 }
 
-// Returns the run if its record has to be withheld.
-fn write_record(folder: Path, name: RunName) -> Run? {
+fn write_record(folder: Path, name: RunName) -> Outcome {
   // A run only counts as recorded once the record of that very run is on disk.
   claim before State.mark_recorded(_, marked, written) {
-    marked == name and any save_record(to, _, saved, run) returned _ {
+    marked == name and any save_record(to, _, saved, run, _) returned _ {
       to == folder and saved == name and run == written
     }
   }
 
+  // The data folder may be older than the record. So unless the run has every sample, the file is
+  // only replaced if it has been found to have no others than those that are saved.
+  claim before save_record(to, _, saved, run, received) {
+    run.samples_received >= run.plan.sample_count
+      or any can_replace(compared, samples) returned true {
+        compared == record_path(to, saved) and samples == received
+      }
+  }
+
+  claim if succeeds and result is :withheld(run) { run.samples_received < run.plan.sample_count }
+
   snapshot = database.state()
   run = store.read_state(snapshot, state => state.run(name)) else panic("a run is never removed")
-  if run.phase is not :ended { return none }
-  divided = save_record(folder, snapshot, name, run) catch WouldLoseSamples(_) {
+  if run.phase is not :ended { return :no_longer_due }
+
+  received = read_samples(snapshot, name, run)
+  if not run.is_complete() and not can_replace(record_path(folder, name), received) {
     Log.line(
       "{name}: WARNING: its record has samples that the data folder lacks, so it's left as it is; a fill can complete the run"
     )
-    return run
+    return :withheld(run)
   }
 
+  divided = save_record(folder, snapshot, name, run, received)
   mark_recorded(name, run)
+  log_totals(name, run, divided)
+  :written
+}
 
+fn log_totals(name: RunName, run: Run, divided: [Stretch]) {
   gaps = divided.filter(stretch => stretch.status is :uninspected(_))
   length = gaps.sum(gap => run.plan.distance(gap.from, gap.to))
   Log.line(
     "{name}: recorded {run.samples_received} of {run.plan.sample_count} samples; uninspected: {length} m, stretches: {gaps.size}"
   )
-  none
 }
 
 // Returns the stretches that it saved.
-fn save_record(folder: Path, snapshot: Frozen<State>, name: RunName, run: Run) -> List<Stretch> {
+fn save_record(
+  folder: Path,
+  snapshot: Frozen<State>,
+  name: RunName,
+  run: Run,
+  samples: [Received],
+) -> List<Stretch> {
   proved require snapshot.stored_run(name) == run
+  proved require if snapshot.is_valid() { samples == snapshot.stored_samples(name) }
 
   // The stretches are worked out from all of the run's stored samples.
   claim before stretches.divide(plan, received, buffer_start) {
@@ -118,39 +146,23 @@ fn save_record(folder: Path, snapshot: Frozen<State>, name: RunName, run: Run) -
 
   claim if succeeds { rows.write returned _ and io.save_with returned _ }
 
-  // The data folder may be older than the record. So unless the run has every sample, the file is
-  // only replaced if it has been found to have no others.
-  claim before io.save_with(path, _, _) {
-    run.samples_received >= run.plan.sample_count
-      or any can_replace(compared, received) returned true {
-        compared == path and if snapshot.is_valid() { received == snapshot.stored_samples(name) }
-      }
-  }
-
-  claim if fails WouldLoseSamples(_) { run.samples_received < run.plan.sample_count }
-
-  received = read_samples(snapshot, name, run)
-  if not run.is_complete() and not can_replace(record_path(folder, name), received) {
-    fail WouldLoseSamples {}
-  }
-
   // So `divide` never refuses them.
-  prove if snapshot.is_valid() { stretches.are_in_order(run.plan, received) } by {
+  prove if snapshot.is_valid() { stretches.are_in_order(run.plan, samples) } by {
     state.stored_samples_are_in_order(snapshot, name, run)
   }
 
   buffer_start = run.progress.window.oldest * track.samples_per_packet
-  divided = stretches.divide(run.plan, received, buffer_start)
+  divided = stretches.divide(run.plan, samples, buffer_start)
 
   io.make_folders(folder)
-  io.save_with(record_path(folder, name), add => { _ = rows.write(divided, received, add) })
+  io.save_with(record_path(folder, name), add => { _ = rows.write(divided, samples, add) })
   divided
 }
 
 // It fails if there's a record that can't be read, since that may have any sample.
 fn can_replace(path: Path, received: [Received]) -> Bool {
   record = io.open(path) catch io.Error { reason: :missing, .. } { return true }
-  rows.has_only(record, received)
+  rows.has_only_samples_among(record, received)
 }
 
 fn record_path(folder: Path, name: RunName) -> Path { "{folder}/{name}.csv" }

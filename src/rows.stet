@@ -40,7 +40,7 @@ pub fn write(
           + stretch_row(divided[done])
           + received[first..at].flat_map(one => sample_row(one.sample))
 
-      add_row(row_for(received[at].sample), edit added, add)
+      add_row(format_sample(received[at].sample), edit added, add)
       if at % samples_per_turn == 0 { _ = tasks.yield_now() }
     }
   }
@@ -54,11 +54,15 @@ fn add_row(row: Str, edit added: ProofOnly<List<u8>>, add: fn([u8]) fails io.Err
   added = proof_only(added + row.bytes)
 }
 
-fn row_for(sample: Sample) -> Text { "sample,{sample.chainage},,{sample.gauge},{sample.cant},\n" }
+// This is what's written and compared. `sample_row` says the same for the claims, and the two are
+// kept apart so that a slip in this one is caught.
+fn format_sample(sample: Sample) -> Text {
+  "sample,{sample.chainage},,{sample.gauge},{sample.cant},\n"
+}
 
 // Whether each sample in this record is one of these. A row that was cut short only has to match as
 // far as it goes. One that was edited, or that a spreadsheet has put in quotes, matches none.
-pub fn has_only(record: io.File, received: [Received]) -> Bool {
+pub fn has_only_samples_among(record: io.File, received: [Received]) -> Bool {
   var next = 0
   record.each_line(line => {
     if not line.starts_with("sample") and not line.starts_with(`"sample`) { return }
@@ -68,7 +72,7 @@ pub fn has_only(record: io.File, received: [Received]) -> Bool {
       sample = received.get(next)?.sample else fail OtherSample {}
       next += 1
       if next % samples_per_turn == 0 { _ = tasks.yield_now() }
-      if row_for(sample).bytes.starts_with(line) { return }
+      if format_sample(sample).bytes.starts_with(line) { return }
     }
   }) catch OtherSample(_) {
     return false

@@ -1,4 +1,4 @@
-// The layout of the datagrams, which README.md describes.
+// The layout of the datagrams, which PROTOCOL.md describes.
 part wire_added, wire_fill
 
 import crc

@@ -15,9 +15,9 @@ test "any sample reads back as it was written" (sample: Sample, fingerprint: Fin
   expect decode_packet(encode_packet(packet)) == packet
 }
 
-// These bytes were worked out from README.md, and not by this code. A round trip would miss a slip
-// that's made in both directions, and cars and receivers aren't upgraded together.
-test "the datagrams are laid out as README.md says" {
+// These bytes were worked out from PROTOCOL.md, and not by this code. A round trip would miss a
+// slip that's made in both directions, and cars and receivers aren't upgraded together.
+test "the datagrams are laid out as PROTOCOL.md says" {
   samples = [
     Sample { chainage: -1, gauge: 1435.1, cant: -2.5 },
     Sample { chainage: -1.5, gauge: 1436, cant: 0.003 },
@@ -56,7 +56,7 @@ test "the datagrams are laid out as README.md says" {
 }
 
 // So were these.
-test "skipped rows are laid out as README.md says" {
+test "skipped rows are laid out as PROTOCOL.md says" {
   samples = [
     Sample { chainage: -1, gauge: 1435.1, cant: -2.5 },
     Sample { chainage: -1.5, gauge: 1436, cant: 0.003, follows_skip: true },
@@ -177,8 +177,8 @@ test "the largest reply is no larger than the smallest packet" {
 
 // ## Fills
 
-// As above, these bytes were worked out from README.md.
-test "a fill's datagrams are laid out as README.md says" {
+// As above, these bytes were worked out from PROTOCOL.md.
+test "a fill's datagrams are laid out as PROTOCOL.md says" {
   fill = Fill { run: "east", fingerprint: 0x0123456789abcdef, request: :begin }
   batch = Batch { number: 1, samples: [Sample { chainage: -1, gauge: 1435.1, cant: -2.5 }] }
   expect encode_fill(Fill { ..fill, request: :begin })

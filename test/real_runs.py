@@ -54,7 +54,7 @@ def check_record(name, count):
 
 
 def batch_number(datagram):
-    """Reads a datagram by the layout in README.md. Returns None unless it has an ordinary run's samples."""
+    """Reads a datagram by the layout in PROTOCOL.md. Returns None unless it has an ordinary run's samples."""
     assert datagram[:4] == b"RDG1" and datagram[-4:] == struct.pack(">I", zlib.crc32(datagram[:-4]))
     return struct.unpack_from(">I", datagram, 6 + datagram[5] + 32)[0] if datagram[4] == 1 else None
 

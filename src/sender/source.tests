@@ -29,13 +29,13 @@ fn fingerprint_of(text: Str, max_spacing: Spacing = 1) -> Fingerprint {
   survey(io.open("in.csv"), max_spacing).fingerprint()
 }
 
-// This number was worked out from README.md, and not by this code.
-test "a fingerprint is made as README.md says, whatever the spacing" {
+// This number was worked out from PROTOCOL.md, and not by this code.
+test "a fingerprint is made as PROTOCOL.md says, whatever the spacing" {
   expect fingerprint_of(examples.file(120), each(1, 6)) == 0x5d13aa91145bcf75
 }
 
 // So was this, for skipped rows before the first sample, the fourth and the fifty-first.
-test "skipped rows are in a fingerprint as README.md says, however they're spelled" {
+test "skipped rows are in a fingerprint as PROTOCOL.md says, however they're spelled" {
   cells = each(",2", "NaN,2", "1435,nan", ",")
   text = examples.file(120)
     .replace("\n1000.000,", "\n999,{cells}\n1000.000,")

@@ -16,31 +16,31 @@
 13. On a link that can carry the run, an outage costs at most as many samples as were sent during it. The link then clears, and the run is confirmed.
 
 ## Other rules
-- The sender's file is a CSV file in UTF-8, with a header. It's read more than once, so a pipe is refused. Columns other than `chainage_m`, `gauge_mm` and `cant_mm` are ignored, and aren't sent, but have to be valid CSV too.
-- A number has at most three decimal places. Chainage is within a billion meters of 0, and a reading within a million millimeters.
-- Chainage keeps rising or keeps falling, in skipped rows too. A file that stands still, turns back, has a bad row or has no samples is refused before anything is sent.
-- Skipped rows don't count toward the limit of 10 million samples.
+
+### The sender
 - If the file can't be read as it's sent, the sender exits with 1, and the rest is uninspected. One that's cut short during the check at the start is said to have changed, and exits with 2.
-- A run whose file changed ends with `; try --fill RUN` too, though the fill needs a copy of the first survey.
-- The sender reads a little ahead. A sample that changes once it has been read is sent as it was, and doesn't stop the run. But if the file has to be read again from its top, a bad row among those already sent counts as a change.
+- The sender suggests `--fill` even for a run whose file changed, though the fill needs a copy of the first survey.
+- The sender reads a little ahead. A sample that changes once it has been read is sent as it was, and doesn't stop the run. But if the file has to be read again from its top, a bad row among those already sent counts as a change. Repairs are made between such readings.
 - Time that's spent waiting for the file, reading it again or reading past 50 skipped rows or more puts off the rest of the run, which goes on at `--rate`.
-- Each time a file is sent without `--fill` is a new run, named by `--name` and a random suffix, with its own record.
-- A run of which no packet at all arrives has no record. The sender's exit code of 1 is the only sign of it.
-- A record is in the order that the car traveled. An uninspected stretch reaches from the last sample before it to the first one after it, or to the run's own start or end.
-- A hole in the sender's own file is uninspected, if its two samples are more than `--max-spacing` apart. Skipped rows beside or among lost samples are part of that one lost stretch.
-- A gap that ended in silence has that as its reason, even if part of it had already left the buffer.
-- If a sender comes back after the receiver gave up on it, its late samples are accepted and the record is written again.
-- A record appears only when its run or a fill of it has ended, and is replaced whole. If it can't be written, the receiver logs that and tries again every 5 s, and writes other runs' records meanwhile.
-- A record that's left as it is, by rule 8, is compared again and warned of when its run changes, and after a restart. Its run isn't confirmed meanwhile. An edited sample counts as one that the new record lacks, a row that's cut short only has to match as far as it goes, and a record that can't be read counts as one that can't be written.
+
+### Records
+- A record appears only when its run or a fill of it has ended, and is replaced whole. If it can't be written, the receiver logs that and tries again every 5 s, and writes other runs' records meanwhile. A missing records folder is made again.
+- Skipped rows beside or among lost samples are part of that one lost stretch.
+- A gap that ended in silence has that as its reason, even if part of it had already left the buffer. What a fill leaves lost has its reason as the first sender's buffer stood.
+- A record that's left as it is, by rule 8, is compared again and warned of when its run changes, and after a restart. An edited sample counts as one that the new record lacks, a row that's cut short only has to match as far as it goes, and a record that can't be read counts as one that can't be written.
+
+### The receiver
 - Silence is only counted while the receiver is listening. A stall of its own counts as 250 ms at most, since what was sent meanwhile may have been dropped. If 64 datagrams or more were waiting, the socket may have been full, and the time since it was last read counts as 10 ms at most. So an overloaded receiver takes longer than `--silence` to give up.
+- A run's fills are timed apart from its first sender, so neither keeps the other's wait going. Any packet ends its first sender's silence, and any of a fill's datagrams that isn't refused ends the fills', even if it can't be saved.
+- If a sender comes back after the receiver gave up on it, its late samples are accepted and the record is written again.
 - A restarted receiver carries on with its open runs and fills, and gives each sender the whole of `--silence` again.
-- The receiver takes 1,000 open runs at once. It drops a packet that would open another, or that contradicts its run, and logs that at most every 5 s. Of two packets with the same number, the first is kept.
-- When a run's data can't be read, the receiver logs that, and drops that run's datagrams for a second without answering. That isn't silence. A read that's slow holds up every run until it ends, like any other stall.
+- The receiver drops a packet that contradicts its run, or would open a run when 1,000 are open, and logs that at most every 5 s. Fills don't count among those. Of two packets with the same number, the first is kept.
+- When a run's data can't be read, the receiver drops that run's datagrams for a second without answering. A read that's slow holds up every run until it ends, like any other stall.
 - The receiver never deletes a run's samples from its data folder.
-- A fill's silence is timed apart from the first sender's, so neither keeps the other's wait going. A refused fill counts as neither.
+
+### Fills
 - Once a fill has checked its file, a change to a packet that the run already has doesn't stop it.
 - A fill only says that it's getting nowhere on the receiver's word. If nothing answers, it says that the receiver didn't answer. Samples that the run gains from any sender count, and sending ones that it already has is no gain.
+- Several fills of one run may go on at once.
 - `still being sent` is only said as a fill begins. If the first sender comes back later, both go on, and the record is written once the run is complete or that sender has ended. Its confirmation may have to wait for the fill.
-- Several fills of one run may go on at once. Fills don't count among the 1,000 open runs.
-- A fill with nothing lacking has the record written again even if it's intact, so it exits with 1 if that can't be done. The receiver then keeps trying, as for any record.
-- A run that began on a receiver from before `--fill` is `too old to fill`, whichever sender sent it. Such a receiver doesn't answer a fill.
+- A fill with nothing lacking exits with 1 if the record can't be written again, even if it's intact.
